@@ -1,0 +1,68 @@
+// A contest as the judging sees it. Files are known by their digests, so that renaming one loses no
+// results, and editing one always does.
+import json { Json }
+import ./outcomes { Limits, Margin }
+import ./scoring { Group }
+
+// A SHA-256 hash, in hex.
+pub type Digest = Text
+
+pub data Contest { margin: Margin, languages: Map<Text, Language>, problems: List<Problem> }
+
+pub data Problem { rules: Rules, submissions: List<Submission> }
+
+// All that decides what a submission scores on a problem.
+pub data Rules is Json {
+  name: Text,
+  limits: Limits,
+  checker: Checker?,
+  tests: List<Test>,
+  groups: List<Group>,
+}
+  where every group in groups {
+    every test in group.tests { test < tests.size }
+  }
+
+pub data Checker is Json { file: Text, digest: Digest }
+
+// `digest` covers the input and the answer.
+pub data Test is Json { name: Text, digest: Digest }
+
+// `digest` covers the source and its language's commands. `language` is the file's extension.
+pub data Submission is Json { student: Text, file: Text, language: Text, digest: Digest }
+
+// A program and its arguments, in which {source} and {program} stand for paths.
+pub type CommandLine = List<Text> where it.size > 0, "needs a program to run"
+
+// `control` is the source of a program that's known to build and to exit with 0. If it doesn't,
+// the fault is the machine's.
+pub data Language is Json { build: CommandLine?, run: CommandLine, control: Text }
+
+// All that an outcome depends on.
+pub data RunKey is Json { submission: Digest, test: Digest, checker: Digest?, limits: Limits }
+
+pub fn Rules.key(self, submission: Submission, test: Size) -> RunKey {
+  RunKey {
+    submission: submission.digest,
+    test: @tests[test].digest,
+    checker: @checker?.digest,
+    limits: @limits,
+  }
+}
+
+// Two runs share a key exactly when the submission, the test, its checker and the limits are equal.
+pub proof fn key_covers_everything(
+  a: Rules,
+  a_submission: Submission,
+  a_test: Size,
+  b: Rules,
+  b_submission: Submission,
+  b_test: Size,
+) {
+  require a_test < a.tests.size, b_test < b.tests.size
+  claim (a.key(a_submission, a_test) == b.key(b_submission, b_test))
+    == (a_submission.digest == b_submission.digest
+      and a.tests[a_test].digest == b.tests[b_test].digest
+      and a.checker?.digest == b.checker?.digest
+      and a.limits == b.limits)
+}

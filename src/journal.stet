@@ -1,0 +1,70 @@
+// The outcomes of earlier runs. Each is added to a file as soon as it's known, so that a rejudge
+// that's interrupted can go on where it stopped.
+import codec
+import io
+import json { Json }
+import sha256
+import ./contest { RunKey }
+import ./outcomes { Margin, Outcome }
+
+pub data Record { key: RunKey, outcome: Outcome }
+Record is Json { is_saved = true }
+
+// `earlier` has what the file held when it was opened.
+pub type Journal { file: io.File, pub readonly earlier: Map<RunKey, Outcome> }
+
+// The caller has to keep other processes away from the file. Damaged lines are dropped, which is
+// safe because their runs are simply repeated.
+pub fn Journal.open(path: Path) -> Journal {
+  contents = io.read(path) catch io.Error { reason: :missing, .. } { List<u8>() }
+  records = contents.split('\n').filter_map(line => decode_line(line))
+  if records.size < contents.count(byte => byte == '\n')
+      or contents.last() is some(end) and end != '\n' {
+    Log.line("rejudge: some saved results were damaged, and have been dropped")
+    io.save_with(path, add => for record in records { add(encode_line(record)) })
+  }
+
+  Journal { file: io.open_to_write(path), earlier: index(records) }
+}
+
+// Returns an earlier outcome that can stand in for this run. The margin may have grown since, and
+// then a run that wasn't close to the limit may be now.
+pub fn Journal.reusable(self, key: RunKey, margin: Margin) -> Outcome? {
+  claim if result is some(outcome) {
+    @earlier.get(key) == outcome and outcome.is_final(key.limits, margin)
+  }
+
+  claim if @earlier.get(key) is some(outcome) and outcome.is_final(key.limits, margin) {
+    result is not none
+  }
+
+  outcome = try @earlier.get(key)
+  if outcome.is_final(key.limits, margin) { outcome } else { none }
+}
+
+// There's no sync, since an outcome that's lost in a power cut only costs another run.
+pub fn Journal.add(self, key: RunKey, outcome: Outcome) {
+  @file.add(encode_line(Record { key, outcome }))
+}
+
+// A later record replaces an earlier one with the same key.
+fn index(records: [Record]) -> Map<RunKey, Outcome> {
+  claim every key, outcome in result { records.has(Record { key, outcome }) }
+
+  var by_key = Map<RunKey, Outcome>()
+  for record in records { by_key[record.key] = record.outcome }
+  by_key
+}
+
+fn encode_line(record: Record) -> Text {
+  text = json.encode(record)
+  "{checksum(text)} {text}\n"
+}
+
+fn decode_line(line: [u8]) -> Record? {
+  (sum, some(text)) = line.cut(' ') else return none
+  if sum != checksum(text).bytes { return none }
+  json.try_decode<Record>(try text.utf8())
+}
+
+fn checksum(text: [u8]) -> Text { codec.hex(sha256.sha256(text)[..8]) }
