@@ -1,0 +1,163 @@
+// Reads a contest from its folder, which README.md describes.
+import codec
+import glob
+import io
+import json { Json }
+import sha256
+import ./contest { Checker, Contest, Digest, Language, Problem, Rules, Submission, Test }
+import ./outcomes { Limits, Margin, Positive }
+import ./scoring { Group, Points }
+
+pub data ContestFolder { root: Path }
+
+// A mistake in how the contest is set up.
+pub data Mistake { message: Text }
+
+data Settings is Json {
+  margin_percent: Margin = 30,
+  languages: Map<Text, Language>,
+  problems: List<ProblemSettings>,
+}
+
+data ProblemSettings is Json {
+  name: Text,
+  time_ms: Positive,
+  memory_mb: Positive = 256,
+  output_mb: Positive = 64,
+  checker: Text?,
+  groups: List<GroupSettings>,
+}
+
+data GroupSettings is Json { name: Text, points: Points, tests: Patterns }
+
+type Patterns = List<Text> where it.size > 0, "can't be empty"
+
+pub fn ContestFolder.input(self, problem: Str, test: Str) -> Path {
+  "{@root}/{problem}/tests/{test}.in"
+}
+
+pub fn ContestFolder.answer(self, problem: Str, test: Str) -> Path {
+  "{@root}/{problem}/tests/{test}.ans"
+}
+
+pub fn ContestFolder.source(self, problem: Str, student: Str, file: Str) -> Path {
+  "{@root}/{problem}/submissions/{student}/{file}"
+}
+
+pub fn ContestFolder.checker(self, problem: Str, file: Str) -> Path { "{@root}/{problem}/{file}" }
+
+pub fn ContestFolder.load(self) -> Contest {
+  settings = json.decode_strict<Settings>(io.read("{@root}/contest.json")) catch json.Error(e) {
+    fail Mistake { message: "contest.json: {e}" }
+  }
+
+  if repeated(settings.problems.map(problem => problem.name)) is some(name) {
+    fail Mistake { message: "contest.json: two problems are named {name}" }
+  }
+
+  problems = settings.problems.map(problem => Problem {
+    rules: @load_rules(problem),
+    submissions: @load_submissions(problem.name, settings.languages),
+  })
+
+  Contest { margin: settings.margin_percent, languages: settings.languages, problems }
+}
+
+fn ContestFolder.load_rules(self, problem: ProblemSettings) -> Rules {
+  ProblemSettings { name, time_ms, memory_mb, output_mb, .. } = problem
+  if repeated(problem.groups.map(group => group.name)) is some(group) {
+    fail Mistake { message: "{name}: two groups are named {group}" }
+  }
+
+  // Going by both kinds of file means that one without its partner is reported.
+  names = visible_names("{@root}/{name}/tests")
+    .filter_map(file => copy (file.strip_suffix(".in") else file.strip_suffix(".ans")))
+  tests =
+    Set.of(names).keys().sorted().map(test => Test { name: test, digest: @test_digest(name, test) })
+  groups = problem.groups.map(group => resolve_group(name, group, tests))
+  for at, test in tests {
+    if not groups.any(group => group.tests.has(at)) {
+      Log.line("rejudge: {name}: test {test.name} is in no group, so it doesn't count")
+    }
+  }
+
+  checker = problem.checker.map(file => Checker { file, digest: file_digest(@checker(name, file)) })
+  Rules { name, limits: Limits { time_ms, memory_mb, output_mb }, checker, tests, groups }
+}
+
+fn resolve_group(problem: Str, group: GroupSettings, tests: [Test]) -> Group {
+  var members = Set<Size>()
+  for pattern in group.tests {
+    var is_used = false
+    for at, test in tests {
+      is_match = glob.fnmatch(pattern, test.name, glob.Options {}) catch e {
+        fail Mistake { message: "{problem}: group {group.name}: {e}" }
+      }
+
+      if is_match {
+        members.add(at)
+        is_used = true
+      }
+    }
+
+    if not is_used {
+      fail Mistake { message: "{problem}: group {group.name}: no test matches {pattern}" }
+    }
+  }
+
+  Group { name: group.name, points: group.points, tests: members.keys() }
+}
+
+fn ContestFolder.load_submissions(
+  self,
+  problem: Str,
+  languages: Map<Text, Language>,
+) -> List<Submission> {
+  folder: Path = "{@root}/{problem}/submissions"
+  var submissions = List<Submission>()
+  if not io.exists(folder) { return submissions }
+  for student in visible_names(folder) {
+    for file in visible_names("{folder}/{student}") {
+      // Passing over such a file would silently cost its student the points.
+      extension = file.cut_last('.').1 else ""
+      language = languages.get(extension) else fail Mistake {
+        message: "{problem}/submissions/{student}/{file}: contest.json has no language for it",
+      }
+
+      digest = source_digest(io.read(@source(problem, student, file)), extension, language)
+      submissions.push(Submission { student, file, language: extension, digest })
+    }
+  }
+
+  submissions
+}
+
+pub fn ContestFolder.test_digest(self, problem: Str, test: Str) -> Digest {
+  digest_of(file_digest(@input(problem, test)) + file_digest(@answer(problem, test)))
+}
+
+// The control program is left out, since it has no bearing on what a submission does.
+pub fn source_digest(source: [u8], extension: Str, language: Language) -> Digest {
+  digest_of(json.encode((digest_of(source), copy extension, language.build, language.run)))
+}
+
+pub fn file_digest(path: Path) -> Digest {
+  var hash = sha256.Sha256.new()
+  io.open(path).read_with(chunk => hash.add(chunk))
+  codec.hex(hash.digest())
+}
+
+fn digest_of(bytes: [u8]) -> Digest { codec.hex(sha256.sha256(bytes)) }
+
+fn visible_names(folder: Path) -> List<Text> {
+  io.list_names(folder).filter(name => not name.starts_with("."))
+}
+
+fn repeated(names: [Text]) -> Text? {
+  var seen = Set<Text>()
+  for name in names {
+    if not seen.add(name) { return name }
+  }
+
+  none
+}

@@ -1,0 +1,117 @@
+import system { FakeDisk }
+
+const settings = `
+  {
+    "languages": {"py": {"run": ["python3", "{source}"], "control": "pass"}},
+    "problems": [{"name": "sum", "time_ms": 1000, "checker": "check", "groups": [
+      {"name": "small", "points": 30, "tests": ["small-*"]},
+      {"name": "all", "points": 70, "tests": ["small-2", "*"]}
+    ]}]
+  }
+  `
+
+fn disk_with_contest() -> FakeDisk {
+  var disk = FakeDisk.new()
+  disk.files["c/contest.json"] = copy settings.bytes
+  disk.files["c/sum/check"] = []
+  for test in ["small-1", "small-2", "big"] {
+    disk.files["c/sum/tests/{test}.in"] = copy "1 2".bytes
+    disk.files["c/sum/tests/{test}.ans"] = copy "3".bytes
+  }
+
+  for file in ["ann/1.py", "ann/2.py", "ann/.1.py.swp", "j.doe/1.py"] {
+    disk.files["c/sum/submissions/{file}"] = copy "print(3)".bytes
+  }
+
+  disk
+}
+
+with Fs, Disk, FileInfo, FileControl = disk_with_contest()
+
+fn load() -> Contest { ContestFolder { root: "c" }.load() }
+
+// The key of the first submission on the test named big.
+fn first_key() -> contest.RunKey {
+  problem = load().problems[0]
+  problem.rules.key(problem.submissions[0], 0)
+}
+
+fn edit_settings(from: Str, to: Str) { io.save("c/contest.json", settings.replace(from, to)) }
+
+fn mistake() -> Text {
+  _ = load() catch e {
+    return if e is Mistake(found) { found.message } else { "{e}" }
+  }
+
+  "no mistake"
+}
+
+test "a contest is read from its folder" {
+  Problem { rules, submissions } = load().problems[0]
+  expect rules.tests.map(test => test.name) == ["big", "small-1", "small-2"]
+  expect rules.groups.map(group => group.tests) == [[1, 2], [2, 0, 1]]
+  expect rules.limits == Limits { time_ms: 1000, memory_mb: 256, output_mb: 64 }
+  expect submissions.map(each => "{each.student} {each.file}")
+    == ["ann 1.py", "ann 2.py", "j.doe 1.py"]
+}
+
+test "editing any file that a run depends on changes its key" {
+  before = first_key()
+  file: Path =
+    each("c/sum/tests/big.in", "c/sum/tests/big.ans", "c/sum/check", "c/sum/submissions/ann/1.py")
+  io.save(file, "edited")
+  expect first_key() != before
+}
+
+test "moving bytes from a test's input to its answer changes its key" {
+  before = first_key()
+  io.save("c/sum/tests/big.in", "1 ")
+  io.save("c/sum/tests/big.ans", "23")
+  expect first_key() != before
+}
+
+test "changing a limit or a language's commands changes the key" {
+  before = first_key()
+  (from, to) = each(
+    ("1000", "999"),
+    ("1000", `1000, "memory_mb": 16`),
+    ("1000", `1000, "output_mb": 1`),
+    ("python3", "pypy3"),
+    (`"run"`, `"build": ["lint"], "run"`),
+  )
+  edit_settings(from, to)
+  expect first_key() != before
+}
+
+test "names and points aren't part of the key" {
+  before = first_key()
+  edit_settings("70", "50")
+  io.rename("c/sum/tests/big.in", "c/sum/tests/a.in")
+  io.rename("c/sum/tests/big.ans", "c/sum/tests/a.ans")
+  io.rename("c/sum/submissions/ann/1.py", "c/sum/submissions/ann/0.py")
+  expect first_key() == before
+}
+
+test "a mistake in contest.json is reported" {
+  (from, to, message) = each(
+    ("small-*", "smal-*", "sum: group small: no test matches smal-*"),
+    (`"all"`, `"small"`, "sum: two groups are named small"),
+    (`["small-*"]`, "[]", "can't be empty"),
+    ("1000", "0", "time_ms"),
+    (`"checker"`, `"chekcer"`, "chekcer"),
+    (`"py"`, `"cpp"`, "sum/submissions/ann/1.py: contest.json has no language for it"),
+    (
+      `[{"name": "sum"`,
+      `[{"name": "sum", "time_ms": 1, "groups": []}, {"name": "sum"`,
+      "two problems",
+    ),
+  )
+  edit_settings(from, to)
+  expect mistake().contains(message)
+}
+
+test "a test needs both of its files" {
+  file: Path = each("c/sum/tests/big.in", "c/sum/tests/big.ans")
+  io.remove(file)
+  expect load() fails io.Error { reason: :missing, .. }
+}
