@@ -1,0 +1,125 @@
+// Decides what runs, and when.
+//
+// The work goes in rounds. First the submissions share the machine, and each goes through its tests
+// until its score is settled or a run is in doubt. Once all of them have stopped, the machine is
+// empty, and the doubtful runs are repeated one by one.
+//
+// A submission runs one test at a time, since each result may make the next run unnecessary.
+import tasks
+import ./contest { Contest, Rules, Submission }
+import ./journal { Journal }
+import ./outcomes { Outcome, Verdict }
+import ./sheet { Sheet, TestResult }
+
+// `failed` means that the runner itself did, and says nothing about the submission.
+pub port Runner {
+  build(rules: Rules, submission: Submission, is_alone: Bool) within forever
+    -> built | rejected | failed(Text)
+
+  run(rules: Rules, submission: Submission, test: Size, is_alone: Bool) within forever
+    -> ran(verdict: Verdict, cpu_ms: Size) | failed(Text)
+}
+
+// `runs` counts submission and test pairs, however many tries each took.
+pub type Job {
+  pub readonly sheet: Sheet,
+  pub readonly runs: Int = 0,
+  pub readonly repeats: Int = 0,
+  is_built: Bool = false,
+}
+
+// What one try at a test gave. A result that comes from the build holds for every test.
+data Try { test_result: TestResult, is_from_build: Bool = false }
+
+const tries_alone = 2
+
+// Settles every score. There's one job for each problem and distinct source, so that identical
+// submissions can't end up with different scores.
+pub fn judge(contest: Contest, history: Journal, runners: Int) -> List<Job> {
+  var jobs = plan(contest, history)
+  while jobs.any(job => job.sheet.next_test() is not none) {
+    tasks.each(edit jobs, max_tasks: runners, (_, job) => job.run_until_in_doubt(history))
+    for edit job in jobs {
+      if job.sheet.next_test() is some(test) { job.repeat_alone(test, history) }
+    }
+  }
+
+  jobs
+}
+
+fn plan(contest: Contest, history: Journal) -> List<Job> {
+  var jobs = List<Job>()
+  for problem in contest.problems {
+    rules = Frozen.of(problem.rules)
+    var seen = Set<Text>()
+    for submission in problem.submissions {
+      if seen.add(submission.digest) {
+        jobs.push(Job { sheet: Sheet(rules, contest.margin, submission, history) })
+      }
+    }
+  }
+
+  jobs
+}
+
+// Leaves a doubtful test off the sheet, so that it's still the next one.
+fn Job.run_until_in_doubt(edit self, history: Journal) {
+  while @sheet.next_test() is some(test) {
+    @runs += 1
+    found = @try_test(test, is_alone: false).test_result
+    if found is :excused(_) or not @sheet.accepts(found) { return }
+    @record(test, found, history)
+  }
+}
+
+fn Job.repeat_alone(edit self, test: Size, history: Journal) {
+  @repeats += 1
+  var latest = @try_test(test, is_alone: true)
+  for _ in 1..tries_alone {
+    if latest.test_result is :excused(_) { latest = @try_test(test, is_alone: true) }
+  }
+
+  @record(test, latest.test_result, history)
+  if latest.is_from_build {
+    while @sheet.next_test() is some(other) { @record(other, latest.test_result, history) }
+  }
+}
+
+fn Job.try_test(edit self, test: Size, is_alone: Bool) -> Try {
+  claim result.test_result is :excused(_)
+    or result.test_result is :judged(outcome) and outcome.was_alone == is_alone
+
+  if not @is_built {
+    if @build(is_alone) is some(test_result) { return Try { test_result, is_from_build: true } }
+    @is_built = true
+  }
+
+  test_result: TestResult = match Runner.run(@sheet.rules, @sheet.submission, test, is_alone) {
+    :ran(verdict, cpu_ms) => :judged(Outcome { verdict, cpu_ms, was_alone: is_alone })
+    :failed(reason) => :excused(reason)
+    :timed_out | :canceled | :malformed => :excused("the runner didn't answer")
+  }
+
+  Try { test_result }
+}
+
+// Returns none if there's now a program to run.
+fn Job.build(self, is_alone: Bool) -> TestResult? {
+  match Runner.build(@sheet.rules, @sheet.submission, is_alone) {
+    :built => none
+    :rejected => :judged(Outcome { verdict: :not_built, cpu_ms: 0, was_alone: is_alone })
+    :failed(reason) => :excused(reason)
+    :timed_out | :canceled | :malformed => :excused("the runner didn't answer")
+  }
+}
+
+// An excused test isn't saved, so the next rejudge tries it again.
+fn Job.record(edit self, test: Size, found: TestResult, history: Journal) {
+  proved require @sheet.accepts(found)
+
+  if found is :judged(outcome) {
+    history.add(@sheet.rules.key(@sheet.submission, test), outcome)
+  }
+
+  @sheet.fill_in(test, found)
+}

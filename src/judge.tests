@@ -1,0 +1,224 @@
+import io
+import sim
+import system { FakeDisk }
+import ./contest { Problem, Test }
+import ./outcomes { Limits }
+import ./scoring { Group }
+
+// How a submission does on a test. The limit is 1,000 ms.
+type Behavior =
+  | passes
+  | earns_half
+  | fails_it
+  | loops
+  | crashes
+  | passes_only_alone
+  | slow_even_alone
+  | crashes_when_busy
+  | breaks_runner_once
+  | breaks_runner
+
+type Build = works | is_rejected | is_rejected_when_busy | breaks
+
+data Student { build: Build = :works, on_test: [Behavior; 4] }
+
+data Call { student: Size, test: Size, is_alone: Bool }
+
+// What the fake runners know, and what they've seen.
+type MachineState {
+  students: List<Student> = [],
+  calls: List<Call> = [],
+  busy: Int = 0,
+  most_busy: Int = 0,
+  is_reserved: Bool = false,
+}
+
+shared port Machine = MachineState { set_up, enter, leave, note, seen, peak }
+
+fn MachineState.set_up(edit self, students: [Student]) { self = MachineState { students } }
+fn MachineState.seen(self) -> List<Call> { @calls }
+fn MachineState.peak(self) -> Int { @most_busy }
+fn MachineState.leave(edit self) { (@busy, @is_reserved) = (@busy - 1, false) }
+
+fn MachineState.enter(edit self, student: Size, is_alone: Bool) -> Student {
+  expect not @is_reserved and (@busy == 0 or not is_alone)
+  @is_reserved = is_alone
+  @busy += 1
+  @most_busy = max(@most_busy, @busy)
+  @students[student]
+}
+
+// Returns how many times this pair has now been sent.
+fn MachineState.note(edit self, call: Call) -> Int {
+  @calls.push(call)
+  @calls.count(each => each.student == call.student and each.test == call.test)
+}
+
+data FakeRunner {}
+
+fn number_of(submission: Submission) -> Size {
+  Size(submission.student.to_int() else panic("students are numbered"))
+}
+
+fn work_on(submission: Submission, is_alone: Bool) -> Student {
+  student = Machine.enter(number_of(submission), is_alone)
+  _ = tasks.sleep(100ms * (number_of(submission) + 1))
+  Machine.leave()
+  student
+}
+
+FakeRunner is Runner {
+  fn build(self, _rules: Rules, submission: Submission, is_alone: Bool) -> Runner.build {
+    match work_on(submission, is_alone).build {
+      :works => :built
+      :is_rejected => :rejected
+      :is_rejected_when_busy => if is_alone { :built } else { :rejected }
+      :breaks => :failed("no compiler")
+    }
+  }
+
+  fn run(self, _rules: Rules, submission: Submission, test: Size, is_alone: Bool) -> Runner.run {
+    tries = Machine.note(Call { student: number_of(submission), test, is_alone })
+    passed = Verdict.answered(10_000)
+    match work_on(submission, is_alone).on_test[test] {
+      :passes => :ran(passed, 10)
+      :earns_half => :ran(:answered(5000), 10)
+      :fails_it => :ran(:answered(0), 10)
+      :loops => :ran(:too_slow, 2000)
+      :crashes => :ran(:crashed, 10)
+      :passes_only_alone => if is_alone { :ran(passed, 950) } else { :ran(:too_slow, 1200) }
+      :slow_even_alone => if is_alone { :ran(:too_slow, 1010) } else { :ran(passed, 990) }
+      :crashes_when_busy => :ran(if is_alone { passed } else { :crashed }, 10)
+      :breaks_runner_once => if tries == 1 { :failed("no processes") } else { :ran(passed, 10) }
+      :breaks_runner => :failed("the checker crashed")
+    }
+  }
+}
+
+with Machine = MachineState {}
+with Runner = FakeRunner {}
+with Fs, Disk, FileInfo, FileControl = FakeDisk.new()
+
+const overlapping: List<Group> = [
+  Group { name: "small", points: 30, tests: [0, 1] },
+  Group { name: "all", points: 70, tests: [0, 1, 2, 3] },
+]
+
+fn contest_of(
+  groups: [Group],
+  students: [Student],
+  digests: [Text] = ["a", "b", "c", "d"],
+) -> Contest {
+  Machine.set_up(students)
+  rules = Rules {
+    name: "sum",
+    limits: Limits { time_ms: 1000, memory_mb: 64, output_mb: 1 },
+    checker: none,
+    tests: List.filled_by(4, at => Test { name: "{at}", digest: digests[at] }),
+    groups,
+  }
+
+  submissions = List.filled_by(students.size, at => Submission {
+    student: "{at}",
+    file: "1.py",
+    language: "py",
+    digest: "source {at}",
+  })
+
+  Contest { margin: 30, languages: Map(), problems: [Problem { rules, submissions }] }
+}
+
+fn scores(contest: Contest, runners: Int = 2) -> List<Int> {
+  judge(contest, Journal.open("results"), runners)
+    .map(job => scoring.score(job.sheet.rules.groups, sheet.marks_of(job.sheet.results)) / 10_000)
+}
+
+fn tests_sent() -> List<Size> { Machine.seen().map(call => call.test) }
+
+// Runs every test on an empty machine, and gives the benefit of the doubt where a runner can't.
+fn model_score(groups: [Group], student: Student) -> Int {
+  halves = student.on_test.map(behavior => match (student.build, behavior) {
+    (:is_rejected, _) => 0
+    (:breaks, _) => 2
+    (_, :fails_it | :loops | :crashes | :slow_even_alone) => 0
+    (_, :earns_half) => 1
+    else => 2
+  })
+
+  groups.sum(group => Int(group.points) * (group.tests.map(test => halves[test]).min() else 2) / 2)
+}
+
+data SmallGroup { tens: u8, has_test: [Bool; 4] }
+type SmallGroups = List<SmallGroup> where it.size <= 4
+type Students = List<Student> where it.size <= 5
+
+test "scores match running everything alone" (small: SmallGroups, students: Students) {
+  groups = small.map(group => Group {
+    name: "",
+    points: u32(group.tens) * 10,
+    tests: List.filled_by(4, at => Size(at)).filter(at => group.has_test[at]),
+  })
+
+  expected = students.map(student => model_score(groups, student))
+  expect scores(contest_of(groups, students)) == expected
+  expect Machine.peak() <= 2
+
+  // A second rejudge only has to try what the runners failed on.
+  expect scores(contest_of(groups, students)) == expected
+  expect Machine.seen().all(call => students[call.student].on_test[call.test] is :breaks_runner)
+}
+
+test "a failed test ends the groups that it's in" {
+  student = Student { on_test: [:passes, :passes, :fails_it, :passes] }
+  expect scores(contest_of(overlapping, [student])) == [30]
+  expect tests_sent() == [0, 1, 2]
+}
+
+test "fixing a test runs it and the tests that it had made unnecessary, and no others" {
+  _ = scores(contest_of(overlapping, [Student { on_test: [:passes, :fails_it, :passes, :passes] }]))
+  fixed =
+    contest_of(overlapping, [Student { on_test: [Behavior.passes; 4] }], ["a", "b2", "c", "d"])
+  expect scores(fixed) == [100]
+  expect tests_sent() == [1, 2, 3]
+}
+
+test "identical tests and identical submissions are run once" {
+  var contest =
+    contest_of(overlapping, [Student { on_test: [Behavior.passes; 4] }], ["a", "b", "a", "b"])
+  twin = Submission { ..contest.problems[0].submissions[0], file: "2.py" }
+  contest.problems[0].submissions.push(twin)
+  expect scores(contest) == [100]
+  expect tests_sent() == [0, 1]
+}
+
+test "a run that's close to the limit is repeated alone, and a plainly slow one isn't" {
+  student = Student { on_test: [:passes_only_alone, :passes, :loops, :passes] }
+  expect scores(contest_of(overlapping, [student])) == [30]
+  expect Machine.seen().map(call => (call.test, call.is_alone))
+    == [(0, false), (0, true), (1, false), (2, false)]
+}
+
+const mixed_class: List<Student> = [
+  Student { on_test: [:passes_only_alone, :passes, :slow_even_alone, :passes] },
+  Student { on_test: [:passes, :earns_half, :crashes_when_busy, :passes] },
+  Student { on_test: [:breaks_runner_once, :passes, :passes, :passes_only_alone] },
+  Student { on_test: [:passes, :crashes, :passes, :passes] },
+]
+
+test "in any order of tasks, the runners are all used, and a repeat has the machine to itself" {
+  contest = contest_of(overlapping, mixed_class)
+  expect simulate(only: [], () => scores(contest, runners: 3)) == [30, 50, 100, 0]
+  expect Machine.peak() == 3
+}
+
+test "whatever fails, nobody loses points, and the next rejudge gets the exact scores" {
+  exact: List<Int> = [30, 50, 100, 0]
+  contest = contest_of(overlapping, mixed_class)
+  simulate(() => sim.with_crashes(() => {
+    Machine.set_up(mixed_class)
+    found = scores(contest) catch io.Error(_) { return }
+    expect every at in 0..4 { found[at] >= exact[at] }
+  }))
+
+  expect scores(contest_of(overlapping, mixed_class)) == exact
+}

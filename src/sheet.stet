@@ -1,0 +1,74 @@
+// One submission's results, as the judging fills them in.
+import json { Json }
+import ./contest { Rules, Submission }
+import ./journal { Journal }
+import ./outcomes { Margin, Outcome }
+import ./scoring { Mark }
+
+pub type TestResult =
+  | not_run
+  | judged(Outcome)
+  | excused(reason: Text)  // The runners kept failing.
+
+pub TestResult is Json
+
+pub fn TestResult.mark(self) -> Mark {
+  match self {
+    :not_run => :open
+    :judged(outcome) => :earned(outcome.verdict.credit())
+    :excused(_) => :excused
+  }
+}
+
+pub fn marks_of(results: [TestResult]) -> List<Mark> { results.map(each => each.mark()) }
+
+pub type Sheet {
+  pub readonly rules: Frozen<Rules>,
+  pub readonly margin: Margin,
+  pub readonly submission: Submission,
+  pub readonly results: List<TestResult>,
+}
+  claim @results.size == @rules.tests.size
+  // No doubtful run ever counts, unless it had the machine to itself.
+  claim every each in @results {
+    if each is :judged(outcome) {
+      outcome.was_alone or not outcomes.is_doubtful(outcome, @rules.limits, @margin)
+    }
+  }
+
+// Starts with every earlier outcome that's still valid.
+pub fn Sheet.new(
+  rules: Frozen<Rules>,
+  margin: Margin,
+  submission: Submission,
+  history: Journal,
+) -> Sheet {
+  claim every test, each in result.results {
+    each is :not_run
+      or each is :judged(outcome) and history.earlier.get(rules.key(submission, test)) == outcome
+  }
+
+  var results = List<TestResult>()
+  for test in 0..rules.tests.size {
+    earlier = history.reusable(rules.key(submission, test), margin)
+    results.push(if earlier is some(outcome) { :judged(outcome) } else { :not_run })
+  }
+
+  Sheet { rules, margin, submission, results }
+}
+
+pub fn Sheet.next_test(self) -> Size? { scoring.next_test(@rules.groups, marks_of(@results)) }
+
+// Whether this result may go on the sheet.
+pub fn Sheet.accepts(self, offered: TestResult) -> Bool {
+  if offered is :judged(outcome) { outcome.is_final(@rules.limits, @margin) } else { true }
+}
+
+// Also fills in any other test with the same contents, which then needn't be run.
+pub fn Sheet.fill_in(edit self, test: Size, offered: TestResult) {
+  proved require @accepts(offered)
+
+  for other in 0..@results.size {
+    if @rules.tests[other].digest == @rules.tests[test].digest { @results[other] = offered }
+  }
+}
