@@ -1,0 +1,53 @@
+import exec { FakeExec, FakeStreams, Script, Scripts }
+import system { FakeDisk }
+
+with Exec, Scripts = FakeExec.new(), Net = FakeStreams.new()
+with Fs, Disk, FileInfo, FileControl = FakeDisk.new()
+
+fn run_script(script: Script) -> Finished {
+  Exec.register("solve", script)
+  run(["solve"], Setup { folder: ".", cpu_ms: 1300, max_output_bytes: 5, resources: [] })
+}
+
+// The first child will seem to have run and queued for this long.
+fn set_usage(running_ms: Int, queued_ms: Int) {
+  Exec.pid.answer_next(70)
+  Fs.files["/proc/70/schedstat"] = copy "0 0 1\n".bytes
+  Fs.files["/proc/70/task/70/children"] = copy "71 72 ".bytes
+  Fs.files["/proc/71/schedstat"] = copy "{running_ms * 1_000_000} {queued_ms * 1_000_000} 9\n".bytes
+}
+
+test "a run has its output, exit code and processor time" {
+  script = Script { steps: [:stdout("12345")], code: 3, resource_usage: (200_000, 50_001, none) }
+  expect run_script(script) == Finished { ending: :exited(3), cpu_ms: 251, output: "12345".bytes }
+}
+
+test "a program that writes too much is stopped" {
+  expect run_script(Script { steps: [:stdout("123456"), :sleep(1h)] }).ending == :too_much_output
+}
+
+test "a program that sleeps is overdue" {
+  set_usage(running_ms: 20, queued_ms: 5)
+  expect run_script(Script { steps: [:sleep(1h)] })
+    == Finished { ending: :overdue, cpu_ms: 20, output: [] }
+}
+
+test "a program that can't get a processor isn't to blame" {
+  set_usage(running_ms: 600, queued_ms: 4400)
+  expect run_script(Script { steps: [:sleep(1h)] }) fails Fault {
+    reason: "the machine is overloaded",
+  }
+}
+
+test "a program that has used up its time is to blame, even on an overloaded machine" {
+  set_usage(running_ms: 1400, queued_ms: 3600)
+  expect run_script(Script { steps: [:sleep(1h)] }).cpu_ms == 1400
+}
+
+test "a program that can't start, or is killed from outside, isn't to blame" {
+  expect run_script(each(Script { runnable: false }, Script { code: 137 })) fails Fault { .. }
+}
+
+test "a kill at the hard limit on processor time isn't from outside" {
+  expect run_script(Script { code: 137, resource_usage: (3_000_000, 0, none) }).cpu_ms == 3000
+}
