@@ -10,6 +10,10 @@ import ./contest { CommandLine }
 // Something went wrong that isn't the program's doing.
 pub data Fault { reason: Text }
 
+pub Fault is Shown {
+  fn text(self) -> Text { @reason }
+}
+
 pub data Setup {
   folder: Path,
   input: exec.Stdio = :discard,

@@ -1,0 +1,217 @@
+// The real runner, which builds and runs submissions as child processes.
+import exec
+import io
+import ./contest { Checker, CommandLine, Contest, Language, Rules, Submission }
+import ./folder { ContestFolder }
+import ./judge { Runner }
+import ./outcomes { Limits, Margin, Verdict }
+import ./process { Fault, Finished, Setup }
+import ./scoring { Credit, full_credit }
+
+// `work` is an absolute path, since the programs start in other folders.
+pub data LocalRunner {
+  folder: ContestFolder,
+  work: Path,
+  languages: Map<Text, Language>,
+  margin: Margin,
+}
+
+const megabyte = 1 << 20
+
+// For compilers and checkers, so that one that runs away can't hold up the rejudge.
+const tool_cpu_ms = 60_000
+const tool_memory_bytes = 4096 * megabyte
+const tool_output_bytes = 64 * megabyte
+
+pub LocalRunner is Runner {
+  fn build(self, rules: Rules, submission: Submission, is_alone: Bool) -> Runner.build {
+    is_built = @build_submission(rules, submission, is_alone) catch e { return :failed("{e}") }
+    if is_built { :built } else { :rejected }
+  }
+
+  fn run(self, rules: Rules, submission: Submission, test: Size, is_alone: Bool) -> Runner.run {
+    (verdict, cpu_ms) = @run_test(rules, submission, test, is_alone) catch e {
+      return :failed("{e}")
+    }
+
+    :ran(verdict, cpu_ms)
+  }
+}
+
+// A source file, and whatever is built from it, in a folder of their own.
+data Program { home: Path, extension: Text, language: Language }
+
+fn LocalRunner.program(self, name: Str, extension: Str) -> Program {
+  language = @languages.get(extension) else panic("a submission's language was checked on loading")
+  Program { home: "{@work}/{name}", extension, language }
+}
+
+fn LocalRunner.program_of(self, rules: Rules, submission: Submission) -> Program {
+  @program("{rules.name}-{submission.digest}", submission.language)
+}
+
+fn Program.source(self) -> Path { "{@home}/main.{@extension}" }
+
+fn Program.command(self, template: CommandLine) -> CommandLine {
+  source = exec.path_argument(@source())
+  program = exec.path_argument("{@home}/program")
+  template.map(word => word.replace(`{source}`, source).replace(`{program}`, program))
+}
+
+fn tool_setup(folder: Path) -> Setup {
+  Setup {
+    folder,
+    cpu_ms: tool_cpu_ms,
+    max_output_bytes: tool_output_bytes,
+    resources: [(:heap, tool_memory_bytes)],
+  }
+}
+
+// Returns whether the compiler accepted the source.
+fn Program.build(self, source: [u8]) -> Bool {
+  make_empty_folder(@home)
+  io.save(@source(), source, durable: false)
+  template = @language.build else return true
+  process.run(@command(template), tool_setup(@home)).is_success()
+}
+
+// Each run starts in an empty folder, so that it can't depend on which tests ran before it.
+fn Program.run(self, take input: exec.Stdio, limits: Limits, margin: Margin) -> Finished {
+  scratch: Path = "{@home}/scratch"
+  make_empty_folder(scratch)
+  memory_bytes = Int(limits.memory_mb) * megabyte
+  max_output_bytes = Int(limits.output_mb) * megabyte
+  finished = process.run(@command(@language.run), Setup {
+    folder: scratch,
+    input,
+    cpu_ms: limits.cutoff_ms(margin),
+    max_output_bytes,
+    resources: [(:heap, memory_bytes), (:stack, memory_bytes), (:file_size, max_output_bytes)],
+  })
+
+  io.remove_tree(scratch, durable: false)
+  finished
+}
+
+fn make_empty_folder(path: Path) {
+  io.remove_tree(path, durable: false)
+  io.make_folders(path, durable: false)
+}
+
+fn LocalRunner.build_submission(
+  self,
+  rules: Rules,
+  submission: Submission,
+  is_alone: Bool,
+) -> Bool {
+  // A rejection only counts when it's alone, and then only if the control program works.
+  claim if succeeds and is_alone and not result { LocalRunner.check_control returned _ }
+
+  program = @program_of(rules, submission)
+  source = io.read(@folder.source(rules.name, submission.student, submission.file))
+  if folder.source_digest(source, submission.language, program.language) != submission.digest {
+    fail Fault { reason: "the submission changed during the rejudge" }
+  }
+
+  is_built = program.build(source)
+  if is_alone and not is_built { @check_control(submission.language, rules.limits) }
+  is_built
+}
+
+fn LocalRunner.run_test(
+  self,
+  rules: Rules,
+  submission: Submission,
+  test: Size,
+  is_alone: Bool,
+) -> (Verdict, Size) {
+  claim if succeeds and is_alone and result.0 is :crashed | :stalled {
+    LocalRunner.check_control returned _
+  }
+
+  claim if succeeds { LocalRunner.check_unchanged returned _ }
+
+  program = @program_of(rules, submission)
+  name = rules.tests[test].name
+  finished = program.run(:file(@folder.input(rules.name, name), :read), rules.limits, @margin)
+  verdict = failure_of(finished, rules.limits)
+    else :answered(@credit_for(finished.output, rules, name, program.home))
+  if is_alone and verdict is :crashed | :stalled {
+    @check_control(submission.language, rules.limits)
+  }
+
+  @check_unchanged(rules, test)
+  (verdict, finished.cpu_ms)
+}
+
+// Returns none if the program ended well, and its output has to be checked.
+fn failure_of(finished: Finished, limits: Limits) -> Verdict? {
+  if finished.cpu_ms > limits.time_ms { return :too_slow }
+  match finished.ending {
+    :exited(0) => none
+    :exited(_) | :killed(_) => :crashed
+    :overdue => :stalled
+    :too_much_output => :too_much_output
+  }
+}
+
+fn LocalRunner.credit_for(self, output: [u8], rules: Rules, test: Str, home: Path) -> Credit {
+  answer = @folder.answer(rules.name, test)
+  checker = rules.checker
+    else return if has_same_words(output, io.read(answer)) { full_credit } else { 0 }
+
+  saved: Path = "{home}/output"
+  io.save(saved, output, durable: false)
+  paths: List<Path> = [
+    @folder.checker(rules.name, checker.file),
+    @folder.input(rules.name, test),
+    answer,
+    saved,
+  ]
+  finished = process.run(paths.map(path => io.real_path(path)), tool_setup(home))
+  io.remove(saved, durable: false)
+  if not finished.is_success() {
+    fail Fault { reason: "the checker {finished.ending.describe()}" }
+  }
+
+  parse_credit(finished.output)
+    else fail Fault { reason: "the checker didn't print a number from 0 to 1" }
+}
+
+fn has_same_words(output: [u8], answer: [u8]) -> Bool {
+  var expected = answer.words()
+  output.words().all(word => expected.next() == word) and expected.next() is none
+}
+
+fn parse_credit(printed: [u8]) -> Credit? {
+  share = try (try printed.words().first()).to_float()
+  if not (0.0 <= share <= 1.0) { return none }
+  (share * F64(full_credit)).round().to_int(0, full_credit)
+}
+
+// A broken compiler or interpreter fails just as a bad submission does. So before the student is
+// blamed, a program that's known to be good has to work. This only runs on an empty machine, so
+// one folder is enough.
+fn LocalRunner.check_control(self, extension: Str, limits: Limits) {
+  control = @program("control", extension)
+  if not control.build(control.language.control) {
+    fail Fault { reason: "the control program for {extension} doesn't build" }
+  }
+
+  finished = control.run(:discard, limits, @margin)
+  if not finished.is_success() {
+    fail Fault { reason: "the control program for {extension} {finished.ending.describe()}" }
+  }
+}
+
+// The coach may still be editing, and an outcome mustn't be saved under the old contents' digest.
+fn LocalRunner.check_unchanged(self, rules: Rules, test: Size) {
+  if @folder.test_digest(rules.name, rules.tests[test].name) != rules.tests[test].digest {
+    fail Fault { reason: "the test changed during the rejudge" }
+  }
+
+  if rules.checker is some(checker)
+      and folder.file_digest(@folder.checker(rules.name, checker.file)) != checker.digest {
+    fail Fault { reason: "the checker changed during the rejudge" }
+  }
+}

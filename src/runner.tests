@@ -1,0 +1,118 @@
+import exec { FakeExec, FakeStreams, Script, Scripts }
+import system { Disks, FakeDisk }
+import unix { FakeProcess }
+
+const settings = `
+  {
+    "languages": {
+      "c": {"build": ["cc", "{source}", "-o{program}"], "run": ["box", "{program}"], "control": ""}
+    },
+    "problems": [
+      {"name": "plain", "time_ms": 1000, "groups": [{"name": "", "points": 1, "tests": ["1"]}]},
+      {"name": "checked", "time_ms": 1000, "checker": "check",
+        "groups": [{"name": "", "points": 1, "tests": ["1"]}]}
+    ]
+  }
+  `
+
+fn disk_with_contest() -> FakeDisk {
+  var disk = FakeDisk.new()
+  disk.files["/c/contest.json"] = copy settings.bytes
+  disk.files["/c/checked/check"] = []
+  for problem in ["plain", "checked"] {
+    disk.files["/c/{problem}/tests/1.in"] = copy "1 2\n".bytes
+    disk.files["/c/{problem}/tests/1.ans"] = copy "3 4\n".bytes
+    disk.files["/c/{problem}/submissions/ann/1.c"] = copy "source".bytes
+  }
+
+  disk
+}
+
+with Exec, Scripts = FakeExec.new(), Net = FakeStreams.new()
+with Fs, Disk, Disks, FileInfo, FileControl = disk_with_contest()
+with Process = FakeProcess.new()
+
+const plain = 0
+const checked = 1
+const right_answer = Script { steps: [:stdout("3 4\n")] }
+
+fn do_nothing() {}
+
+// Builds and runs the problem's submission on an empty machine, and says how that went.
+fn try_alone(problem: Size, after_loading: fn() = do_nothing) -> Text {
+  contest_folder = ContestFolder { root: "/c" }
+  Contest { margin, languages, problems } = contest_folder.load()
+  after_loading()
+  (rules, submission) = (problems[problem].rules, problems[problem].submissions[0])
+  runner = LocalRunner { folder: contest_folder, work: "/c/work", languages, margin }
+  {
+    if not runner.build_submission(rules, submission, is_alone: true) { return "failed to build" }
+    runner.run_test(rules, submission, 0, is_alone: true).0.describe()
+  } catch e {
+    "fault: {e}"
+  }
+}
+
+test "a submission's verdict follows from how it ran" {
+  (script, expected) = each(
+    (Script { steps: [:stdout(" 3\r\n4")] }, "accepted"),
+    (Script { ..right_answer, resource_usage: (1_000_000, 0, none) }, "accepted"),
+    (Script { ..right_answer, resource_usage: (1_000_000, 1, none) }, "too slow"),
+    (Script { steps: [:stdout("3")] }, "wrong answer"),
+    (Script { steps: [:stdout("34")] }, "wrong answer"),
+    (Script { steps: [:stdout("3 4 5")] }, "wrong answer"),
+    (Script { ..right_answer, code: 1 }, "crashed"),
+    (Script { steps: [:stdout("3 4"), :sleep(1h)] }, "stalled"),
+  )
+  Exec.register("cc", Script {})
+  Exec.register_once("box", script)
+  Exec.register("box", Script {})
+  expect try_alone(plain) == expected
+}
+
+test "a failed build is the student's only if the control program builds" {
+  Exec.register_once("cc", Script { code: 1 })
+  Exec.register("box", Script {})
+  (code, expected) =
+    each((0, "failed to build"), (1, "fault: the control program for c doesn't build"))
+  Exec.register("cc", Script { code })
+  expect try_alone(plain) == expected
+}
+
+test "a crash isn't the student's if the control program crashes too" {
+  Exec.register("cc", Script {})
+  Exec.register("box", Script { code: 127 })
+  expect try_alone(plain) == "fault: the control program for c exited with 127"
+}
+
+test "a checker gives partial credit, and its failures aren't the student's" {
+  no_number = "fault: the checker didn't print a number from 0 to 1"
+  (printed, code, expected) = each(
+    ("1\n", 0, "accepted"),
+    ("0.333333 too long\n", 0, "33.33% credit"),
+    ("0", 0, "wrong answer"),
+    ("0", 1, "fault: the checker exited with 1"),
+    ("", 0, no_number),
+    ("1.01", 0, no_number),
+    ("-1", 0, no_number),
+    ("nan", 0, no_number),
+  )
+  Exec.register("cc", Script {})
+  Exec.register("box", right_answer)
+  Exec.register("/c/checked/check", Script { steps: [:stdout(printed)], code })
+  expect try_alone(checked) == expected
+}
+
+test "a file that's edited during the rejudge gives no verdict" {
+  (file, what) = each(
+    ("tests/1.in", "test"),
+    ("tests/1.ans", "test"),
+    ("check", "checker"),
+    ("submissions/ann/1.c", "submission"),
+  )
+  Exec.register("cc", Script {})
+  Exec.register("box", right_answer)
+  Exec.register("/c/checked/check", Script { steps: [:stdout("0")] })
+  expect try_alone(checked, () => Fs.files["/c/checked/{file}"] = copy "edited".bytes)
+    == "fault: the {what} changed during the rejudge"
+}
