@@ -31,6 +31,8 @@ pub data Test is Json { name: Text, digest: Digest }
 // `digest` covers the source and its language's commands. `language` is the file's extension.
 pub data Submission is Json { student: Text, file: Text, language: Text, digest: Digest }
 
+pub fn Submission.label(self, problem: Str) -> Text { "{@student}'s {@file} for {problem}" }
+
 // A program and its arguments, in which {source} and {program} stand for paths.
 pub type CommandLine = List<Text> where it.size > 0, "needs a program to run"
 

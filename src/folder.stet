@@ -138,7 +138,9 @@ pub fn ContestFolder.test_digest(self, problem: Str, test: Str) -> Digest {
 
 // The control program is left out, since it has no bearing on what a submission does.
 pub fn source_digest(source: [u8], extension: Str, language: Language) -> Digest {
-  digest_of(json.encode((digest_of(source), copy extension, language.build, language.run)))
+  digest_of(
+    json.encode((digest_of(source), copy extension, copy language.build, copy language.run))
+  )
 }
 
 pub fn file_digest(path: Path) -> Digest {

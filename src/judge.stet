@@ -5,6 +5,7 @@
 // empty, and the doubtful runs are repeated one by one.
 //
 // A submission runs one test at a time, since each result may make the next run unnecessary.
+import system
 import tasks
 import ./contest { Contest, Rules, Submission }
 import ./journal { Journal }
@@ -23,6 +24,7 @@ pub port Runner {
 // `runs` counts submission and test pairs, however many tries each took.
 pub type Job {
   pub readonly sheet: Sheet,
+  pub readonly reused: Int,
   pub readonly runs: Int = 0,
   pub readonly repeats: Int = 0,
   is_built: Bool = false,
@@ -54,7 +56,8 @@ fn plan(contest: Contest, history: Journal) -> List<Job> {
     var seen = Set<Text>()
     for submission in problem.submissions {
       if seen.add(submission.digest) {
-        jobs.push(Job { sheet: Sheet(rules, contest.margin, submission, history) })
+        fresh = Sheet(rules, contest.margin, submission, history)
+        jobs.push(Job { reused: fresh.results.count(each => each is :judged(_)), sheet: fresh })
       }
     }
   }
@@ -69,6 +72,7 @@ fn Job.run_until_in_doubt(edit self, history: Journal) {
     found = @try_test(test, is_alone: false).test_result
     if found is :excused(_) or not @sheet.accepts(found) { return }
     @record(test, found, history)
+    if @sheet.next_test() is none { @log("judged") }
   }
 }
 
@@ -79,6 +83,7 @@ fn Job.repeat_alone(edit self, test: Size, history: Journal) {
     if latest.test_result is :excused(_) { latest = @try_test(test, is_alone: true) }
   }
 
+  @log("{@sheet.rules.tests[test].name}, alone: {latest.test_result.describe()}")
   @record(test, latest.test_result, history)
   if latest.is_from_build {
     while @sheet.next_test() is some(other) { @record(other, latest.test_result, history) }
@@ -122,4 +127,15 @@ fn Job.record(edit self, test: Size, found: TestResult, history: Journal) {
   }
 
   @sheet.fill_in(test, found)
+}
+
+fn Job.log(self, news: Str) {
+  line = "{@sheet.submission.label(@sheet.rules.name)}: {news}"
+  Log.line("rejudge: {system.unquoted_line(line)}")
+}
+
+pub fn summary(jobs: [Job]) -> Text {
+  skipped = jobs.sum(job => job.sheet.results.count(each => each is :not_run))
+  "Runs: {jobs.sum(job => job.runs)} made, {jobs.sum(job => job.repeats)} of them repeated alone, "
+    + "{jobs.sum(job => job.reused)} reused, {skipped} skipped."
 }

@@ -8,7 +8,6 @@ import ./outcomes { Limits, Margin, Verdict }
 import ./process { Fault, Finished, Setup }
 import ./scoring { Credit, full_credit }
 
-// `work` is an absolute path, since the programs start in other folders.
 pub data LocalRunner {
   folder: ContestFolder,
   work: Path,
@@ -50,11 +49,10 @@ fn LocalRunner.program_of(self, rules: Rules, submission: Submission) -> Program
   @program("{rules.name}-{submission.digest}", submission.language)
 }
 
-fn Program.source(self) -> Path { "{@home}/main.{@extension}" }
-
 fn Program.command(self, template: CommandLine) -> CommandLine {
-  source = exec.path_argument(@source())
-  program = exec.path_argument("{@home}/program")
+  // The paths are absolute, since the programs start in other folders.
+  home = io.real_path(@home)
+  (source, program) = ("{home}/main.{@extension}", "{home}/program")
   template.map(word => word.replace(`{source}`, source).replace(`{program}`, program))
 }
 
@@ -70,7 +68,7 @@ fn tool_setup(folder: Path) -> Setup {
 // Returns whether the compiler accepted the source.
 fn Program.build(self, source: [u8]) -> Bool {
   make_empty_folder(@home)
-  io.save(@source(), source, durable: false)
+  io.save("{@home}/main.{@extension}", source, durable: false)
   template = @language.build else return true
   process.run(@command(template), tool_setup(@home)).is_success()
 }

@@ -1,6 +1,5 @@
 import exec { FakeExec, FakeStreams, Script, Scripts }
 import system { Disks, FakeDisk }
-import unix { FakeProcess }
 
 const settings = `
   {
@@ -28,9 +27,8 @@ fn disk_with_contest() -> FakeDisk {
   disk
 }
 
-with Exec, Scripts = FakeExec.new(), Net = FakeStreams.new()
 with Fs, Disk, Disks, FileInfo, FileControl = disk_with_contest()
-with Process = FakeProcess.new()
+with Exec, Scripts = FakeExec.new(), Net = FakeStreams.new()
 
 const plain = 0
 const checked = 1

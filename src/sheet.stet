@@ -20,6 +20,14 @@ pub fn TestResult.mark(self) -> Mark {
   }
 }
 
+pub fn TestResult.describe(self) -> Text {
+  match self {
+    :not_run => "skipped"
+    :judged(outcome) => outcome.verdict.describe()
+    :excused(reason) => "excused, since {reason}"
+  }
+}
+
 pub fn marks_of(results: [TestResult]) -> List<Mark> { results.map(each => each.mark()) }
 
 pub type Sheet {

@@ -104,9 +104,9 @@ pub fn Standings.excuses(self) -> List<Text> {
         }
       }
 
-      Submission { student, file, .. } = entry.submission
+      label = entry.submission.label(problem.rules.name)
       for reason, tests in tests_by_reason {
-        lines.push("{student}, {problem.rules.name}/{file}, on {tests.join(", ")}: {reason}")
+        lines.push("{label}, on {tests.join(", ")}: {reason}")
       }
     }
   }

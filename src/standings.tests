@@ -43,7 +43,8 @@ test "a provisional score is marked, unless a final one equals it" {
         3  cy         30     30
 
     """
-  expect standings.excuses() == ["ann, sum/1.py, on b, c: no disk", "bo, sum/1.py, on c: no disk"]
+  expect standings.excuses()
+    == ["ann's 1.py for sum, on b, c: no disk", "bo's 1.py for sum, on c: no disk"]
 }
 
 expect Standings { problems: [] }.table() == "Place  Student  Total\n"
