@@ -6,7 +6,7 @@ import ./sheet { TestResult }
 import ./standings { Entry, GradedProblem }
 
 pub fn judged(verdict: Verdict) -> TestResult {
-  :judged(Outcome { verdict, cpu_ms: 5, was_alone: true })
+  :judged(Outcome { verdict, cpu_ms: 5, was_alone: false })
 }
 
 pub fn earned(credit: Credit) -> TestResult { judged(:answered(credit)) }

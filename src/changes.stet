@@ -1,0 +1,181 @@
+// Explains every score that differs between two standings.
+//
+// Students, problems, files, groups and tests are all matched by name.
+import ./contest { Rules }
+import ./scoring { Credit, Group, Score, format, full_credit }
+import ./sheet { TestResult, marks_of }
+import ./standings { Entry, GradedProblem, Row, Standings }
+
+// One submission, as it was graded on one occasion.
+data Grading { problem: read GradedProblem, entry: read Entry }
+
+// Returns the report's lines, which are none if no submission's score has changed.
+pub fn explain(before: Standings, after: Standings) -> List<Text> {
+  (old_rows, new_rows) = (before.rows(), after.rows())
+  var lines = List<Text>()
+  for student in either(new_rows.map(row => row.student), old_rows.map(row => row.student)) {
+    details = either(files_of(after, student), files_of(before, student))
+      .flat_map(((problem, file)) => {
+        explain_submission(
+          find(before, student, problem, file),
+          find(after, student, problem, file),
+        )
+      })
+
+    if details.is_empty() { continue }
+    was = old_rows.first_where(row => row.student == student)
+    now = new_rows.first_where(row => row.student == student)
+    lines.push("{student}: {describe_row(was)} -> {describe_row(now)}")
+    lines.append(indented(details))
+  }
+
+  lines
+}
+
+fn describe_row(found: read Row?) -> Text {
+  row = found else return "absent"
+  "{format(row.total)} (place {row.place})"
+}
+
+// The problem and the name of each of a student's files.
+fn files_of(all: Standings, student: Str) -> List<(Text, Text)> {
+  all.problems.flat_map(problem => {
+    problem.entries
+      .filter(entry => entry.submission.student == student)
+      .map(entry => (problem.rules.name, entry.submission.file))
+  })
+}
+
+fn find(all: Standings, student: Str, problem_name: Str, file: Str) -> Grading? {
+  problem = try all.problems.first_where(each => each.rules.name == problem_name)
+  entry = try problem.entries.first_where(each => {
+    each.submission.student == student and each.submission.file == file
+  })
+
+  Grading { problem, entry }
+}
+
+fn explain_submission(before: Grading?, after: Grading?) -> List<Text> {
+  match (before, after) {
+    (none, none) => []
+    (none, some(now)) => ["{now.title()}: new, and scores {format(now.score())}{now.aside()}"]
+    (some(was), none) => ["{was.title()}: removed, and had scored {format(was.score())}"]
+    (some(was), some(now)) => {
+      if was.score() == now.score() { return [] }
+      groups = either(now.group_names(), was.group_names())
+      ["{now.title()}: {format(was.score())} -> {format(now.score())}{now.aside()}"]
+        + indented(groups.flat_map(name => explain_group(name, was, now)))
+    }
+  }
+}
+
+fn explain_group(name: Str, was: Grading, now: Grading) -> List<Text> {
+  (old_score, new_score) = (was.group_score(name), now.group_score(name))
+  if old_score == new_score { return [] }
+  reasons: List<Text> = match (was.group(name), now.group(name)) {
+    (_, none) => ["the group was removed"]
+    (none, some(group)) => ["the group is new"] + now.shortfall(group)
+    (some(old_group), some(new_group)) => reasons_within(was, old_group, now, new_group)
+  }
+
+  ["group {name}: {format(old_score)} -> {format(new_score)}"] + indented(reasons)
+}
+
+fn reasons_within(was: Grading, old_group: Group, now: Grading, new_group: Group) -> List<Text> {
+  var reasons = List<Text>()
+  if old_group.points != new_group.points {
+    reasons.push("it's now worth {new_group.points} points, not {old_group.points}")
+
+    // The tests of a group that's worth nothing aren't run, so there's nothing to compare.
+    if old_group.points == 0 or new_group.points == 0 { return reasons + now.shortfall(new_group) }
+  }
+
+  // The tests that account for a change are those, on the worse side, that are below the better
+  // side's weakest. The better side earned something, so none of its tests was skipped.
+  (old_credit, new_credit) = (was.credit(old_group), now.credit(new_group))
+  for test in now.tests_below(new_group, old_credit) {
+    reasons.push(
+      if was.member(old_group, now.test_name(test)) is some(old_test) {
+        describe_change(was, old_test, now, test)
+      } else {
+        "test {now.test_name(test)} joined the group: {now.entry.results[test].describe()}"
+      }
+    )
+  }
+
+  for test in was.tests_below(old_group, new_credit) {
+    reasons.push(
+      if now.member(new_group, was.test_name(test)) is some(new_test) {
+        describe_change(was, test, now, new_test)
+      } else {
+        "test {was.test_name(test)} left the group, and had been: {was.entry.results[test].describe()}"
+      }
+    )
+  }
+
+  if new_credit >= old_credit { reasons.append(now.shortfall(new_group)) }
+  reasons
+}
+
+fn describe_change(was: Grading, old_test: Size, now: Grading, new_test: Size) -> Text {
+  (old_result, new_result) = (was.entry.results[old_test], now.entry.results[new_test])
+  old_key = was.problem.rules.key(was.entry.submission, old_test)
+  new_key = now.problem.rules.key(now.entry.submission, new_test)
+  var causes = List<Text>()
+  if old_key.test != new_key.test { causes.push("the test changed") }
+  if old_key.checker != new_key.checker { causes.push("the checker changed") }
+  if old_key.limits != new_key.limits { causes.push("the limits changed") }
+  if old_key.submission != new_key.submission { causes.push("the source or its language changed") }
+  if causes.is_empty() { causes.push("it was run again") }
+  if new_result is :judged(outcome)
+      and outcome.was_alone
+      and outcome.verdict is :too_slow | :answered(_) {
+    causes.push("took {outcome.cpu_ms} of {new_key.limits.time_ms} ms on an empty machine")
+  }
+
+  "test {now.test_name(new_test)}: {old_result.describe()} -> {new_result.describe()} ({causes.join("; ")})"
+}
+
+fn Grading.title(self) -> Text { "{@problem.rules.name}, {@entry.submission.file}" }
+
+fn Grading.score(self) -> Score { @problem.score_of(@entry) }
+
+fn Grading.aside(self) -> Str {
+  is_beaten = @problem.best_of(@entry.submission.student) is some(best) and best.score > @score()
+  if is_beaten { " (a better submission counts)" } else { "" }
+}
+
+fn Grading.group_names(self) -> List<Text> { @problem.rules.groups.map(group => group.name) }
+
+fn Grading.group(self, name: Str) -> read Group? {
+  @problem.rules.groups.first_where(group => group.name == name)
+}
+
+fn Grading.group_score(self, name: Str) -> Score {
+  @group(name)?.score(marks_of(@entry.results)) else 0
+}
+
+fn Grading.credit(self, group: Group) -> Credit { group.weakest_credit(marks_of(@entry.results)) }
+
+fn Grading.test_name(self, test: Size) -> Str { @problem.rules.tests[test].name }
+
+fn Grading.member(self, group: Group, name: Str) -> Size? {
+  group.tests.first_where(test => @test_name(test) == name)
+}
+
+fn Grading.tests_below(self, group: Group, credit: Credit) -> List<Size> {
+  group.tests.filter(test => @entry.results[test].mark().credit() < credit)
+}
+
+// Says what keeps a group from its full points, if anything does.
+fn Grading.shortfall(self, group: Group) -> List<Text> {
+  if group.points == 0 { return [] }
+  weakest = @tests_below(group, full_credit).min_by(test => @entry.results[test].mark().credit())
+    else return []
+  ["its weakest test is {@test_name(weakest)}: {@entry.results[weakest].describe()}"]
+}
+
+// The items of both lists, once each.
+fn either<T: Key + Copy>(first: [T], second: [T]) -> List<T> { Set.of(first + second).keys() }
+
+fn indented(lines: [Text]) -> List<Text> { lines.map(line => "  {line}") }
