@@ -2,6 +2,7 @@
 //
 // Students, problems, files, groups and tests are all matched by name.
 import ./contest { Rules }
+import ./outcomes { Outcome }
 import ./scoring { Credit, Group, Score, format, full_credit }
 import ./sheet { TestResult, marks_of }
 import ./standings { Entry, GradedProblem, Row, Standings }
@@ -127,9 +128,9 @@ fn describe_change(was: Grading, old_test: Size, now: Grading, new_test: Size) -
   if old_key.limits != new_key.limits { causes.push("the limits changed") }
   if old_key.submission != new_key.submission { causes.push("the source or its language changed") }
   if causes.is_empty() { causes.push("it was run again") }
-  if new_result is :judged(outcome)
-      and outcome.was_alone
-      and outcome.verdict is :too_slow | :answered(_) {
+  is_about_time =
+    [old_result, new_result].any(each => each is :judged(Outcome { verdict: :too_slow, .. }))
+  if is_about_time and new_result is :judged(outcome) and outcome.was_alone {
     causes.push("took {outcome.cpu_ms} of {new_key.limits.time_ms} ms on an empty machine")
   }
 

@@ -1,5 +1,4 @@
 import ./contest { Checker }
-import ./outcomes { Outcome }
 import ./samples { earned, entry, judged, pass, problem, wrong }
 
 fn only(graded: GradedProblem) -> Standings { Standings { problems: [graded] } }
@@ -48,11 +47,10 @@ test "every cause is named, and so is the time of a retimed run" {
   ]
 }
 
-test "a provisional score that's settled is explained" {
-  expect reasons(
-    ann_with([pass, :excused("the disk is full"), pass]),
-    ann_with([pass, wrong, pass]),
-  ) == ["test b: excused, since the disk is full -> wrong answer (it was run again)"]
+test "a score that relies on the benefit of the doubt says so" {
+  excused = ann_with([pass, :excused("the disk is full"), pass])
+  expect reasons(ann_with([pass, wrong, pass]), excused)
+    == ["test b: wrong answer -> excused, since the disk is full (it was run again)"]
 }
 
 test "tests that join or leave a group are explained" {

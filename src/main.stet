@@ -1,8 +1,10 @@
 import cli
 import io
+import json
 import printf
 import system
 import unix
+import ./changes
 import ./contest { Contest }
 import ./folder { ContestFolder, Mistake }
 import ./journal { Journal }
@@ -11,10 +13,11 @@ import ./outcomes { Positive }
 import ./runner { LocalRunner }
 import ./standings { Standings }
 
-// Regrades a contest, and prints its standings.
+// Regrades a contest, prints its standings, and explains the changes since they were published.
 data Options {
   contest: cli.File,   // the folder that has contest.json
-  runners: Positive?,  // run at most N programs at once, and by default one for each processor
+  runners: Positive?,  // use N runners, and not one for each processor
+  publish: Bool,       // compare later rejudges with these standings
 }
 
 Options is cli.Cli { contest as "CONTEST", runners as "-j --runners N" }
@@ -32,10 +35,34 @@ fn rejudge(options: Options) -> u8 {
     return report_error("another rejudge of this contest is running")
   }
 
+  published_file: Path = "{state}/published.json"
+  published = read_published(published_file)
   jobs = run_jobs(contest_folder, loaded, state, options.runners else Process.cpus().size)
   now = Standings.of(loaded, jobs)
-  io.write_stdout(report(now, jobs))
-  if now.is_provisional() { exit_provisional } else { 0 }
+
+  // The report comes first, since publishing gives up the standings that it compares with.
+  io.write_stdout(report(published, now, jobs))
+  if now.is_provisional() {
+    if options.publish {
+      Log.line("rejudge: not published, since some scores are provisional")
+    }
+
+    return exit_provisional
+  }
+
+  if options.publish or published is none {
+    io.save(published_file, json.encode(now))
+    Log.line("rejudge: published, so later rejudges will compare with these standings")
+  }
+
+  0
+}
+
+fn read_published(file: Path) -> Standings? {
+  contents = io.read(file) catch io.Error { reason: :missing, .. } { return none }
+  json.decode_saved<Standings>(contents) catch e {
+    fail Mistake { message: ".rejudge/published.json is damaged, so restore or remove it: {e}" }
+  }
 }
 
 fn run_jobs(
@@ -59,8 +86,15 @@ fn run_jobs(
   jobs
 }
 
-fn report(now: Standings, jobs: [Job]) -> Text {
+fn report(published: Standings?, now: Standings, jobs: [Job]) -> Text {
   var lines = List<Text>()
+  if published is some(before) {
+    explanation = changes.explain(before, now)
+    heading = if explanation.is_empty() { "No score has changed." } else { "Changed scores:" }
+    lines.extend(["", heading])
+    lines.append(explanation.map(line => "  {line}"))
+  }
+
   if now.is_provisional() {
     lines.extend([
       "",

@@ -1,6 +1,8 @@
 // These tests run the real main on a simulated machine.
 import exec { Script }
-import server/scenarios { CommandResult, remove_file, run_command, start_command, wait, write_file }
+import server/scenarios {
+  CommandResult, read_file, remove_file, run_command, start_command, wait, write_file,
+}
 
 // Each student has a language of their own, so that the fake programs can tell them apart.
 const settings = `
@@ -61,13 +63,14 @@ test "a second rejudge runs nothing" {
 test "a missing interpreter makes a score provisional, until it's back" {
   with_contest(() => {
     for _ in 0..9 { Exec.register_once("run-bo", Script { runnable: false }) }
-    broken = run_command("c")
+    broken = run_command(each("c", "c --publish"))
     expect broken.exit_code == 1
     expect broken.stdout.contains("1  bo       100?   100?")
     expect broken.stdout.contains("bo's 1.b for sum, on 1, 2, 3: run-bo isn't a program")
 
     mended = run_command("c")
     expect mended.exit_code == 0 and mended.stdout.starts_with(first_table)
+    expect not mended.stdout.contains("Changed")  // The provisional standings weren't published.
   })
 }
 
@@ -106,5 +109,64 @@ test "a contest with a mistake in it isn't judged" {
     write_file("c/contest.json", "[]")
     expect run_command("c").stderr.starts_with("rejudge: contest.json: ")
     expect Exec.calls.is_empty()
+  })
+}
+
+const report_after_fix = """
+  Place  Student  sum  Total
+      1  ann      100    100
+      2  bo         0      0
+
+  Changed scores:
+    ann: 30 (place 1) -> 100 (place 1)
+      sum, 1.a: 30 -> 100
+        group all: 0 -> 70
+          test 2: wrong answer -> accepted (the test changed)
+
+  """
+
+fn judge_then_fix_a_test() {
+  expect run_command("c").exit_code == 0
+  write_file("c/sum/tests/2.ans", "yes")
+}
+
+test "changes are explained until they're published" {
+  with_contest(() => {
+    judge_then_fix_a_test()
+    expect run_command("c").stdout
+      == report_after_fix + "\nRuns: 2 made, 0 of them repeated alone, 2 reused, 2 skipped.\n"
+    expect run_command("c --publish").stdout.starts_with(report_after_fix)
+    expect run_command("c").stdout.contains("No score has changed.")
+  })
+}
+
+test "whatever fails while publishing, the explanation isn't lost" {
+  with_contest(() => {
+    judge_then_fix_a_test()
+    first = simulate(() => run_command("c --publish"))
+    second = run_command("c")
+    expect second.exit_code == 0
+    expect second.stdout.starts_with(report_after_fix)
+      or first.stdout.starts_with(report_after_fix)
+        and second.stdout.contains("No score has changed.")
+  })
+}
+
+test "damaged standings are reported, and not replaced" {
+  with_contest(() => {
+    write_file("c/.rejudge/published.json", "\{")
+    refused = run_command("c --publish")
+    expect refused.exit_code == 2 and refused.stderr.contains("published.json is damaged")
+    expect read_file("c/.rejudge/published.json") == "\{"
+  })
+}
+
+test "a build that fails both times earns nothing, and isn't tried for each test" {
+  with_contest(() => {
+    write_file("c/contest.json", settings.replace(`"b": {`, `"b": {"build": ["cc"], `))
+    for _ in 0..2 { Exec.register_once("cc", Script { code: 1 }) }
+    Exec.register("cc", Script {})
+    expect run_command("c").stdout.starts_with(first_table)
+    expect Exec.calls.count(call => call[0] == "cc") == 3  // The third is the control program.
   })
 }

@@ -140,7 +140,7 @@ data Usage { running_ms: Size = 0, queued_ms: Size = 0 }
 // Adds up Linux's figures for a live process and its descendants.
 fn usage_so_far(pid: Str) -> Usage {
   var usage = Usage {}
-  nanoseconds = read_proc("/proc/{pid}/schedstat").words().filter_map(word => word.to_int())
+  nanoseconds = read_proc("/proc/{pid}/schedstat").words().filter_map(word => word.to_u64())
   if nanoseconds is [running, queued, ..] {
     usage = Usage { running_ms: Size(running / 1_000_000), queued_ms: Size(queued / 1_000_000) }
   }
