@@ -38,6 +38,10 @@ const tries_alone = 2
 // Settles every score. There's one job for each problem and distinct source, so that identical
 // submissions can't end up with different scores.
 pub fn judge(contest: Contest, history: Journal, runners: Int) -> List<Job> {
+  claim if succeeds {
+    every job in result { job.sheet.is_settled() }
+  }
+
   var jobs = plan(contest, history)
   while jobs.any(job => job.sheet.next_test() is not none) {
     tasks.each(edit jobs, max_tasks: runners, (_, job) => job.run_until_in_doubt(history))
@@ -77,6 +81,8 @@ fn Job.run_until_in_doubt(edit self, history: Journal) {
 }
 
 fn Job.repeat_alone(edit self, test: Size, history: Journal) {
+  proved require @sheet.needs(test)
+
   @repeats += 1
   var latest = @try_test(test, is_alone: true)
   for _ in 1..tries_alone {
@@ -91,8 +97,16 @@ fn Job.repeat_alone(edit self, test: Size, history: Journal) {
 }
 
 fn Job.try_test(edit self, test: Size, is_alone: Bool) -> Try {
+  proved require @sheet.needs(test)
   claim result.test_result is :excused(_)
     or result.test_result is :judged(outcome) and outcome.was_alone == is_alone
+
+  // A verdict only ever comes from a runner that did its job.
+  claim if result.test_result is :judged(outcome) {
+    (any Runner.run(_, _, sent, alone) returned answer {
+      sent == test and alone == is_alone and answer == :ran(outcome.verdict, outcome.cpu_ms)
+    }) or (outcome.verdict is :not_built and Runner.build returned :rejected)
+  }
 
   if not @is_built {
     if @build(is_alone) is some(test_result) { return Try { test_result, is_from_build: true } }

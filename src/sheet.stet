@@ -13,6 +13,9 @@ pub type TestResult =
 pub TestResult is Json
 
 pub fn TestResult.mark(self) -> Mark {
+  claim (result is :excused) == (self is :excused(_))
+  claim (result is :open) == (self is :not_run)
+
   match self {
     :not_run => :open
     :judged(outcome) => :earned(outcome.verdict.credit())
@@ -65,7 +68,19 @@ pub fn Sheet.new(
   Sheet { rules, margin, submission, results }
 }
 
-pub fn Sheet.next_test(self) -> Size? { scoring.next_test(@rules.groups, marks_of(@results)) }
+pub fn Sheet.next_test(self) -> Size? {
+  claim if result is some(test) { @needs(test) } else { @is_settled() }
+
+  scoring.next_test(@rules.groups, marks_of(@results))
+}
+
+pub spec fn Sheet.needs(self, test: Size) -> Bool {
+  scoring.is_needed(@rules.groups, @results.map(each => each.mark()), test)
+}
+
+pub spec fn Sheet.is_settled(self) -> Bool {
+  scoring.is_settled(@rules.groups, @results.map(each => each.mark()))
+}
 
 // Whether this result may go on the sheet.
 pub fn Sheet.accepts(self, offered: TestResult) -> Bool {
@@ -75,6 +90,10 @@ pub fn Sheet.accepts(self, offered: TestResult) -> Bool {
 // Also fills in any other test with the same contents, which then needn't be run.
 pub fn Sheet.fill_in(edit self, test: Size, offered: TestResult) {
   proved require @accepts(offered)
+  claim every other, each in @results {
+    is_same = @rules.tests[other].digest == @rules.tests[test].digest
+    each == if is_same { offered } else { (old @results)[other] }
+  }
 
   for other in 0..@results.size {
     if @rules.tests[other].digest == @rules.tests[test].digest { @results[other] = offered }
