@@ -16,7 +16,7 @@ import ./standings { Standings }
 // Regrades a contest, prints its standings, and explains the changes since they were published.
 data Options {
   contest: cli.File,   // the folder that has contest.json
-  runners: Positive?,  // use N runners, and not one for each processor
+  runners: Positive?,  // use N runners, and not one for every two processors
   publish: Bool,       // compare later rejudges with these standings
 }
 
@@ -24,6 +24,10 @@ Options is cli.Cli { contest as "CONTEST", runners as "-j --runners N" }
 
 const exit_provisional = 1
 const exit_failed = 2
+
+// Two processors are often threads of one core, and sharing it can slow a run by more than the
+// margin.
+fn default_runners() -> Int { Process.cpus().size.ceil_div(2) }
 
 fn rejudge(options: Options) -> u8 {
   contest_folder = ContestFolder { root: options.contest.path() }
@@ -37,7 +41,7 @@ fn rejudge(options: Options) -> u8 {
 
   published_file: Path = "{state}/published.json"
   published = read_published(published_file)
-  jobs = run_jobs(contest_folder, loaded, state, options.runners else Process.cpus().size)
+  jobs = run_jobs(contest_folder, loaded, state, options.runners else default_runners())
   now = Standings.of(loaded, jobs)
 
   // The report comes first, since publishing gives up the standings that it compares with.
