@@ -25,7 +25,7 @@ for problem in a b c; do
   done
 done
 
-"$PROGRAM" c > out 2> err
+"$PROGRAM" c -j 4 > out 2> err
 [ "$(grep -c ' 300$' out)" = 60 ]
 [ "$(grep -c ' 90$' out)" = 30 ]
 grep -q 'Runs: 9660 made, 0 of them repeated alone, 0 reused, 2340 skipped' out
@@ -33,6 +33,6 @@ grep -q 'Runs: 9660 made, 0 of them repeated alone, 0 reused, 2340 skipped' out
 # 91 students run the new test, as 9 still fail another in its group. Student 15 then runs 34 more.
 yes 'a long line of a large test, which has some words in it' | head -c 20000000 > c/a/tests/15.in
 cp c/a/tests/15.in c/a/tests/15.ans
-"$PROGRAM" c > out 2> err
+"$PROGRAM" c -j 4 > out 2> err
 grep -q 's15: 0 (place 91) -> 100 (place 61)' out
 grep -q 'Runs: 125 made' out

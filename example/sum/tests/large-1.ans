@@ -1,0 +1,1 @@
+-294967296

@@ -1,0 +1,1 @@
+2000000000 2000000000
