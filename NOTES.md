@@ -19,3 +19,29 @@
 4. If my run was close to the time limit, the one that counts had the machine to itself.
 5. No test is run unless its result could still change a score.
 6. If my score changed, the report says why.
+
+## Other rules
+- Students with equal totals share a place. A student who submitted nothing isn't listed.
+- Provisional standings are never published, even with `--publish`.
+- Students, problems, files, groups and tests are compared with the published ones by name. Results
+  are reused by contents, so renaming a file runs nothing.
+- Identical submissions to a problem share their results, and so do its identical tests.
+- Upgrading a compiler, or editing a file that the checker loads, isn't noticed. Remove
+  .rejudge/results to run everything again.
+- A submission runs one test at a time, each in an empty folder.
+- A checker's credit is rounded to four decimal places. Nothing else is rounded.
+- A run that takes exactly the time limit passes. Running out of memory shows as a crash, and so
+  does writing a file that's larger than the output limit.
+- A run is stopped at the first whole second of processor time past the limit plus its margin. One
+  that's still there after twice that long, plus a second, has stalled.
+- A compiler or a checker gets about a minute of processor time, 4 GB of heap and 64 MB of output.
+- A program that ends by SIGHUP, SIGINT, SIGKILL or SIGTERM, or exits with 128 plus one of those,
+  counts as killed from outside.
+- Nothing is judged if a test lacks one of its two files, a pattern matches no test, a submission
+  has no language, or published.json is damaged. A test that's in no group only gets a warning.
+- Files and folders whose names begin with a dot are ignored, and links can't lead out of the folder
+  that they're in.
+- A damaged line in .rejudge/results is dropped with a warning, and its run is repeated. If a result
+  can't be saved, the rejudge stops.
+- A second rejudge of the same contest is refused while one is running. Rejudges of different
+  contests don't know about each other.
