@@ -1,16 +1,7 @@
 # Notes
 
 ## Open questions
-- **What does a student get for a test that no runner can judge?** The spec only says that it mustn't
-  cost points. It counts as passed, and the score is marked provisional until a later rejudge
-  settles it. So a program that sends itself SIGKILL, which looks just like the system killing it,
-  has provisional full marks until the coach deals with it.
-- **How close is "close to the time limit"?** Within 30% on either side, unless the contest says
-  otherwise.
-- **Changed since when?** Since the standings were last published, and not since the last rejudge,
-  so that a coach can fix tests in several goes and still see every change.
-- **Which of a student's submissions counts?** The best one for each problem. Groups aren't combined
-  across submissions.
+None.
 
 ## Rules that must always hold
 1. Skipping a test never changes my score: I get what running every test would have given me.
@@ -21,6 +12,13 @@
 6. If my score changed, the report says why.
 
 ## Other rules
+- A test that no runner can judge counts as passed, and the score is provisional until a later
+  rejudge settles it. So a program that sends itself SIGKILL, which looks just like the system
+  killing it, has provisional full marks until the coach deals with it.
+- "Close to the time limit" is within 30% on either side, unless the contest says otherwise.
+- Changes are counted from when the standings were last published, and not from the last rejudge, so
+  that a coach can fix tests in several goes and still see every change.
+- A student's best submission for each problem counts. Groups aren't combined across submissions.
 - Students with equal totals share a place. A student who submitted nothing isn't listed.
 - Provisional standings are never published, even with `--publish`.
 - Students, problems, files, groups and tests are compared with the published ones by name. Results
