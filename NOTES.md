@@ -10,6 +10,9 @@ None.
 4. If my run was close to the time limit, the one that counts had the machine to itself.
 5. No test is run unless its result could still change a score.
 6. If my score changed, the report says why.
+7. If my submission stays within the memory limit, it never loses points for memory, whatever threads
+   it starts or space it sets aside.
+8. A run that really uses more than the memory limit never earns points.
 
 ## Other rules
 - A test that no runner can judge counts as passed, and the score is provisional until a later
@@ -28,8 +31,10 @@ None.
   .rejudge/results to run everything again.
 - A submission runs one test at a time, each in an empty folder.
 - A checker's credit is rounded to four decimal places. Nothing else is rounded.
-- A run that takes exactly the time limit passes. Running out of memory shows as a crash, and so
-  does writing a file that's larger than the output limit.
+- A run that takes exactly the time limit or the memory limit passes. Writing a file that's larger
+  than the output limit shows as a crash.
+- Using too much memory shows as a crash, even if the run was also too slow or was killed from
+  outside. It isn't excused even if the limit is too low for the language's control program.
 - A run is stopped at the first whole second of processor time past the limit plus its margin. One
   that's still there after twice that long, plus a second, has stalled.
 - A compiler or a checker gets about a minute of processor time, 4 GB of heap and 64 MB of output.

@@ -9,6 +9,7 @@ import ./contest { Contest }
 import ./folder { ContestFolder, Mistake }
 import ./journal { Journal }
 import ./judge { Job, Runner }
+import ./meter
 import ./outcomes { Positive }
 import ./runner { LocalRunner }
 import ./standings { Standings }
@@ -116,6 +117,12 @@ fn report_error(message: Str) -> u8 {
 }
 
 fn main() -> u8 {
+  if Env.args() is [flag, text]
+      and flag == meter.flag
+      and json.try_decode<meter.Request>(text) is some(request) {
+    return meter.serve(request)
+  }
+
   options = cli.read<Options>("rejudge") catch e { return cli.report(e) }
   rejudge(options) catch e {
     match e {

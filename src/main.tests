@@ -1,4 +1,4 @@
-// These tests run the real main on a simulated machine.
+// These tests run the real main on a simulated machine, both as the rejudge and as its meters.
 import exec { Script }
 import server/scenarios {
   CommandResult, read_file, remove_file, run_command, start_command, wait, write_file,
@@ -37,7 +37,7 @@ fn with_contest(scene: fn()) {
     ("c/sum/submissions/ann/1.a", ""),
     ("c/sum/submissions/bo/1.b", ""),
   ]
-  scenarios.run(main, autostart: false, files: files, scene)
+  scenarios.run(main, autostart: false, files: files, other_programs: _ => main(), scene)
 }
 
 const first_table = """
@@ -56,7 +56,7 @@ test "a second rejudge runs nothing" {
     second = run_command("c")
     expect second.exit_code == 0 and second.stdout.starts_with(first_table)
     expect second.stdout.contains("Runs: 0 made, 0 of them repeated alone, 3 reused, 3 skipped.")
-    expect Exec.calls.size == 3
+    expect Exec.calls.size == 6  // Each run starts a meter and a program.
   })
 }
 
@@ -168,5 +168,34 @@ test "a build that fails both times earns nothing, and isn't tried for each test
     Exec.register("cc", Script {})
     expect run_command("c").stdout.starts_with(first_table)
     expect Exec.calls.count(call => call[0] == "cc") == 3  // The third is the control program.
+  })
+}
+
+const default_limit_bytes = 256 << 20
+
+test "a run that uses exactly its memory earns its points" {
+  with_contest(() => {
+    Exec.register("run-ann", Script {
+      ..prints("yes"),
+      resource_usage: (0, 0, default_limit_bytes),
+    })
+
+    expect run_command("c").stdout.starts_with(first_table)
+  })
+}
+
+// The control program follows the same script, so it uses too much as well.
+test "a run that uses too much memory has crashed, however it ends" {
+  with_contest(() => {
+    usage: (Int, Int, Int?) = (each(0, 5_000_000), 0, default_limit_bytes + 1)
+    Exec.register("run-bo", Script {
+      ..prints("yes"),
+      code: each(0, 1, 137),
+      resource_usage: usage,
+    })
+
+    judged = run_command("c")
+    expect judged.exit_code == 0 and judged.stdout.starts_with(first_table)
+    expect judged.stderr.contains("bo's 1.b for sum: 1, alone: crashed")
   })
 }

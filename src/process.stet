@@ -1,11 +1,13 @@
 // Runs one program within limits, and tells its own failures from the machine's.
 import exec
-import io
+import json { Json }
 import net
 import system
 import tasks
 import unix
 import ./contest { CommandLine }
+import ./meter
+import ./procfs { Times }
 
 // Something went wrong that isn't the program's doing.
 pub data Fault { reason: Text }
@@ -17,14 +19,24 @@ pub Fault is Shown {
 pub data Setup {
   folder: Path,
   input: exec.Stdio = :discard,
-  error: exec.Stdio = :discard,
   // The program is stopped within a second after it has used this much processor time.
   cpu_ms: Int,
   max_output_bytes: Int,
+  // The most that it may really use. Its stacks then have no limit of their own to speak of.
+  memory_bytes: Int? = none,
   resources: List<(unix.Resource, Int)>,
 }
 
-pub type Ending = exited(Int) | killed(Int) | overdue | too_much_output
+// An exec.ResourceLimit that can be sent to a meter.
+pub data ResourceLimit is Json { resource: unix.Resource, soft: Int, hard: Int }
+
+pub fn ResourceLimit.for_exec(self) -> exec.ResourceLimit {
+  exec.ResourceLimit { resource: @resource, soft: @soft, hard: @hard }
+}
+
+pub type Ending = exited(Int) | killed(Int) | overdue | too_much_output | too_much_memory
+
+pub data End { ending: Ending, cpu_micros: Int }
 
 pub data Finished { ending: Ending, cpu_ms: Size, output: List<u8> }
 
@@ -39,6 +51,7 @@ pub fn Ending.describe(self) -> Text {
     :killed(signal) => "was killed by signal {signal}"
     :overdue => "didn't end in time"
     :too_much_output => "wrote too much"
+    :too_much_memory => "used too much memory"
   }
 }
 
@@ -49,6 +62,7 @@ fn Ending.is_from_outside(self) -> Bool {
 
 pub fn run(command: CommandLine, setup: Setup) -> Finished {
   cpu_seconds = setup.cpu_ms / 1000 + 1
+  is_metered = setup.memory_bytes is not none
   child = start(command, setup, cpu_seconds)
   patience = 1s * (2 * cpu_seconds + 1)
   started = Clock.monotonic()
@@ -57,7 +71,7 @@ pub fn run(command: CommandLine, setup: Setup) -> Finished {
   if tasks.is_canceled() { fail Fault { reason: "the rejudge was stopped" } }
 
   if cut_short is some(ending) {
-    usage = usage_so_far("{Exec.pid(child)}")
+    usage = times_so_far(child, is_metered)
     _ = exec.stop(child, :kill, 0s)
     if ending is :overdue and usage.running_ms <= setup.cpu_ms {
       if usage.queued_ms > patience.ms() / 4 { fail Fault { reason: "the machine is overloaded" } }
@@ -71,14 +85,13 @@ pub fn run(command: CommandLine, setup: Setup) -> Finished {
     return Finished { ending, cpu_ms: usage.running_ms, output }
   }
 
-  :ok(user_micros, system_micros, _) = Exec.resource_usage(child)
-    else fail Fault { reason: "the time of {command[0]} couldn't be measured" }
-  cpu_ms = Size((user_micros + system_micros).ceil_div(1000))
-  ending: Ending = match exec.wait_for_end(child) {
-    :exited(code) => :exited(code)
-    :killed(signal) => :killed(signal)
-    :gone | :timed_out => fail Fault { reason: "the exit of {command[0]} was lost" }
+  End { ending, cpu_micros } = if is_metered {
+    read_report(child, command[0])
+  } else {
+    End { cpu_micros: resource_usage(child, command[0]).0, ending: reap(child, command[0]) }
   }
+
+  cpu_ms = Size(cpu_micros.ceil_div(1000))
 
   // The hard limit on processor time is a SIGKILL too.
   if ending.is_from_outside() and cpu_ms <= setup.cpu_ms {
@@ -89,29 +102,65 @@ pub fn run(command: CommandLine, setup: Setup) -> Finished {
 }
 
 fn start(command: CommandLine, setup: Setup, cpu_seconds: Int) -> exec.Child {
-  var limits = setup.resources.map(((resource, most)) => exec.ResourceLimit {
-    resource,
-    soft: most,
-    hard: most,
-  })
-
-  limits.push(exec.ResourceLimit { resource: :cpu, soft: cpu_seconds, hard: cpu_seconds + 1 })
-  limits.push(exec.ResourceLimit { resource: :core, soft: 0, hard: 0 })
+  var limits =
+    setup.resources.map(((resource, most)) => ResourceLimit { resource, soft: most, hard: most })
+  limits.push(ResourceLimit { resource: :cpu, soft: cpu_seconds, hard: cpu_seconds + 1 })
+  limits.push(ResourceLimit { resource: :core, soft: 0, hard: 0 })
   options = exec.Start {
     input: setup.input,
     // With a file here, a full disk would look like a wrong answer.
     output: :pipe,
-    error: setup.error,
     folder: setup.folder.any_links(),
     // Whatever the program leaves running is killed, so that the machine really empties.
     group: :tree(0s),
-    limits,
   }
 
+  if setup.memory_bytes is some(memory_bytes) {
+    request = meter.Request { command, limits, memory_bytes }
+    spawn(request.command_line(), exec.Start { ..options, error: :pipe })
+  } else {
+    spawn(command, exec.Start { ..options, limits: limits.map(limit => limit.for_exec()) })
+  }
+}
+
+pub fn spawn(command: CommandLine, options: exec.Start) -> exec.Child {
   match exec.start(exec.any_program(command[0], command[1..]), options) {
     :started(child) => child
     :not_runnable => fail Fault { reason: "{command[0]} isn't a program" }
     :failed(cause) => fail Fault { reason: "{command[0]} didn't start: {cause}" }
+  }
+}
+
+// The processor time in microseconds, and the peak memory, of a child that's yet to be reaped.
+pub fn resource_usage(child: exec.Child, name: Str) -> (Int, Int?) {
+  :ok(user_micros, system_micros, peak_bytes) = Exec.resource_usage(child)
+    else fail Fault { reason: "the time of {name} couldn't be measured" }
+  (user_micros + system_micros, peak_bytes)
+}
+
+pub fn reap(child: exec.Child, name: Str) -> Ending {
+  match exec.wait_for_end(child) {
+    :exited(code) => :exited(code)
+    :killed(signal) => :killed(signal)
+    :gone | :timed_out => fail Fault { reason: "the exit of {name} was lost" }
+  }
+}
+
+// Returns how a meter's program ended.
+fn read_report(child: exec.Child, name: Str) -> End {
+  var text = List<u8>()
+  if Exec.stream(child, :error) is some(stream) {
+    while Net.read(stream, edit text, 1 << 16) is :ok(_) {}
+  }
+
+  own_ending = reap(child, name)
+  report = json.decode<meter.Report>(text.trim().split('\n').last() else "") catch _ {
+    fail Fault { reason: "the meter of {name} {own_ending.describe()}, and gave no report" }
+  }
+
+  match report {
+    :ended(end) => end
+    :failed(reason) => fail Fault { reason }
   }
 }
 
@@ -134,27 +183,12 @@ fn watch(child: exec.Child, edit output: List<u8>, max_bytes: Int) -> Ending? {
   }
 }
 
-// `queued_ms` is the time spent ready to run, but waiting for a processor.
-data Usage { running_ms: Size = 0, queued_ms: Size = 0 }
-
-// Adds up Linux's figures for a live process and its descendants.
-fn usage_so_far(pid: Str) -> Usage {
-  var usage = Usage {}
-  nanoseconds = read_proc("/proc/{pid}/schedstat").words().filter_map(word => word.to_u64())
-  if nanoseconds is [running, queued, ..] {
-    usage = Usage { running_ms: Size(running / 1_000_000), queued_ms: Size(queued / 1_000_000) }
+// Adds up the times of a live child and its descendants.
+fn times_so_far(child: exec.Child, is_meter: Bool) -> Times {
+  var times = procfs.family("{Exec.pid(child)}").map(each => each.times())
+  if is_meter { times[0].running_ms = 0 }
+  Times {
+    running_ms: Size(times.sum(each => each.running_ms)),
+    queued_ms: Size(times.sum(each => each.queued_ms)),
   }
-
-  for child in read_proc("/proc/{pid}/task/{pid}/children").words() {
-    below = usage_so_far(child)
-    usage.running_ms += below.running_ms
-    usage.queued_ms += below.queued_ms
-  }
-
-  usage
-}
-
-// The file is missing if its process has just ended.
-fn read_proc(path: Path) -> Text {
-  io.read_text(path) catch io.Error { reason: :missing, .. } { "" }
 }

@@ -12,9 +12,10 @@ fn run_script(script: Script) -> Finished {
 // The first child will seem to have run and queued for this long.
 fn set_usage(running_ms: Int, queued_ms: Int) {
   Exec.pid.answer_next(70)
-  Fs.files["/proc/70/schedstat"] = copy "0 0 1\n".bytes
+  Fs.files["/proc/70/task/70/schedstat"] = copy "0 0 1\n".bytes
   Fs.files["/proc/70/task/70/children"] = copy "71 72 ".bytes
-  Fs.files["/proc/71/schedstat"] = copy "{running_ms * 1_000_000} {queued_ms * 1_000_000} 9\n".bytes
+  Fs.files["/proc/71/task/71/schedstat"] =
+    copy "{running_ms * 1_000_000} {queued_ms * 1_000_000} 9\n".bytes
 }
 
 test "a run has its output, exit code and processor time" {

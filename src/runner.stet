@@ -77,14 +77,14 @@ fn Program.build(self, source: [u8]) -> Bool {
 fn Program.run(self, take input: exec.Stdio, limits: Limits, margin: Margin) -> Finished {
   scratch: Path = "{@home}/scratch"
   make_empty_folder(scratch)
-  memory_bytes = Int(limits.memory_mb) * megabyte
   max_output_bytes = Int(limits.output_mb) * megabyte
   finished = process.run(@command(@language.run), Setup {
     folder: scratch,
     input,
     cpu_ms: limits.cutoff_ms(margin),
     max_output_bytes,
-    resources: [(:heap, memory_bytes), (:stack, memory_bytes), (:file_size, max_output_bytes)],
+    memory_bytes: Int(limits.memory_mb) * megabyte,
+    resources: [(:file_size, max_output_bytes)],
   })
 
   io.remove_tree(scratch, durable: false)
@@ -124,7 +124,8 @@ fn LocalRunner.run_test(
   is_alone: Bool,
 ) -> (Verdict, Size) {
   claim if succeeds and is_alone and result.0 is :crashed | :stalled {
-    LocalRunner.check_control returned _
+    (LocalRunner.check_control returned _)
+      or any Program.run returned finished { finished.ending is :too_much_memory }
   }
 
   claim if succeeds { LocalRunner.check_unchanged returned _ }
@@ -134,7 +135,9 @@ fn LocalRunner.run_test(
   finished = program.run(:file(@folder.input(rules.name, name), :read), rules.limits, @margin)
   verdict = failure_of(finished, rules.limits)
     else :answered(@credit_for(finished.output, rules, name, program.home))
-  if is_alone and verdict is :crashed | :stalled {
+
+  // Using too much memory is never excused, even if the control program would too.
+  if is_alone and verdict is :crashed | :stalled and finished.ending is not :too_much_memory {
     @check_control(submission.language, rules.limits)
   }
 
@@ -144,8 +147,9 @@ fn LocalRunner.run_test(
 
 // Returns none if the program ended well, and its output has to be checked.
 fn failure_of(finished: Finished, limits: Limits) -> Verdict? {
-  if finished.cpu_ms > limits.time_ms { return :too_slow }
   match finished.ending {
+    :too_much_memory => :crashed
+    _ if finished.cpu_ms > limits.time_ms => :too_slow
     :exited(0) => none
     :exited(_) | :killed(_) => :crashed
     :overdue => :stalled

@@ -1,5 +1,8 @@
 import exec { FakeExec, FakeStreams, Script, Scripts }
+import json
 import system { Disks, FakeDisk }
+import ./meter
+import ./process { End }
 
 const settings = `
   {
@@ -34,6 +37,15 @@ const plain = 0
 const checked = 1
 const right_answer = Script { steps: [:stdout("3 4\n")] }
 
+const meter_program = "/proc/self/exe"
+
+// A meter whose program follows this script. main.tests runs the real one.
+fn metered(script: Script) -> Script {
+  (user_micros, system_micros, _) = script.resource_usage
+  end = End { ending: :exited(script.code), cpu_micros: user_micros + system_micros }
+  Script { steps: script.steps + [:stderr(json.encode(meter.Report.ended(end)))] }
+}
+
 fn do_nothing() {}
 
 // Builds and runs the problem's submission on an empty machine, and says how that went.
@@ -63,14 +75,14 @@ test "a submission's verdict follows from how it ran" {
     (Script { steps: [:stdout("3 4"), :sleep(1h)] }, "stalled"),
   )
   Exec.register("cc", Script {})
-  Exec.register_once("box", script)
-  Exec.register("box", Script {})
+  Exec.register_once(meter_program, metered(script))
+  Exec.register(meter_program, metered(Script {}))
   expect try_alone(plain) == expected
 }
 
 test "a failed build is the student's only if the control program builds" {
   Exec.register_once("cc", Script { code: 1 })
-  Exec.register("box", Script {})
+  Exec.register(meter_program, metered(Script {}))
   (code, expected) =
     each((0, "failed to build"), (1, "fault: the control program for c doesn't build"))
   Exec.register("cc", Script { code })
@@ -79,8 +91,20 @@ test "a failed build is the student's only if the control program builds" {
 
 test "a crash isn't the student's if the control program crashes too" {
   Exec.register("cc", Script {})
-  Exec.register("box", Script { code: 127 })
+  Exec.register(meter_program, metered(Script { code: 127 }))
   expect try_alone(plain) == "fault: the control program for c exited with 127"
+}
+
+test "a meter that fails or is killed isn't the student's doing" {
+  failure = json.encode(meter.Report.failed("no room"))
+  (script, expected) = each(
+    (Script { steps: [:stderr("a warning\n{failure}\n")] }, "fault: no room"),
+    (Script { code: 101 }, "fault: the meter of box exited with 101, and gave no report"),
+    (Script { code: 137 }, "fault: the meter of box exited with 137, and gave no report"),
+  )
+  Exec.register("cc", Script {})
+  Exec.register(meter_program, script)
+  expect try_alone(plain) == expected
 }
 
 test "a checker gives partial credit, and its failures aren't the student's" {
@@ -96,7 +120,7 @@ test "a checker gives partial credit, and its failures aren't the student's" {
     ("nan", 0, no_number),
   )
   Exec.register("cc", Script {})
-  Exec.register("box", right_answer)
+  Exec.register(meter_program, metered(right_answer))
   Exec.register("/c/checked/check", Script { steps: [:stdout(printed)], code })
   expect try_alone(checked) == expected
 }
@@ -109,7 +133,7 @@ test "a file that's edited during the rejudge gives no verdict" {
     ("submissions/ann/1.c", "submission"),
   )
   Exec.register("cc", Script {})
-  Exec.register("box", right_answer)
+  Exec.register(meter_program, metered(right_answer))
   Exec.register("/c/checked/check", Script { steps: [:stdout("0")] })
   expect try_alone(checked, () => Fs.files["/c/checked/{file}"] = copy "edited".bytes)
     == "fault: the {what} changed during the rejudge"

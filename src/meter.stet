@@ -1,0 +1,112 @@
+// Limits the memory that a program really uses.
+//
+// No resource limit can do that, since they count space that's only set aside. So the program is
+// started and watched by a *meter*, which is another copy of rejudge. It has to be a process of its
+// own, because Linux counts the peak of whoever starts a program as part of that program's, and
+// because the watch has to go on while the rejudge is busy or suspended.
+import exec
+import io
+import json { Json }
+import tasks
+import unix
+import ./contest { CommandLine }
+import ./process { End, Ending, Fault, ResourceLimit }
+import ./procfs { Live }
+
+// This is followed by a Request.
+pub const flag = "--meter"
+
+pub data Request is Json { command: CommandLine, limits: List<ResourceLimit>, memory_bytes: Int }
+
+// This is the last line of the meter's standard error. Its input and output are the program's.
+pub type Report = ended(End) | failed(reason: Text)
+
+pub Report is Json
+
+// How long a program that grows without end can go unnoticed.
+const look_every = 10ms
+
+// Enough for a large array that's hardly touched. With no limit at all, glibc would give each
+// thread only 2 MB.
+const roomy_stack_bytes = 4 << 30
+
+pub fn Request.command_line(self) -> CommandLine { ["/proc/self/exe", flag, json.encode(self)] }
+
+// The meter's main.
+pub fn serve(request: Request) -> u8 {
+  report = Report.ended(run(request)) catch e { Report.failed("{e}") }
+  io.print_error(json.encode(report))
+  0
+}
+
+fn run(request: Request) -> End {
+  if Exec.adopt_orphans() is :failed(cause) { fail cause }
+  child = process.spawn(request.command, exec.Start {
+    input: :inherit,
+    output: :inherit,
+    // So a signal that the program sends to its group doesn't reach the meter.
+    group: :new_group,
+    limits: (request.limits + [stack_limit(request.memory_bytes)]).map(limit => limit.for_exec()),
+  })
+
+  var usage = Usage {}
+  while tasks.limit_waits(look_every, () => Exec.wait_without_reaping(child)) is :timed_out {
+    usage.add_ended_orphans()
+    usage.add_live(procfs.family("{Process.pid()}")[1..])
+    if usage.peak_bytes > request.memory_bytes {
+      for group in [true, false] { _ = Exec.signal(child, :kill, group) }
+    }
+  }
+
+  ending = usage.add_ended(child, request.command[0])
+  exec.stop_adopted(:kill, 0s) catch _ {}  // The rejudge's tree deals with any that won't go.
+  usage.add_ended_orphans()
+  usage.end(ending, request.memory_bytes)
+}
+
+// What a program and all of its processes have used. Only those that have ended count for time.
+data Usage { cpu_micros: Int = 0, peak_bytes: Int = 0 }
+
+fn Usage.add_live(edit self, live: [Live]) {
+  for each in live { @peak_bytes = max(@peak_bytes, each.peak_bytes()) }
+}
+
+// Linux keeps the peak of a process that has ended, and of those that it waited for. So this
+// catches whatever came and went between two looks.
+fn Usage.add_ended(edit self, child: exec.Child, name: Str) -> Ending {
+  (cpu_micros, peak) = process.resource_usage(child, name)
+  @cpu_micros += cpu_micros
+
+  // It's only unknown if it's no higher than the meter's own, which is about 2 MB.
+  if peak is some(bytes) { @peak_bytes = max(@peak_bytes, bytes) }
+  process.reap(child, name)
+}
+
+fn Usage.add_ended_orphans(edit self) {
+  :ok(pids) = Exec.unreaped() else fail Fault { reason: "a run's processes couldn't be listed" }
+  for pid in pids {
+    :ok(orphan) = Exec.take_adopted(pid) else fail Fault { reason: "process {pid} was lost" }
+    _ = @add_ended(orphan, "process {pid}")
+  }
+}
+
+fn Usage.end(self, ending: Ending, memory_bytes: Int) -> End {
+  claim if @peak_bytes > memory_bytes { result.ending is :too_much_memory }
+  claim if @peak_bytes <= memory_bytes { result.ending == ending }
+
+  End {
+    ending: if @peak_bytes > memory_bytes { :too_much_memory } else { ending },
+    cpu_micros: @cpu_micros,
+  }
+}
+
+// The hard limit stays as it is, since some programs raise their own.
+fn stack_limit(memory_bytes: Int) -> ResourceLimit {
+  (:ok(_, hard), :ok(machine)) = (Process.resource_limit(:stack), Machine.memory())
+    else fail Fault { reason: "the machine's limits couldn't be read" }
+
+  // Each thread sets aside a stack of this size, and Linux refuses a piece that's as large as all
+  // of its memory.
+  soft = min(max(memory_bytes, min(roomy_stack_bytes, hard)), machine.total - machine.page)
+  ResourceLimit { resource: :stack, soft, hard: max(soft, hard) }
+}

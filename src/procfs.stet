@@ -1,0 +1,61 @@
+// What Linux says of live processes, in /proc.
+import io
+
+pub data Live { pid: Text, threads: List<Text> }
+
+// Returns a process and then all of its descendants, whichever of their threads started them.
+pub fn family(pid: Str) -> List<Live> {
+  var found: List<Live> = [find(pid)]
+  var next = 0
+  while next < found.size {
+    found.append(found[next].children())
+    next += 1
+  }
+
+  found
+}
+
+fn find(pid: Str) -> Live {
+  threads = io.list_names("/proc/{pid}/task") catch io.Error { reason: :missing | :other, .. } {
+    List<Text>()
+  }
+
+  Live { pid, threads }
+}
+
+fn Live.children(self) -> List<Live> {
+  @threads.flat_map(thread => @read(thread, "children").words().map(pid => find(pid)))
+}
+
+// `queued_ms` is the time spent ready to run, but waiting for a processor.
+pub data Times { running_ms: Size = 0, queued_ms: Size = 0 }
+
+pub fn Live.times(self) -> Times {
+  nanoseconds = @read(@pid, "schedstat").words().filter_map(word => word.to_u64())
+  [running, queued, ..] = nanoseconds else return Times {}
+  Times { running_ms: Size(running / 1_000_000), queued_ms: Size(queued / 1_000_000) }
+}
+
+// The most that it has had in RAM at once.
+pub fn Live.peak_bytes(self) -> Int { @memory_figure("status", "VmHWM:") }
+
+// Threads share their memory, but one that has ended has no figures, even if it's the main one.
+fn Live.memory_figure(self, file: Str, label: Str) -> Int {
+  for thread in @threads {
+    if kilobytes_after(label, @read(thread, file)) is some(kilobytes) { return kilobytes * 1024 }
+  }
+
+  0
+}
+
+fn kilobytes_after(label: Str, figures: Str) -> Int? {
+  line = try figures.split('\n').first_where(each => each.starts_with(label))
+  (try line.words().get(1)).to_int()
+}
+
+// A thread that has just ended has no files, or has ones that fail with ESRCH, which is `other`.
+// A thread's name needn't be UTF-8.
+fn Live.read(self, thread: Str, file: Str) -> Text {
+  path: Path = "/proc/{@pid}/task/{thread}/{file}"
+  io.read(path).utf8_lossy() catch io.Error { reason: :missing | :other, .. } { "" }
+}
