@@ -52,7 +52,7 @@ fn run(request: Request) -> End {
   var usage = Usage {}
   while tasks.limit_waits(look_every, () => Exec.wait_without_reaping(child)) is :timed_out {
     usage.add_ended_orphans()
-    usage.add_live(procfs.family("{Process.pid()}")[1..])
+    usage.add_live(procfs.family("{Process.pid()}")[1..], request.memory_bytes)
     if usage.peak_bytes > request.memory_bytes {
       for group in [true, false] { _ = Exec.signal(child, :kill, group) }
     }
@@ -67,8 +67,20 @@ fn run(request: Request) -> End {
 // What a program and all of its processes have used. Only those that have ended count for time.
 data Usage { cpu_micros: Int = 0, peak_bytes: Int = 0 }
 
-fn Usage.add_live(edit self, live: [Live]) {
+fn Usage.add_live(edit self, live: [Live], memory_bytes: Int) {
   for each in live { @peak_bytes = max(@peak_bytes, each.peak_bytes()) }
+  if live.size > 1 and live.sum(each => each.resident_bytes()) > memory_bytes {
+    @peak_bytes = max(@peak_bytes, bytes_together(live))
+  }
+}
+
+// The shares aren't read at one instant, so pages would count twice if one process left them to
+// another meanwhile. Taking the lower of two readings keeps that from costing a student.
+fn bytes_together(live: [Live]) -> Int {
+  first = live.map(each => each.share_bytes())
+  var total = 0
+  for at, each in live { total += min(first[at], each.share_bytes()) }
+  total
 }
 
 // Linux keeps the peak of a process that has ended, and of those that it waited for. So this

@@ -1,6 +1,8 @@
+import system { FakeDisk }
 import unix { FakeMachine, FakeProcess, unlimited }
 
 with Process = FakeProcess {}, Machine = FakeMachine.new()
+with Fs, Disk, FileInfo, FileControl = FakeDisk.new()
 
 const gigabyte = 1 << 30
 
@@ -18,4 +20,29 @@ test "a stack can take all of a run's memory and more, if the machine lets a thr
   Process.limits[:stack] = (8 << 20, inherited)
   Machine.memory_info.total = machine_bytes
   expect stack_limit(memory_bytes) == ResourceLimit { resource: :stack, soft, hard }
+}
+
+// Each process is given as its peak, what's resident and its share of that, in kB.
+fn peak_kilobytes(processes: [(Int, Int, Int)]) -> Int {
+  var live = List<Live>()
+  for pid, (peak, resident, share) in processes {
+    // The main thread has ended, and the other's name isn't UTF-8.
+    Fs.files["/proc/{pid}/task/1/status"] = copy "State:\tZ (zombie)\n".bytes
+    Fs.files["/proc/{pid}/task/2/status"] =
+      concat(["Name:\t", [u8(255)], "\nVmHWM:\t {peak} kB\nVmRSS:\t {resident} kB\n"])
+    Fs.files["/proc/{pid}/task/2/smaps_rollup"] = copy "Rss: {resident} kB\nPss: {share} kB\n".bytes
+    live.push(Live { pid: "{pid}", threads: ["1", "2"] })
+  }
+
+  var usage = Usage {}
+  usage.add_live(live, 100 * 1024)
+  usage.peak_bytes / 1024
+}
+
+test "a peak counts after its memory is freed" { expect peak_kilobytes([(101, 5, 5)]) == 101 }
+
+test "processes are added up, but not their shared pages or their peaks at different times" {
+  expect peak_kilobytes([(60, 60, 60), (60, 60, 60)]) == 120
+  expect peak_kilobytes([(80, 80, 40), (80, 80, 40)]) == 80
+  expect peak_kilobytes([(80, 5, 5), (80, 80, 80)]) == 80
 }

@@ -39,6 +39,15 @@ pub fn Live.times(self) -> Times {
 // The most that it has had in RAM at once.
 pub fn Live.peak_bytes(self) -> Int { @memory_figure("status", "VmHWM:") }
 
+// What it has in RAM now.
+pub fn Live.resident_bytes(self) -> Int { @memory_figure("status", "VmRSS:") }
+
+// The same, but with each page divided among the processes that share it. This is slow to read, and
+// is 0 for a process that hides its memory from its user.
+pub fn Live.share_bytes(self) -> Int {
+  @memory_figure("smaps_rollup", "Pss:") catch io.Error { reason: :denied, .. } { 0 }
+}
+
 // Threads share their memory, but one that has ended has no figures, even if it's the main one.
 fn Live.memory_figure(self, file: Str, label: Str) -> Int {
   for thread in @threads {
