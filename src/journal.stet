@@ -7,10 +7,14 @@ import sha256
 import ./contest { RunKey }
 import ./outcomes { Margin, Outcome }
 
-pub data Record { key: RunKey, outcome: Outcome }
+// Raise this when runs are judged differently, and every saved outcome will be run again.
+// In edition 1, the memory limit counted space that was only set aside.
+const current_edition = 2
+
+pub data Record { key: RunKey, outcome: Outcome, edition: Int = 1 }
 Record is Json { is_saved = true }
 
-// `earlier` has what the file held when it was opened.
+// `earlier` has what the file held of this edition when it was opened.
 pub type Journal { file: io.File, pub readonly earlier: Map<RunKey, Outcome> }
 
 // The caller has to keep other processes away from the file. Damaged lines are dropped, which is
@@ -44,15 +48,20 @@ pub fn Journal.reusable(self, key: RunKey, margin: Margin) -> Outcome? {
 
 // There's no sync, since an outcome that's lost in a power cut only costs another run.
 pub fn Journal.add(self, key: RunKey, outcome: Outcome) {
-  @file.add(encode_line(Record { key, outcome }))
+  @file.add(encode_line(Record { key, outcome, edition: current_edition }))
 }
 
-// A later record replaces an earlier one with the same key.
+// A later record replaces an earlier one with the same key. Other editions are left out.
 fn index(records: [Record]) -> Map<RunKey, Outcome> {
-  claim every key, outcome in result { records.has(Record { key, outcome }) }
+  claim every key, outcome in result {
+    records.has(Record { key, outcome, edition: current_edition })
+  }
 
   var by_key = Map<RunKey, Outcome>()
-  for record in records { by_key[record.key] = record.outcome }
+  for record in records {
+    if record.edition == current_edition { by_key[record.key] = record.outcome }
+  }
+
   by_key
 }
 

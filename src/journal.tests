@@ -35,15 +35,16 @@ test "a wider margin brings an old run into doubt, and its retiming replaces it"
 }
 
 test "a line that was cut short doesn't spoil the next one" {
-  line = encode_line(Record { key, outcome: accepted })
+  line = encode_line(Record { key, outcome: accepted, edition: current_edition })
   io.save("results", line.bytes[..each(1, 17, line.size - 1)])
   Journal.open("results").add(other_key, crashed)
   expect Journal.open("results").reusable(other_key, 30) == crashed
 }
 
 test "a damaged line is dropped, even if it's still JSON" {
-  damaged = encode_line(Record { key, outcome: accepted }).replace("10000", "0")
-  intact = encode_line(Record { key: other_key, outcome: crashed })
+  damaged =
+    encode_line(Record { key, outcome: accepted, edition: current_edition }).replace("10000", "0")
+  intact = encode_line(Record { key: other_key, outcome: crashed, edition: current_edition })
   io.save("results", damaged + intact)
   expect Journal.open("results").earlier.keys() == [other_key]
   expect io.read_text("results") == intact
