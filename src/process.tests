@@ -52,3 +52,30 @@ test "a program that can't start, or is killed from outside, isn't to blame" {
 test "a kill at the hard limit on processor time isn't from outside" {
   expect run_script(Script { code: 137, resource_usage: (3_000_000, 0, none) }).cpu_ms == 3000
 }
+
+// Process 70 has threads 70 and 71. The second started process 72, which has threads 72 and 73.
+const threads = [(70, 70), (70, 71), (72, 72), (72, 73)]
+
+fn set_thread_usage(usage_ms: fn(Size) -> (Int, Int)) {
+  Exec.pid.answer_next(70)
+  Fs.files["/proc/70/task/71/children"] = copy "72 ".bytes
+  for at, (pid, thread) in threads {
+    (running_ms, queued_ms) = usage_ms(at)
+    Fs.files["/proc/{pid}/task/{thread}/schedstat"] =
+      copy "{running_ms * 1_000_000} {queued_ms * 1_000_000} 9\n".bytes
+  }
+}
+
+test "a program isn't to blame, whichever of its threads can't get a processor" {
+  starved = each(0..threads.size)
+  set_thread_usage(at => if at == starved { (600, 4400) } else { (1, 0) })
+  expect run_script(Script { steps: [:sleep(1h)] }) fails Fault {
+    reason: "the machine is overloaded",
+  }
+}
+
+test "threads that only held each other up a little don't excuse a stall" {
+  set_thread_usage(_ => (100, 600))
+  expect run_script(Script { steps: [:sleep(1h)] })
+    == Finished { ending: :overdue, cpu_ms: 400, output: [] }
+}
