@@ -30,8 +30,17 @@ fn Live.children(self) -> List<Live> {
 // `queued_ms` is the time spent ready to run, but waiting for a processor.
 pub data Times { running_ms: Size = 0, queued_ms: Size = 0 }
 
+// Threads queue at the same time, and often behind each other, so only the longest wait counts.
 pub fn Live.times(self) -> Times {
-  nanoseconds = @read(@pid, "schedstat").words().filter_map(word => word.to_u64())
+  times = @threads.map(thread => @thread_times(thread))
+  Times {
+    running_ms: Size(times.sum(each => each.running_ms)),
+    queued_ms: times.map(each => each.queued_ms).max() else 0,
+  }
+}
+
+fn Live.thread_times(self, thread: Str) -> Times {
+  nanoseconds = @read(thread, "schedstat").words().filter_map(word => word.to_u64())
   [running, queued, ..] = nanoseconds else return Times {}
   Times { running_ms: Size(running / 1_000_000), queued_ms: Size(queued / 1_000_000) }
 }
