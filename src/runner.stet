@@ -128,6 +128,16 @@ fn LocalRunner.run_test(
       or any Program.run returned finished { finished.ending is :too_much_memory }
   }
 
+  // A run that used too much memory earns nothing, and the control program can't excuse it.
+  claim if succeeds and result.0 is not :crashed {
+    Program.run.calls.size > 0
+      and every Program.run returned finished { finished.ending is not :too_much_memory }
+  }
+
+  claim before LocalRunner.check_control(_, _, _) {
+    every Program.run returned finished { finished.ending is not :too_much_memory }
+  }
+
   claim if succeeds { LocalRunner.check_unchanged returned _ }
 
   program = @program_of(rules, submission)
@@ -135,8 +145,6 @@ fn LocalRunner.run_test(
   finished = program.run(:file(@folder.input(rules.name, name), :read), rules.limits, @margin)
   verdict = failure_of(finished, rules.limits)
     else :answered(@credit_for(finished.output, rules, name, program.home))
-
-  // Using too much memory is never excused, even if the control program would too.
   if is_alone and verdict is :crashed | :stalled and finished.ending is not :too_much_memory {
     @check_control(submission.language, rules.limits)
   }
