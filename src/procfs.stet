@@ -6,9 +6,13 @@ pub data Live { pid: Text, threads: List<Text> }
 // Returns a process and then all of its descendants, whichever of their threads started them.
 pub fn family(pid: Str) -> List<Live> {
   var found: List<Live> = [find(pid)]
-  var next = 0
+  var seen = Set<Text>(), next = 0
   while next < found.size {
-    found.append(found[next].children())
+    for child in found[next].children() {
+      // A child passes to another thread if its own ends, and so can be listed twice.
+      if seen.add(child) { found.push(find(child)) }
+    }
+
     next += 1
   }
 
@@ -23,8 +27,8 @@ fn find(pid: Str) -> Live {
   Live { pid, threads }
 }
 
-fn Live.children(self) -> List<Live> {
-  @threads.flat_map(thread => @read(thread, "children").words().map(pid => find(pid)))
+fn Live.children(self) -> List<Text> {
+  @threads.flat_map(thread => @read(thread, "children").words().map(pid => copy pid))
 }
 
 // `queued_ms` is the time spent ready to run, but waiting for a processor.

@@ -59,6 +59,24 @@ for _ in range(5):
     os.wait()
 print('ok')
 END
+submit orphan_leader 100 <<'END'
+done, doing = os.pipe()
+def lead():
+    os.setsid()
+    fork(lambda: (time.sleep(0.3), print('ok', flush=True)))
+    time.sleep(0.1)
+fork(lambda: fork(lead))
+os.close(doing)
+os.read(done, 1)
+END
+submit orphan_without_main 100 <<'END'
+def linger():
+    threading.Thread(target=lambda: time.sleep(5)).start()
+    ctypes.CDLL(None).pthread_exit(0)
+fork(lambda: fork(linger))
+time.sleep(0.3)
+print('ok')
+END
 submit together 0 <<'END'
 for _ in range(3): fork(lambda: hold(30))
 for _ in range(3): os.wait()
