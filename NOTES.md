@@ -10,8 +10,8 @@ None.
 4. If my run was close to the time limit, the one that counts had the machine to itself.
 5. No test is run unless its result could still change a score.
 6. If my score changed, the report says why.
-7. If my submission stays within the memory limit, it never loses points for memory, whatever threads
-   it starts or space it sets aside.
+7. If my submission stays within the memory limit, it never loses points for memory, whatever
+   threads it starts or space it sets aside.
 8. A run that really uses more than the memory limit never earns points.
 
 ## Other rules
@@ -40,6 +40,7 @@ None.
 - A run is stopped at the first whole second of processor time past the limit plus its margin. One
   that's still there after twice that long, plus a second, has stalled.
 - A compiler or a checker gets about a minute of processor time, 4 GB of heap and 64 MB of output.
+  Unlike a submission's, that heap includes writable space that's only set aside.
 - A program that ends by SIGHUP, SIGINT, SIGKILL or SIGTERM, or exits with 128 plus one of those,
   counts as killed from outside.
 - Nothing is judged if a test lacks one of its two files, a pattern matches no test, a submission

@@ -22,7 +22,7 @@ pub data Setup {
   // The program is stopped within a second after it has used this much processor time.
   cpu_ms: Int,
   max_output_bytes: Int,
-  // The most that it may really use. Its stacks then have no limit of their own to speak of.
+  // The most that it may really use, which a meter sees to.
   memory_bytes: Int? = none,
   resources: List<(unix.Resource, Int)>,
 }
@@ -111,7 +111,8 @@ fn start(command: CommandLine, setup: Setup, cpu_seconds: Int) -> exec.Child {
     // With a file here, a full disk would look like a wrong answer.
     output: :pipe,
     folder: setup.folder.any_links(),
-    // Whatever the program leaves running is killed, so that the machine really empties.
+    // Whatever the program leaves running is killed, so that the machine really empties. A tree
+    // is also started by a fresh process, so a meter doesn't inherit the rejudge's peak.
     group: :tree(0s),
   }
 
