@@ -53,6 +53,14 @@ held = take(40)
 for _ in range(200): subprocess.run(['true'])
 print('ok')
 END
+# Until it has opened the pipe, this child runs in its parent's memory.
+submit slow_spawner 100 <<'END'
+held = take(40)
+os.mkfifo('pipe')
+subprocess.Popen(['sh', '-c', 'sleep 0.5; : > pipe'])
+os.posix_spawnp('true', ['true'], {}, file_actions=[(os.POSIX_SPAWN_OPEN, 0, 'pipe', os.O_RDONLY, 0)])
+print('ok')
+END
 submit one_by_one 100 <<'END'
 for _ in range(5):
     fork(lambda: take(40))
