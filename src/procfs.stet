@@ -50,27 +50,44 @@ fn Live.thread_times(self, thread: Str) -> Times {
 }
 
 // The most that it has had in RAM at once.
-pub fn Live.peak_bytes(self) -> Int { @memory_figure("status", "VmHWM:") }
+pub fn Live.peak_bytes(self) -> Int { bytes_after("VmHWM:", @figures("status")) }
 
 // What it has in RAM now.
-pub fn Live.resident_bytes(self) -> Int { @memory_figure("status", "VmRSS:") }
+pub fn Live.resident_bytes(self) -> Int { bytes_after("VmRSS:", @figures("status")) }
 
 // The same, but with each page divided among the processes that share it. This is slow to read, and
 // is 0 for a process that hides its memory from its user.
 pub fn Live.share_bytes(self) -> Int {
-  @memory_figure("smaps_rollup", "Pss:") catch io.Error { reason: :denied, .. } { 0 }
+  if @is_in_parents_memory() { return 0 }
+  bytes_after("Pss:", @figures("smaps_rollup")) catch io.Error { reason: :denied, .. } { 0 }
 }
 
-// Threads share their memory, but one that has ended has no figures, even if it's the main one.
-fn Live.memory_figure(self, file: Str, label: Str) -> Int {
+// A child from vfork is, until it execs, and both then report all of that memory as their own.
+// /proc only gives it away by their sizes, which are all equal.
+fn Live.is_in_parents_memory(self) -> Bool {
+  status = @figures("status")
+  parent = number_after("PPid:", status) else return false
+  sizes_in(status) == sizes_in(find("{parent}").figures("status"))
+}
+
+// Threads share their memory, but one that has ended has no sizes, even if it's the main one.
+fn Live.figures(self, file: Str) -> Text {
   for thread in @threads {
-    if kilobytes_after(label, @read(thread, file)) is some(kilobytes) { return kilobytes * 1024 }
+    text = @read(thread, file)
+    if not sizes_in(text).is_empty() { return text }
   }
 
-  0
+  ""
 }
 
-fn kilobytes_after(label: Str, figures: Str) -> Int? {
+fn sizes_in(figures: Str) -> List<Str> {
+  figures.lines().filter(line => line.ends_with(" kB") and not line.starts_with("Name:"))
+}
+
+// A process that has ended has nothing.
+fn bytes_after(label: Str, figures: Str) -> Int { 1024 * (number_after(label, figures) else 0) }
+
+fn number_after(label: Str, figures: Str) -> Int? {
   line = try figures.split('\n').first_where(each => each.starts_with(label))
   (try line.words().get(1)).to_int()
 }
