@@ -24,11 +24,19 @@ const tool_output_bytes = 64 * megabyte
 
 pub LocalRunner is Runner {
   fn build(self, rules: Rules, submission: Submission, is_alone: Bool) -> Runner.build {
+    claim if result is :rejected {
+      LocalRunner.build_submission(self, rules, submission, is_alone) returned false
+    }
+
     is_built = @build_submission(rules, submission, is_alone) catch e { return :failed("{e}") }
     if is_built { :built } else { :rejected }
   }
 
   fn run(self, rules: Rules, submission: Submission, test: Size, is_alone: Bool) -> Runner.run {
+    claim if result is :ran(verdict, cpu_ms) {
+      LocalRunner.run_test(self, rules, submission, test, is_alone) returned (verdict, cpu_ms)
+    }
+
     (verdict, cpu_ms) = @run_test(rules, submission, test, is_alone) catch e {
       return :failed("{e}")
     }
@@ -75,6 +83,18 @@ fn Program.build(self, source: [u8]) -> Bool {
 
 // Each run starts in an empty folder, so that it can't depend on which tests ran before it.
 fn Program.run(self, take input: exec.Stdio, limits: Limits, margin: Margin) -> Finished {
+  // There's one run, which is allowed all of the problem's memory and no more.
+  claim process.run.calls.size <= 1
+  claim before process.run(_, setup) {
+    setup.memory_bytes == Int(limits.memory_mb) * 1024 * 1024
+      and setup.max_output_bytes == Int(limits.output_mb) * 1024 * 1024
+      and setup.cpu_ms >= limits.time_ms
+  }
+
+  claim if succeeds {
+    any process.run returned finished { finished == result }
+  }
+
   scratch: Path = "{@home}/scratch"
   make_empty_folder(scratch)
   max_output_bytes = Int(limits.output_mb) * megabyte
@@ -138,7 +158,27 @@ fn LocalRunner.run_test(
     every Program.run returned finished { finished.ending is not :too_much_memory }
   }
 
-  claim if succeeds { LocalRunner.check_unchanged returned _ }
+  claim if succeeds {
+    LocalRunner.check_unchanged(rules: rules, test: test) returned _
+  }
+
+  // The verdict and the time are those of the submission's own run, and not the control program's.
+  claim if succeeds {
+    any Program.run(ran, _, limits, _) returned finished {
+      identical(ran, @program_of(rules, submission))
+        and limits == rules.limits
+        and is_verdict_of(finished, limits, result.0)
+        and result.1 == finished.cpu_ms
+    }
+  }
+
+  // A run only earns credit if it exited with 0 within the time limit.
+  claim if succeeds and result.0.credit() > 0 {
+    Program.run.calls.size == 1
+      and every Program.run returned finished {
+        finished.ending is :exited(0) and finished.cpu_ms <= rules.limits.time_ms
+      }
+  }
 
   program = @program_of(rules, submission)
   name = rules.tests[test].name
@@ -151,6 +191,21 @@ fn LocalRunner.run_test(
 
   @check_unchanged(rules, test)
   (verdict, finished.cpu_ms)
+}
+
+// What has to be true of a run for it to get each verdict. Only one that ended well is answered.
+spec fn is_verdict_of(finished: Finished, limits: Limits, verdict: Verdict) -> Bool {
+  ending = finished.ending
+  is_in_time = finished.cpu_ms <= limits.time_ms
+  match verdict {
+    :answered(_) => is_in_time and ending is :exited(0)
+    :too_slow => not is_in_time and ending is not :too_much_memory
+    :stalled => is_in_time and ending is :overdue
+    :too_much_output => is_in_time and ending is :too_much_output
+    :crashed => ending is :too_much_memory
+      or is_in_time and ending is :exited(_) | :killed(_) and ending is not :exited(0)
+    :not_built => false
+  }
 }
 
 // Returns none if the program ended well, and its output has to be checked.
@@ -166,6 +221,19 @@ fn failure_of(finished: Finished, limits: Limits) -> Verdict? {
 }
 
 fn LocalRunner.credit_for(self, output: [u8], rules: Rules, test: Str, home: Path) -> Credit {
+  claim if succeeds and rules.checker is none {
+    any io.read returned expected {
+      result == if output.word_list() == expected.word_list() { full_credit } else { 0 }
+    }
+  }
+
+  // A checker that didn't exit with 0 gives no credit, not even none.
+  claim if succeeds and rules.checker is not none {
+    any process.run returned checked {
+      checked.ending is :exited(0) and parse_credit(checked.output) == result
+    }
+  }
+
   answer = @folder.answer(rules.name, test)
   checker = rules.checker
     else return if has_same_words(output, io.read(answer)) { full_credit } else { 0 }
@@ -189,8 +257,17 @@ fn LocalRunner.credit_for(self, output: [u8], rules: Rules, test: Str, home: Pat
 }
 
 fn has_same_words(output: [u8], answer: [u8]) -> Bool {
+  claim result == (output.word_list() == answer.word_list())
+
   var expected = answer.words()
-  output.words().all(word => expected.next() == word) and expected.next() is none
+  for word in output.words() {
+    invariant (output.word_list() == answer.word_list())
+      == (_rest.remaining() == expected.remaining())
+
+    if expected.next() != word { return false }
+  }
+
+  expected.next() is none
 }
 
 fn parse_credit(printed: [u8]) -> Credit? {
