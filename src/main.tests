@@ -184,6 +184,22 @@ test "a run that uses exactly its memory earns its points" {
   })
 }
 
+test "a run that's within its memory is judged by how it ends, whatever the limit" {
+  with_contest(() => {
+    megabytes = each(16, 4096)
+    write_file("c/contest.json", settings.replace("1000", "1000, \"memory_mb\": {megabytes}"))
+    (spare_bytes, code, total) = each((0, 0, 30), (-1, 0, 0), (0, 1, 0))
+    usage: (Int, Int, Int?) = (0, 0, (megabytes << 20) - spare_bytes)
+    for _ in 0..2 {
+      Exec.register_once("run-ann", Script { ..prints("yes"), code, resource_usage: usage })
+    }
+
+    judged = run_command("c")
+    expect judged.exit_code == 0
+    expect judged.stdout.lines()[1].words().list() == ["1", "ann", "{total}", "{total}"]
+  })
+}
+
 // The control program follows the same script, so it uses too much as well.
 test "a run that uses too much memory has crashed, however it ends" {
   with_contest(() => {

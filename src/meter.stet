@@ -16,7 +16,7 @@ import ./procfs { Live }
 // This is followed by a Request.
 pub const flag = "--meter"
 
-pub data Request is Json { command: CommandLine, limits: List<ResourceLimit>, memory_bytes: Int }
+pub data Request is Json { command: CommandLine, limits: List<ResourceLimit>, memory_bytes: Size }
 
 // This is the last line of the meter's standard error. Its input and output are the program's.
 pub type Report = ended(End) | failed(reason: Text)
@@ -30,16 +30,45 @@ const look_every = 10ms
 // thread only 2 MB.
 const roomy_stack_bytes = 4 << 30
 
-pub fn Request.command_line(self) -> CommandLine { ["/proc/self/exe", flag, json.encode(self)] }
+pub fn Request.command_line(self) -> CommandLine {
+  claim result is [_, word, text] and word == flag and json.spells(text, self)
+
+  ["/proc/self/exe", flag, json.encode(self)]
+}
 
 // The meter's main.
 pub fn serve(request: Request) -> u8 {
+  // It prints one report, which gives a run's end just as it was.
+  claim io.print_error.calls.size == 1
+  claim before run(asked) { asked == request }
+  claim before io.print_error(line) {
+    any report: Report {
+      json.spells(line, report) and match report {
+        :ended(end) => run returned end
+        :failed(_) => run failed _
+      }
+    }
+  }
+
   report = Report.ended(run(request)) catch e { Report.failed("{e}") }
   io.print_error(json.encode(report))
   0
 }
 
 fn run(request: Request) -> End {
+  // A run is marked exactly when some reading of its memory was over the limit.
+  claim if succeeds {
+    (result.ending is :too_much_memory) == was_read_above(request.memory_bytes)
+  }
+
+  // Otherwise it keeps the way that it ended.
+  claim if succeeds and result.ending is not :too_much_memory {
+    process.reap(name: request.command[0]) returned (result.ending)
+  }
+
+  // The meter never stops a run that's within the limit.
+  claim before Exec.signal { was_read_above(request.memory_bytes) }
+
   if Exec.adopt_orphans() is :failed(cause) { fail cause }
   child = process.spawn(request.command, exec.Start {
     input: :inherit,
@@ -51,6 +80,8 @@ fn run(request: Request) -> End {
 
   var usage = Usage {}
   while tasks.limit_waits(look_every, () => Exec.wait_without_reaping(child)) is :timed_out {
+    invariant (usage.peak_bytes > request.memory_bytes) == was_read_above(request.memory_bytes)
+
     usage.add_ended_orphans()
     usage.add_live(procfs.family("{Process.pid()}")[1..], request.memory_bytes)
     if usage.peak_bytes > request.memory_bytes {
@@ -64,11 +95,32 @@ fn run(request: Request) -> End {
   usage.end(ending, request.memory_bytes)
 }
 
+// Whether Linux has given a larger figure than this for a process, or for several together.
+spec fn was_read_above(bytes: Int) -> Bool {
+  (any procfs.Live.peak_bytes returned peak { peak > bytes })
+    or (any bytes_together returned total { total > bytes })
+    or any process.resource_usage returned used { used.1 is some(peak) and peak > bytes }
+}
+
 // What a program and all of its processes have used. Only those that have ended count for time.
 data Usage { cpu_micros: Int = 0, peak_bytes: Int = 0 }
 
+// Whether the peak is the largest of the earlier one and the readings since.
+spec fn Usage.has_noted_readings(self, earlier: Usage) -> Bool {
+  every bytes: Int {
+    (@peak_bytes > bytes) == (earlier.peak_bytes > bytes or was_read_above(bytes))
+  }
+}
+
 fn Usage.add_live(edit self, live: [Live], memory_bytes: Int) {
-  for each in live { @peak_bytes = max(@peak_bytes, each.peak_bytes()) }
+  claim if succeeds { @has_noted_readings(old self) }
+
+  for each in live {
+    invariant @has_noted_readings(old self)
+
+    @peak_bytes = max(@peak_bytes, each.peak_bytes())
+  }
+
   if live.size > 1 and live.sum(each => each.resident_bytes()) > memory_bytes {
     @peak_bytes = max(@peak_bytes, bytes_together(live))
   }
@@ -95,8 +147,12 @@ fn Usage.add_ended(edit self, child: exec.Child, name: Str) -> Ending {
 }
 
 fn Usage.add_ended_orphans(edit self) {
+  claim if succeeds { @has_noted_readings(old self) }
+
   :ok(pids) = Exec.unreaped() else fail Fault { reason: "a run's processes couldn't be listed" }
   for pid in pids {
+    invariant @has_noted_readings(old self)
+
     :ok(orphan) = Exec.take_adopted(pid) else fail Fault { reason: "process {pid} was lost" }
     _ = @add_ended(orphan, "process {pid}")
   }

@@ -23,7 +23,7 @@ pub data Setup {
   cpu_ms: Int,
   max_output_bytes: Int,
   // The most that it may really use, which a meter sees to.
-  memory_bytes: Int? = none,
+  memory_bytes: Size? = none,
   resources: List<(unix.Resource, Int)>,
 }
 
@@ -61,6 +61,30 @@ fn Ending.is_from_outside(self) -> Bool {
 }
 
 pub fn run(command: CommandLine, setup: Setup) -> Finished {
+  // Only a meter can say that a run used too much memory, and what it says is passed on.
+  claim if succeeds {
+    (result.ending is :too_much_memory)
+      == any read_report returned end { end.ending is :too_much_memory }
+  }
+
+  // Unless it was cut short, a metered run has its meter's ending, and no less time than it says.
+  claim if succeeds
+      and setup.memory_bytes is not none
+      and result.ending is :exited(_) | :killed(_) {
+    any read_report returned end {
+      end.ending == result.ending and end.cpu_micros <= result.cpu_ms * 1000 < end.cpu_micros + 1000
+    }
+  }
+
+  claim before meter.Request.command_line(request) {
+    request.memory_bytes == setup.memory_bytes and request.command == command
+  }
+
+  // A program that's killed from outside while it still has time isn't to blame.
+  claim if succeeds and result.cpu_ms <= setup.cpu_ms {
+    result.ending is not :killed(1 | 2 | 9 | 15) | :exited(129 | 130 | 137 | 143)
+  }
+
   cpu_seconds = setup.cpu_ms / 1000 + 1
   is_metered = setup.memory_bytes is not none
   child = start(command, setup, cpu_seconds)
@@ -149,6 +173,8 @@ pub fn reap(child: exec.Child, name: Str) -> Ending {
 
 // Returns how a meter's program ended.
 fn read_report(child: exec.Child, name: Str) -> End {
+  claim if succeeds { json.decode<meter.Report> returned :ended(result) }
+
   var text = List<u8>()
   if Exec.stream(child, :error) is some(stream) {
     while Net.read(stream, edit text, 1 << 16) is :ok(_) {}
