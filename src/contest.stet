@@ -8,6 +8,9 @@ import ./scoring { Group }
 pub type Digest = Text
 
 pub data Contest { margin: Margin, languages: Map<Text, Language>, problems: List<Problem> }
+  where every later, problem in problems {
+    every earlier in 0..later { problems[earlier].rules.name != problem.rules.name }
+  }
 
 pub data Problem { rules: Rules, submissions: List<Submission> }
 

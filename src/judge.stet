@@ -29,6 +29,9 @@ pub type Job {
   pub readonly repeats: Int = 0,
   is_built: Bool = false,
 }
+  claim every method {
+    @sheet.is_for(old @sheet.rules, old @sheet.margin, old @sheet.submission)
+  }
 
 // What one try at a test gave. A result that comes from the build holds for every test.
 data Try { test_result: TestResult, is_from_build: Bool = false }
@@ -38,12 +41,15 @@ const tries_alone = 2
 // Settles every score. There's one job for each problem and distinct source, so that identical
 // submissions can't end up with different scores.
 pub fn judge(contest: Contest, history: Journal, runners: Int) -> List<Job> {
+  claim if succeeds { are_jobs_of(contest, result) }
   claim if succeeds {
     every job in result { job.sheet.is_settled() }
   }
 
   var jobs = plan(contest, history)
   while jobs.any(job => job.sheet.next_test() is not none) {
+    invariant are_jobs_of(contest, jobs)
+
     tasks.each(edit jobs, max_tasks: runners, (_, job) => job.run_until_in_doubt(history))
     for edit job in jobs {
       if job.sheet.next_test() is some(test) { job.repeat_alone(test, history) }
@@ -53,12 +59,48 @@ pub fn judge(contest: Contest, history: Journal, runners: Int) -> List<Job> {
   jobs
 }
 
+// Every submission has a job, and every job is for a submission, under its problem's rules.
+pub spec fn are_jobs_of(contest: Contest, jobs: [Job]) -> Bool {
+  contest.problems.all(problem => cover(jobs, problem.rules, problem.submissions))
+    and jobs.all(job => job.is_in(contest))
+}
+
+pub spec fn cover(jobs: [Job], rules: Rules, submissions: [Submission]) -> Bool {
+  every submission in submissions {
+    any job in jobs { job.judges(rules, submission) }
+  }
+}
+
+pub spec fn Job.is_in(self, contest: Contest) -> Bool {
+  @sheet.margin == contest.margin and any problem in contest.problems {
+    @sheet.rules == problem.rules and problem.submissions.has(@sheet.submission)
+  }
+}
+
+pub spec fn Job.judges(self, rules: Rules, submission: Submission) -> Bool {
+  @sheet.rules == rules and @sheet.submission.digest == submission.digest
+}
+
 fn plan(contest: Contest, history: Journal) -> List<Job> {
+  claim are_jobs_of(contest, result)
+
   var jobs = List<Job>()
-  for problem in contest.problems {
+  for done, problem in contest.problems {
+    invariant every job in jobs { job.is_in(contest) }
+    invariant every each in contest.problems[..done] { cover(jobs, each.rules, each.submissions) }
+
     rules = Frozen.of(problem.rules)
     var seen = Set<Text>()
-    for submission in problem.submissions {
+    for at, submission in problem.submissions {
+      invariant every job in jobs { job.is_in(contest) }
+      invariant every each in contest.problems[..done] { cover(jobs, each.rules, each.submissions) }
+      invariant cover(jobs, rules, problem.submissions[..at])
+      invariant every digest in seen {
+        any job in jobs {
+          job.sheet.rules == rules and job.sheet.submission.digest == digest
+        }
+      }
+
       if seen.add(submission.digest) {
         fresh = Sheet(rules, contest.margin, submission, history)
         jobs.push(Job { reused: fresh.results.count(each => each is :judged(_)), sheet: fresh })

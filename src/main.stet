@@ -76,6 +76,8 @@ fn run_jobs(
   state: Path,
   runners: Int,
 ) -> List<Job> {
+  claim if succeeds { judge.are_jobs_of(loaded, result) }
+
   history = Journal.open("{state}/results")
   work: Path = "{state}/work"
   io.make_folders(work, durable: false)

@@ -46,6 +46,12 @@ pub type Sheet {
       outcome.was_alone or not outcomes.is_doubtful(outcome, @rules.limits, @margin)
     }
   }
+  // A sheet never passes to another submission, or to other rules.
+  claim every method { @is_for(old @rules, old @margin, old @submission) }
+
+pub spec fn Sheet.is_for(self, rules: Rules, margin: Margin, submission: Submission) -> Bool {
+  @rules == rules and @margin == margin and @submission == submission
+}
 
 // Starts with every earlier outcome that's still valid.
 pub fn Sheet.new(
@@ -54,9 +60,18 @@ pub fn Sheet.new(
   submission: Submission,
   history: Journal,
 ) -> Sheet {
+  claim result.is_for(rules, margin, submission)
   claim every test, each in result.results {
     each is :not_run
       or each is :judged(outcome) and history.earlier.get(rules.key(submission, test)) == outcome
+  }
+
+  // No valid outcome is passed over.
+  claim every test, each in result.results {
+    if history.earlier.get(rules.key(submission, test)) is some(outcome)
+        and (outcome.was_alone or not outcomes.is_doubtful(outcome, rules.limits, margin)) {
+      each == :judged(outcome)
+    }
   }
 
   var results = List<TestResult>()

@@ -15,6 +15,10 @@ pub data GradedProblem { rules: Rules, entries: List<Entry> }
 pub data Entry { submission: Submission, results: List<TestResult> }
 
 pub fn Standings.of(contest: Contest, jobs: [Job]) -> Standings {
+  proved require judge.are_jobs_of(contest, jobs)
+  claim result.are_from(contest, jobs)
+  claim never panics
+
   sheets = Map.of(jobs, job => ((job.sheet.rules.name, job.sheet.submission.digest), job.sheet))
   problems = contest.problems.map(problem => GradedProblem {
     rules: problem.rules,
@@ -26,6 +30,19 @@ pub fn Standings.of(contest: Contest, jobs: [Job]) -> Standings {
   })
 
   Standings { problems }
+}
+
+// Each problem has its rules, and each submission has one entry, with its own job's results.
+pub spec fn Standings.are_from(self, contest: Contest, jobs: [Job]) -> Bool {
+  @problems.size == contest.problems.size and every at, graded in @problems {
+    graded.rules == contest.problems[at].rules
+      and graded.entries.map(entry => entry.submission) == contest.problems[at].submissions
+      and every entry in graded.entries {
+        any job in jobs {
+          job.judges(graded.rules, entry.submission) and entry.results == job.sheet.results
+        }
+      }
+  }
 }
 
 pub fn GradedProblem.score_of(self, entry: Entry) -> Score {
