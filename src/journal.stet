@@ -20,6 +20,17 @@ pub type Journal { file: io.File, pub readonly earlier: Map<RunKey, Outcome> }
 // The caller has to keep other processes away from the file. Damaged lines are dropped, which is
 // safe because their runs are simply repeated.
 pub fn Journal.open(path: Path) -> Journal {
+  // Every earlier outcome comes from a line of the file, and has that line's key.
+  claim if succeeds {
+    every key, outcome in result.earlier {
+      any io.read returned contents {
+        any line in contents.parts('\n') {
+          decode_line(line) == Record { key, outcome, edition: current_edition }
+        }
+      }
+    }
+  }
+
   contents = io.read(path) catch io.Error { reason: :missing, .. } { List<u8>() }
   records = contents.split('\n').filter_map(line => decode_line(line))
   if records.size < contents.count(byte => byte == '\n')
@@ -48,6 +59,11 @@ pub fn Journal.reusable(self, key: RunKey, margin: Margin) -> Outcome? {
 
 // There's no sync, since an outcome that's lost in a power cut only costs another run.
 pub fn Journal.add(self, key: RunKey, outcome: Outcome) {
+  claim io.File.add.calls.size == 1
+  claim before io.File.add(_, line) {
+    line == encode_line(Record { key, outcome, edition: current_edition }).bytes
+  }
+
   @file.add(encode_line(Record { key, outcome, edition: current_edition }))
 }
 
@@ -77,3 +93,12 @@ fn decode_line(line: [u8]) -> Record? {
 }
 
 fn checksum(text: [u8]) -> Text { codec.hex(sha256.sha256(text)[..8]) }
+
+// A line that's saved reads back as the same record.
+pub proof fn record_reads_back(record: Record) {
+  claim if encode_line(record) returns line {
+    line.bytes.last() == '\n'
+      and not line.bytes[..line.size - 1].has('\n')
+      and decode_line(line.bytes[..line.size - 1]) == record
+  }
+}

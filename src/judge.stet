@@ -7,7 +7,7 @@
 // A submission runs one test at a time, since each result may make the next run unnecessary.
 import system
 import tasks
-import ./contest { Contest, Rules, Submission }
+import ./contest { Contest, Rules, RunKey, Submission }
 import ./journal { Journal }
 import ./outcomes { Outcome, Verdict }
 import ./sheet { Sheet, TestResult }
@@ -46,6 +46,19 @@ pub fn judge(contest: Contest, history: Journal, runners: Int) -> List<Job> {
     every job in result { job.sheet.is_settled() }
   }
 
+  // All that's saved is what a runner gave for that very key. So an excused test never is.
+  claim before Journal.add(_, key, outcome) { was_given(key, outcome) }
+
+  // The same goes for what's put on a sheet, and a test is only excused if a runner failed on it.
+  claim before Sheet.fill_in(filled, test, found) {
+    test < filled.rules.tests.size and match found {
+      :judged(outcome) => was_given(filled.rules.key(filled.submission, test), outcome)
+      :excused(_) => has_run_failed(filled.rules, filled.submission, test)
+        or has_build_failed(filled.rules, filled.submission)
+      :not_run => false
+    }
+  }
+
   var jobs = plan(contest, history)
   while jobs.any(job => job.sheet.next_test() is not none) {
     invariant are_jobs_of(contest, jobs)
@@ -79,6 +92,38 @@ pub spec fn Job.is_in(self, contest: Contest) -> Bool {
 
 pub spec fn Job.judges(self, rules: Rules, submission: Submission) -> Bool {
   @sheet.rules == rules and @sheet.submission.digest == submission.digest
+}
+
+// Whether a runner has given this outcome for this key. A rejected build holds for every test.
+spec fn was_given(key: RunKey, outcome: Outcome) -> Bool {
+  was_run(key, outcome) or outcome.verdict is :not_built and was_rejected(key, outcome.was_alone)
+}
+
+spec fn was_run(key: RunKey, outcome: Outcome) -> Bool {
+  any Runner.run(rules, submission, test, is_alone) returned answer {
+    test < rules.tests.size
+      and rules.key(submission, test) == key
+      and answer == :ran(outcome.verdict, outcome.cpu_ms)
+      and is_alone == outcome.was_alone
+  }
+}
+
+spec fn was_rejected(key: RunKey, was_alone: Bool) -> Bool {
+  any Runner.build(rules, submission, is_alone) returned :rejected {
+    key.submission == submission.digest and key.limits == rules.limits and is_alone == was_alone
+  }
+}
+
+spec fn has_run_failed(rules: Rules, submission: Submission, test: Size) -> Bool {
+  any Runner.run(sent_rules, sent, sent_test, _) returned answer {
+    sent_rules == rules and sent == submission and sent_test == test and answer is not :ran(_, _)
+  }
+}
+
+spec fn has_build_failed(rules: Rules, submission: Submission) -> Bool {
+  any Runner.build(sent_rules, sent, _) returned answer {
+    sent_rules == rules and sent == submission and answer is not :built | :rejected
+  }
 }
 
 fn plan(contest: Contest, history: Journal) -> List<Job> {
@@ -177,6 +222,9 @@ fn Job.build(self, is_alone: Bool) -> TestResult? {
 // An excused test isn't saved, so the next rejudge tries it again.
 fn Job.record(edit self, test: Size, found: TestResult, history: Journal) {
   proved require @sheet.accepts(found)
+  claim if succeeds and found is :judged(outcome) {
+    Journal.add(key: @sheet.rules.key(@sheet.submission, test), outcome: outcome) returned _
+  }
 
   if found is :judged(outcome) {
     history.add(@sheet.rules.key(@sheet.submission, test), outcome)

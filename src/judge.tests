@@ -211,6 +211,23 @@ test "in any order of tasks, the runners are all used, and a repeat has the mach
   expect Machine.peak() == 3
 }
 
+test "results that runners save at the same time are all there for the next rejudge" {
+  expect simulate(only: [], () => scores(contest_of(overlapping, mixed_class), runners: 4))
+    == [30, 50, 100, 0]
+  expect scores(contest_of(overlapping, mixed_class)) == [30, 50, 100, 0]
+  expect tests_sent().is_empty()
+}
+
+test "an excused test is tried three times, and again by the next rejudge" {
+  broken = Student { on_test: [:passes, :breaks_runner, :passes, :passes] }
+  expect scores(contest_of(overlapping, [broken])) == [100]
+  expect tests_sent() == [0, 1, 1, 1, 2, 3]
+
+  mended = Student { on_test: [:passes, :fails_it, :passes, :passes] }
+  expect scores(contest_of(overlapping, [mended])) == [0]
+  expect tests_sent() == [1]
+}
+
 test "whatever fails, nobody loses points, and the next rejudge gets the exact scores" {
   exact: List<Int> = [30, 50, 100, 0]
   contest = contest_of(overlapping, mixed_class)
