@@ -59,11 +59,15 @@ pub fn judge(contest: Contest, history: Journal, runners: Int) -> List<Job> {
     }
   }
 
+  // Only `share_machine` has runs side by side, and they've all ended by the time that it returns.
+  // It sends none as alone, so one that is sent as alone has no other beside it.
+  claim never uses tasks except [share_machine, Runner]
+
   var jobs = plan(contest, history)
   while jobs.any(job => job.sheet.next_test() is not none) {
     invariant are_jobs_of(contest, jobs)
 
-    tasks.each(edit jobs, max_tasks: runners, (_, job) => job.run_until_in_doubt(history))
+    share_machine(edit jobs, history, runners)
     for edit job in jobs {
       if job.sheet.next_test() is some(test) { job.repeat_alone(test, history) }
     }
@@ -154,6 +158,13 @@ fn plan(contest: Contest, history: Journal) -> List<Job> {
   }
 
   jobs
+}
+
+fn share_machine(edit jobs: [Job], history: Journal, runners: Int) {
+  claim before Runner.build(_, _, is_alone) { not is_alone }
+  claim before Runner.run(_, _, _, is_alone) { not is_alone }
+
+  tasks.each(edit jobs, max_tasks: runners, (_, job) => job.run_until_in_doubt(history))
 }
 
 // Leaves a doubtful test off the sheet, so that it's still the next one.

@@ -14,6 +14,11 @@ import ./outcomes { Positive }
 import ./runner { LocalRunner }
 import ./standings { Standings }
 
+// A rejudge does nothing beside its judging, and only starts a program for one of its runners.
+claim never uses tasks except [judge.judge, meter.serve]
+claim never uses programs except [Runner, meter.serve]
+claim never uses Runner except [judge.judge]
+
 // Regrades a contest, prints its standings, and explains the changes since they were published.
 data Options {
   contest: cli.File,   // the folder that has contest.json

@@ -80,6 +80,11 @@ pub fn run(command: CommandLine, setup: Setup) -> Finished {
     request.memory_bytes == setup.memory_bytes and request.command == command
   }
 
+  // It starts one child, and doesn't return until that has been reaped or stopped.
+  claim spawn.calls.size <= 1
+  claim before spawn(_, options) { options.group is :tree(_) }
+  claim if succeeds { reap returned _ or exec.stop called }
+
   // A program that's killed from outside while it still has time isn't to blame.
   claim if succeeds and result.cpu_ms <= setup.cpu_ms {
     result.ending is not :killed(1 | 2 | 9 | 15) | :exited(129 | 130 | 137 | 143)
