@@ -80,10 +80,12 @@ pub fn run(command: CommandLine, setup: Setup) -> Finished {
     request.memory_bytes == setup.memory_bytes and request.command == command
   }
 
-  // It starts one child, and doesn't return until that has been reaped or stopped.
+  // It starts one child, and doesn't return until that is known to have gone.
   claim spawn.calls.size <= 1
   claim before spawn(_, options) { options.group is :tree(_) }
-  claim if succeeds { reap returned _ or exec.stop called }
+  claim if succeeds {
+    reap returned _ or any exec.stop returned stopped { stopped is not :timed_out }
+  }
 
   // A program that's killed from outside while it still has time isn't to blame.
   claim if succeeds and result.cpu_ms <= setup.cpu_ms {
@@ -100,15 +102,16 @@ pub fn run(command: CommandLine, setup: Setup) -> Finished {
   if tasks.is_canceled() { fail Fault { reason: "the rejudge was stopped" } }
 
   if cut_short is some(ending) {
+    elapsed = Clock.monotonic() - started
     usage = times_so_far(child, is_metered)
-    _ = exec.stop(child, :kill, 0s)
+
+    // A large program can take longer to go than `stop` waits, and the next run may be a repeat.
+    if exec.stop(child, :kill, 0s) is :timed_out { _ = reap(child, command[0]) }
     if ending is :overdue and usage.running_ms <= setup.cpu_ms {
       if usage.queued_ms > patience.ms() / 4 { fail Fault { reason: "the machine is overloaded" } }
 
       // While this program is suspended, nothing reads the child's output.
-      if Clock.monotonic() - started > patience + 1s {
-        fail Fault { reason: "the runner was paused" }
-      }
+      if elapsed > patience + 1s { fail Fault { reason: "the runner was paused" } }
     }
 
     return Finished { ending, cpu_ms: usage.running_ms, output }

@@ -79,3 +79,15 @@ test "threads that only held each other up a little don't excuse a stall" {
   expect run_script(Script { steps: [:sleep(1h)] })
     == Finished { ending: :overdue, cpu_ms: 400, output: [] }
 }
+
+// Linux can take seconds to free the memory of a large program that has been killed.
+test "a run isn't over until a program that was stopped has gone" {
+  Exec.wait.answer_next(:timed_out)
+  expect run_script(Script { steps: [:sleep(1h)] }).ending == :overdue
+  expect Exec.wait returned :killed(9)
+}
+
+test "a program isn't to blame for a stall while the runner was suspended" {
+  Clock.monotonic.answer_next(Clock.monotonic() - 2s)
+  expect run_script(Script { steps: [:sleep(1h)] }) fails Fault { reason: "the runner was paused" }
+}
