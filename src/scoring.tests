@@ -27,3 +27,11 @@ test "an excused test counts as passed, and is provisional while it matters" {
   expect is_provisional(overlapping, [:open, pass, pass, :excused])
   expect not is_provisional(overlapping, [:excused, :excused, zero, :open])
 }
+
+test "a score is written exactly, with no needless zeros" (points: u32, fraction: Credit) {
+  value = Int(points) * 10_000 + fraction
+  (whole, digits) = ("{value / 10_000}", (value % 10_000).zero_pad(4))
+  var expected = "{whole}.{digits}"
+  while expected.ends_with("0") { _ = expected.pop() }
+  expect format(value) == expected.trim_suffix(".")
+}

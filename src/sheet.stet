@@ -15,6 +15,9 @@ pub TestResult is Json
 pub fn TestResult.mark(self) -> Mark {
   claim (result is :excused) == (self is :excused(_))
   claim (result is :open) == (self is :not_run)
+  claim if self is :judged(outcome) {
+    result == :earned(if outcome.verdict is :answered(credit) { credit } else { 0 })
+  }
 
   match self {
     :not_run => :open

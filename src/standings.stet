@@ -46,14 +46,30 @@ pub spec fn Standings.are_from(self, contest: Contest, jobs: [Job]) -> Bool {
 }
 
 pub fn GradedProblem.score_of(self, entry: Entry) -> Score {
+  claim result == @earned_by(entry)
+
   scoring.score(@rules.groups, marks_of(entry.results))
 }
 
 pub fn GradedProblem.is_provisional(self, entry: Entry) -> Bool {
+  claim result == @relies_on_excuse(entry)
+
   scoring.is_provisional(@rules.groups, marks_of(entry.results))
 }
 
+pub spec fn GradedProblem.earned_by(self, entry: Entry) -> Int {
+  scoring.total(@rules.groups, entry.results.map(each => each.mark()))
+}
+
+pub spec fn GradedProblem.relies_on_excuse(self, entry: Entry) -> Bool {
+  scoring.relies_on(@rules.groups, entry.results.map(each => each.mark()), :excused)
+}
+
 pub fn Standings.is_provisional(self) -> Bool {
+  claim result == any problem in @problems {
+    any entry in problem.entries { problem.relies_on_excuse(entry) }
+  }
+
   @problems.any(problem => problem.entries.any(entry => problem.is_provisional(entry)))
 }
 
@@ -62,10 +78,29 @@ pub data Best { score: Score, is_provisional: Bool }
 
 // Returns none if the student submitted nothing. Of equal scores, a final one wins.
 pub fn GradedProblem.best_of(self, student: Str) -> Best? {
+  claim @is_best(student, result)
+
   @entries
     .filter(entry => entry.submission.student == student)
     .map(entry => Best { score: @score_of(entry), is_provisional: @is_provisional(entry) })
     .max_by(best => (best.score, not best.is_provisional))
+}
+
+// One of the student's own submissions has this score, and none of them does better.
+pub spec fn GradedProblem.is_best(self, student: Str, cell: Best?) -> Bool {
+  best = cell else return @entries.all(entry => entry.submission.student != student)
+  (any entry in @entries {
+    entry.submission.student == student
+      and @earned_by(entry) == best.score
+      and @relies_on_excuse(entry) == best.is_provisional
+  })
+    and every entry in @entries {
+      if entry.submission.student == student {
+        @earned_by(entry) < best.score
+          or @earned_by(entry) == best.score
+            and (@relies_on_excuse(entry) or not best.is_provisional)
+      }
+    }
 }
 
 // `cells` has an item for each problem.
@@ -73,6 +108,21 @@ pub data Row { place: Int, student: Text, total: Score, cells: List<Best?> }
 
 // From first place down. Students with equal totals share a place, and are listed by name.
 pub fn Standings.rows(self) -> List<Row> {
+  // Everyone who submitted has one row, and nobody else has any.
+  claim every student: Text {
+    result.any(row => row.student == student) == @has_student(student)
+  }
+
+  claim result.all_distinct(row => row.student)
+  claim every row in result { @adds_up(row) }
+
+  // A place is one more than the number of students who have more points.
+  claim every row in result {
+    row.place == 1 + result.count(other => other.total > row.total)
+  }
+
+  claim every at in 1..result.size { result[at - 1].total >= result[at].total }
+
   students = @problems.flat_map(problem => problem.entries.map(entry => entry.submission.student))
   var rows = Set.of(students).keys().map(student => {
     cells = @problems.map(problem => problem.best_of(student))
@@ -81,27 +131,88 @@ pub fn Standings.rows(self) -> List<Row> {
 
   rows.sort_by(row => (-row.total, row.student[..]))
   for at in 0..rows.size {
+    invariant every done in 0..at { are_above(rows, rows[done].place - 1, rows[done].total) }
+
     is_tied = at > 0 and rows[at].total == rows[at - 1].total
     rows[at].place = if is_tied { rows[at - 1].place } else { at + 1 }
+  }
+
+  prove every row in rows {
+    row.place == 1 + rows.count(other => other.total > row.total)
+  } by {
+    count_above(rows, row.place - 1, row.total)
   }
 
   rows
 }
 
-pub fn Standings.table(self) -> Text {
-  names = @problems.map(problem => problem.rules.name)
-  var lines: List<List<Text>> = [["Place", "Student"] + names + ["Total"]]
-  for row in @rows() {
-    total = Best {
-      score: row.total,
-      is_provisional: row.cells.any(cell => cell?.is_provisional == true),
-    }
+// Whether the first `count` rows have more than `total`, and no others do.
+spec fn are_above(rows: [Row], count: Int, total: Int) -> Bool {
+  0 <= count <= rows.size and every at, row in rows { (row.total > total) == (at < count) }
+}
 
-    cells = row.cells.map(cell => cell?.text() else "-")
-    lines.push(["{row.place}", row.student] + cells + [total.text()])
+proof fn count_above(rows: [Row], count: Int, total: Int) {
+  require are_above(rows, count, total)
+  claim rows.count(row => row.total > total) == count
+
+  if rows.size > 0 {
+    count_above(rows[..rows.size - 1], min(count, rows.size - 1), total)
+  }
+}
+
+pub spec fn Standings.has_student(self, student: Str) -> Bool {
+  any problem in @problems {
+    any entry in problem.entries { entry.submission.student == student }
+  }
+}
+
+// The row has the student's best score on each problem, and their sum.
+pub spec fn Standings.adds_up(self, row: Row) -> Bool {
+  row.cells.size == @problems.size
+    and row.total == row.cells.sum(cell => cell?.score else 0)
+    and every at, problem in @problems { problem.is_best(row.student, row.cells[at]) }
+}
+
+pub fn Standings.table(self) -> Text {
+  // Below the headings there's a line for each row, in order.
+  claim any unicode.format_table(lines, _) returned text {
+    text == result
+      and lines.size == @rows().size + 1
+      and lines[0][2..] == @problems.map(problem => problem.rules.name) + ["Total"]
+      and every at, row in @rows() { row.is_shown_as(lines[at + 1]) }
   }
 
+  names = @problems.map(problem => problem.rules.name)
+  headings: List<List<Text>> = [["Place", "Student"] + names + ["Total"]]
+  lines = headings + @rows().map(row => row.texts())
   unicode.format_table(lines, [:right, :left] + List.filled(names.size + 1, unicode.Align.right))
+}
+
+fn Row.texts(self) -> List<Text> {
+  claim @is_shown_as(result)
+
+  total = Best { score: @total, is_provisional: @cells.any(cell => cell?.is_provisional == true) }
+
+  ["{@place}", @student] + @cells.map(cell => cell?.text() else "-") + [total.text()]
+}
+
+spec fn Row.is_shown_as(self, texts: [Text]) -> Bool {
+  is_provisional = any cell in @cells { cell is some(best) and best.is_provisional }
+  texts.size == @cells.size + 3
+    and texts[0].bytes == signed_decimal(@place)
+    and texts[1] == @student
+    and shows(texts[texts.size - 1], @total, is_provisional)
+    and every at, cell in @cells {
+      if cell is some(best) {
+        shows(texts[at + 2], best.score, best.is_provisional)
+      } else {
+        texts[at + 2] == "-"
+      }
+    }
+}
+
+spec fn shows(text: Str, score: Score, is_provisional: Bool) -> Bool {
+  text == if is_provisional { "{scoring.format(score)}?" } else { scoring.format(score) }
 }
 
 fn Best.text(self) -> Text {
