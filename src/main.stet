@@ -19,6 +19,10 @@ claim never uses tasks except [judge.judge, meter.serve]
 claim never uses programs except [Runner, meter.serve]
 claim never uses Runner except [judge.judge]
 
+// Nothing else writes a result or the standings.
+claim never uses Journal.add except [judge.judge]
+claim never uses files except [files.read, io.make_folders, io.lock, run_jobs, publish, meter.serve]
+
 // Regrades a contest, prints its standings, and explains the changes since they were published.
 data Options {
   contest: cli.File,   // the folder that has contest.json
@@ -36,6 +40,31 @@ const exit_failed = 2
 fn default_runners() -> Int { Process.cpus().size.ceil_div(2) }
 
 fn rejudge(options: Options) -> u8 {
+  // What's printed is the report on the judged standings, compared with the published ones.
+  claim before report(published, now, _) {
+    read_published returned (published) and were_judged(now)
+  }
+
+  claim never uses Stdout except [io.write_stdout]
+  claim io.write_stdout.calls.size <= 1
+  claim before io.write_stdout(printed) {
+    any report returned text { printed == text.bytes }
+  }
+
+  // The exit code says whether the standings that were printed are final.
+  claim if succeeds and result != exit_failed {
+    io.write_stdout returned _ and any report(_, now, _) returned _ {
+      result == if now.is_final() { 0 } else { exit_provisional }
+    }
+  }
+
+  // Those same standings are published, once they're printed, if they're the first or on request.
+  claim before publish(_, now) { report(now: now) returned _ and io.write_stdout returned _ }
+  claim before publish { options.publish or read_published returned none }
+  claim if succeeds and result == 0 {
+    publish returned _ or not options.publish and read_published returned some(_)
+  }
+
   contest_folder = ContestFolder { root: options.contest.path() }
   loaded = contest_folder.load()
 
@@ -60,15 +89,38 @@ fn rejudge(options: Options) -> u8 {
     return exit_provisional
   }
 
-  if options.publish or published is none {
-    io.save(published_file, json.encode(now))
-    Log.line("rejudge: published, so later rejudges will compare with these standings")
-  }
-
+  if options.publish or published is none { publish(published_file, now) }
   0
 }
 
+// Whether these standings have the results of judging the contest that was loaded.
+spec fn were_judged(now: Standings) -> Bool {
+  now.is_settled() and any judge.judge(judged, _, _) returned jobs {
+    now.are_from(judged, jobs) and ContestFolder.load returned (judged)
+  }
+}
+
+fn publish(file: Path, now: Standings) {
+  proved require now.is_final()
+  claim if succeeds {
+    any io.save(path, saved, durable) returned _ {
+      durable and path == file and json.spells(saved, now)
+    }
+  }
+
+  io.save(file, json.encode(now))
+  Log.line("rejudge: published, so later rejudges will compare with these standings")
+}
+
 fn read_published(file: Path) -> Standings? {
+  // Only a missing file means that nothing is published, and what was saved is read as it was.
+  claim if succeeds and result is none { io.read failed io.Error { reason: :missing, .. } }
+  claim every saved: Standings {
+    if any io.read returned contents { json.spells(contents, saved) } {
+      succeeds and result == saved
+    }
+  }
+
   contents = io.read(file) catch io.Error { reason: :missing, .. } { return none }
   json.decode_saved<Standings>(contents) catch e {
     fail Mistake { message: ".rejudge/published.json is damaged, so restore or remove it: {e}" }
@@ -82,6 +134,15 @@ fn run_jobs(
   runners: Int,
 ) -> List<Job> {
   claim if succeeds { judge.are_jobs_of(loaded, result) }
+  claim if succeeds {
+    every job in result { job.sheet.is_settled() }
+  }
+
+  claim if succeeds {
+    any judge.judge(judged, _, _) returned jobs {
+      identical(judged, loaded) and identical(jobs, result)
+    }
+  }
 
   history = Journal.open("{state}/results")
   work: Path = "{state}/work"
@@ -99,6 +160,8 @@ fn run_jobs(
 }
 
 fn report(published: Standings?, now: Standings, jobs: [Job]) -> Text {
+  claim result.starts_with(now.table())
+
   var lines = List<Text>()
   if published is some(before) {
     explanation = changes.explain(before, now)

@@ -152,6 +152,41 @@ test "whatever fails while publishing, the explanation isn't lost" {
   })
 }
 
+test "provisional standings don't replace the published ones" {
+  with_contest(() => {
+    judge_then_fix_a_test()
+    published = read_file("c/.rejudge/published.json")
+    Exec.register("run-ann", Script { runnable: false })
+    refused = run_command("c --publish")
+    expect refused.exit_code == 1 and refused.stderr.contains("not published")
+    expect published is not none and read_file("c/.rejudge/published.json") == published
+  })
+}
+
+test "one source gets each problem's own score, for everyone who submitted it" {
+  with_contest(() => {
+    other =
+      `{"name": "odd", "time_ms": 1000, "groups": [{"name": "", "points": 5, "tests": ["1"]}]}`
+    write_file("c/contest.json", settings.replace(`"problems": [`, `"problems": [` + "{other}, "))
+    write_file("c/odd/tests/1.in", "1")
+    write_file("c/odd/tests/1.ans", "no")
+    for file in ["odd/submissions/ann/1.a", "odd/submissions/cy/1.b", "sum/submissions/cy/2.a"] {
+      write_file("c/{file}", "")
+    }
+
+    expect run_command("c").stdout == """
+      Place  Student  odd  sum  Total
+          1  cy         5   30     35
+          2  ann        0   30     30
+          3  bo         -    0      0
+
+      Runs: 5 made, 0 of them repeated alone, 0 reused, 3 skipped.
+
+      """
+    expect run_command("c").stdout.contains("No score has changed.")
+  })
+}
+
 test "damaged standings are reported, and not replaced" {
   with_contest(() => {
     write_file("c/.rejudge/published.json", "\{")

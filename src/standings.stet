@@ -17,6 +17,7 @@ pub data Entry { submission: Submission, results: List<TestResult> }
 pub fn Standings.of(contest: Contest, jobs: [Job]) -> Standings {
   proved require judge.are_jobs_of(contest, jobs)
   claim result.are_from(contest, jobs)
+  claim if jobs.all(job => job.sheet.is_settled()) { result.is_settled() }
   claim never panics
 
   sheets = Map.of(jobs, job => ((job.sheet.rules.name, job.sheet.submission.digest), job.sheet))
@@ -63,6 +64,22 @@ pub spec fn GradedProblem.earned_by(self, entry: Entry) -> Int {
 
 pub spec fn GradedProblem.relies_on_excuse(self, entry: Entry) -> Bool {
   scoring.relies_on(@rules.groups, entry.results.map(each => each.mark()), :excused)
+}
+
+// Whether no test that was left out could change a score.
+pub spec fn Standings.is_settled(self) -> Bool {
+  every problem in @problems {
+    every entry in problem.entries {
+      scoring.is_settled(problem.rules.groups, entry.results.map(each => each.mark()))
+    }
+  }
+}
+
+// Whether each score is also the student's own, and owes nothing to a runner's failure.
+pub spec fn Standings.is_final(self) -> Bool {
+  @is_settled() and every problem in @problems {
+    every entry in problem.entries { not problem.relies_on_excuse(entry) }
+  }
 }
 
 pub fn Standings.is_provisional(self) -> Bool {
