@@ -13,6 +13,8 @@ pub data Contest { margin: Margin, languages: Map<Text, Language>, problems: Lis
   }
 
 pub data Problem { rules: Rules, submissions: List<Submission> }
+  where are_distinct(submissions.map(each => (each.student, each.file))),
+    are_distinct(rules.groups.map(group => group.name))
 
 // All that decides what a submission scores on a problem.
 pub data Rules is Json {
@@ -25,6 +27,13 @@ pub data Rules is Json {
   where every group in groups {
     every test in group.tests { test < tests.size }
   }
+
+// Changes are found by name, so a name that was used twice could hide one.
+fn are_distinct<T: Key + Copy>(names: [T]) -> Bool {
+  claim result == names.all_distinct(name => name)
+
+  Set.of(names).size == names.size
+}
 
 pub data Checker is Json { file: Text, digest: Digest }
 

@@ -153,10 +153,10 @@ type SmallGroups = List<SmallGroup> where it.size <= 4
 type Students = List<Student> where it.size <= 5
 
 test "scores match running everything alone" (small: SmallGroups, students: Students) {
-  groups = small.map(group => Group {
-    name: "",
-    points: u32(group.tens) * 10,
-    tests: List.filled_by(4, at => Size(at)).filter(at => group.has_test[at]),
+  groups = List.filled_by(small.size, number => Group {
+    name: "{number}",
+    points: u32(small[number].tens) * 10,
+    tests: List.filled_by(4, at => Size(at)).filter(at => small[number].has_test[at]),
   })
 
   expected = students.map(student => model_score(groups, student))

@@ -95,13 +95,13 @@ fn rejudge(options: Options) -> u8 {
 
 // Whether these standings have the results of judging the contest that was loaded.
 spec fn were_judged(now: Standings) -> Bool {
-  now.is_settled() and any judge.judge(judged, _, _) returned jobs {
+  now.is_settled() and now.has_distinct_names() and any judge.judge(judged, _, _) returned jobs {
     now.are_from(judged, jobs) and ContestFolder.load returned (judged)
   }
 }
 
 fn publish(file: Path, now: Standings) {
-  proved require now.is_final()
+  proved require now.is_final(), now.has_distinct_names()
   claim if succeeds {
     any io.save(path, saved, durable) returned _ {
       durable and path == file and json.spells(saved, now)

@@ -1,7 +1,7 @@
 // Every submission's results, and the students' totals and places that follow from them.
 import json { Json }
 import unicode
-import ./contest { Contest, Rules, Submission }
+import ./contest { Contest, Problem, Rules, Submission }
 import ./judge { Job }
 import ./scoring { Score }
 import ./sheet { TestResult, marks_of }
@@ -18,6 +18,7 @@ pub fn Standings.of(contest: Contest, jobs: [Job]) -> Standings {
   proved require judge.are_jobs_of(contest, jobs)
   claim result.are_from(contest, jobs)
   claim if jobs.all(job => job.sheet.is_settled()) { result.is_settled() }
+  claim result.has_distinct_names()
   claim never panics
 
   sheets = Map.of(jobs, job => ((job.sheet.rules.name, job.sheet.submission.digest), job.sheet))
@@ -30,20 +31,45 @@ pub fn Standings.of(contest: Contest, jobs: [Job]) -> Standings {
     }),
   })
 
+  prove every at, graded in problems { graded.is_from(contest.problems[at], jobs) }
+  prove every at, graded in problems { graded.has_distinct_names() } by {
+    names_stay_distinct(graded, contest.problems[at], jobs)
+  }
+
   Standings { problems }
 }
 
-// Each problem has its rules, and each submission has one entry, with its own job's results.
 pub spec fn Standings.are_from(self, contest: Contest, jobs: [Job]) -> Bool {
-  @problems.size == contest.problems.size and every at, graded in @problems {
-    graded.rules == contest.problems[at].rules
-      and graded.entries.map(entry => entry.submission) == contest.problems[at].submissions
-      and every entry in graded.entries {
-        any job in jobs {
-          job.judges(graded.rules, entry.submission) and entry.results == job.sheet.results
-        }
+  @problems.size == contest.problems.size
+    and every at, graded in @problems { graded.is_from(contest.problems[at], jobs) }
+}
+
+// It has the problem's rules, and an entry for each submission, with its own job's results.
+pub spec fn GradedProblem.is_from(self, problem: Problem, jobs: [Job]) -> Bool {
+  @rules == problem.rules
+    and @entries.size == problem.submissions.size
+    and every at, entry in @entries {
+      entry.submission == problem.submissions[at] and any job in jobs {
+        job.judges(@rules, entry.submission) and entry.results == job.sheet.results
       }
-  }
+    }
+}
+
+pub spec fn Standings.has_distinct_names(self) -> Bool {
+  @problems.all_distinct(problem => problem.rules.name)
+    and every problem in @problems { problem.has_distinct_names() }
+}
+
+pub spec fn GradedProblem.has_distinct_names(self) -> Bool {
+  @rules.groups.all_distinct(group => group.name)
+    and @entries.all_distinct(entry => (entry.submission.student, entry.submission.file))
+}
+
+proof fn names_stay_distinct(graded: GradedProblem, problem: Problem, jobs: [Job]) {
+  require graded.is_from(problem, jobs)
+  claim graded.has_distinct_names()
+
+  prove problem.submissions.all_distinct(each => (each.student, each.file))
 }
 
 pub fn GradedProblem.score_of(self, entry: Entry) -> Score {
