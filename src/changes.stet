@@ -1,6 +1,8 @@
 // Explains every score that differs between two standings.
 //
 // Students, problems, files, groups and tests are all matched by name.
+part proofs/changes
+
 import ./contest { Rules }
 import ./outcomes { Outcome }
 import ./scoring { Credit, Group, Score, format, full_credit }
@@ -57,20 +59,63 @@ fn find(all: Standings, student: Str, problem_name: Str, file: Str) -> Grading? 
 }
 
 fn explain_submission(before: Grading?, after: Grading?) -> List<Text> {
+  claim result.is_empty() == (score_in(before) == score_in(after))
+
+  // A changed score is given with every group whose score changed, and there's at least one.
+  claim if before is some(was) and after is some(now) and was.score() != now.score() {
+    result[0].starts_with("{now.title()}: {format(was.score())} -> {format(now.score())}")
+      and (every name: Text { has_block(result, explain_group(name, was, now)) })
+      and if was.problem.has_distinct_names() and now.problem.has_distinct_names() {
+        result.size >= 3
+      }
+  }
+
   match (before, after) {
     (none, none) => []
     (none, some(now)) => ["{now.title()}: new, and scores {format(now.score())}{now.aside()}"]
     (some(was), none) => ["{was.title()}: removed, and had scored {format(was.score())}"]
     (some(was), some(now)) => {
       if was.score() == now.score() { return [] }
-      groups = either(now.group_names(), was.group_names())
-      ["{now.title()}: {format(was.score())} -> {format(now.score())}{now.aside()}"]
-        + indented(groups.flat_map(name => explain_group(name, was, now)))
+      heading = "{now.title()}: {format(was.score())} -> {format(now.score())}{now.aside()}"
+      under(heading, explain_groups(was, now))
     }
   }
 }
 
+spec fn score_in(found: Grading?) -> Int? {
+  grading = try found
+  grading.problem.earned_by(grading.entry)
+}
+
+fn explain_groups(was: Grading, now: Grading) -> List<Text> {
+  claim every name: Text { has_block(result, explain_group(name, was, now)) }
+  claim if was.problem.has_distinct_names()
+      and now.problem.has_distinct_names()
+      and score_in(was) != score_in(now) {
+    result.size >= 2
+  }
+
+  names = either(now.group_names(), was.group_names())
+  lines = names.flat_map(name => explain_group(name, was, now))
+  proof pieces_are_blocks(names, name => explain_group(name, was, now))
+  prove every name: Text {
+    names.has(name) or was.earned_in_named(name) == now.earned_in_named(name)
+  }
+
+  proof some_group_changed(was, now)
+  lines
+}
+
 fn explain_group(name: Str, was: Grading, now: Grading) -> List<Text> {
+  // A group whose score changed gets a line with both scores, and at least one reason below it.
+  claim if was.earned_in_named(name) == now.earned_in_named(name) {
+    result.is_empty()
+  } else {
+    result.size >= 2
+      and result[0]
+        == "group {name}: {format(was.group_score(name))} -> {format(now.group_score(name))}"
+  }
+
   (old_score, new_score) = (was.group_score(name), now.group_score(name))
   if old_score == new_score { return [] }
   reasons: List<Text> = match (was.group(name), now.group(name)) {
@@ -83,6 +128,10 @@ fn explain_group(name: Str, was: Grading, now: Grading) -> List<Text> {
 }
 
 fn reasons_within(was: Grading, old_group: Group, now: Grading, new_group: Group) -> List<Text> {
+  claim if old_group.points != new_group.points or was.credit(old_group) != now.credit(new_group) {
+    result.size > 0
+  }
+
   var reasons = List<Text>()
   if old_group.points != new_group.points {
     reasons.push("it's now worth {new_group.points} points, not {old_group.points}")
@@ -139,7 +188,11 @@ fn describe_change(was: Grading, old_test: Size, now: Grading, new_test: Size) -
 
 fn Grading.title(self) -> Text { "{@problem.rules.name}, {@entry.submission.file}" }
 
-fn Grading.score(self) -> Score { @problem.score_of(@entry) }
+fn Grading.score(self) -> Score {
+  claim result == score_in(self)
+
+  @problem.score_of(@entry)
+}
 
 fn Grading.aside(self) -> Str {
   is_beaten = @problem.best_of(@entry.submission.student) is some(best) and best.score > @score()
@@ -153,7 +206,18 @@ fn Grading.group(self, name: Str) -> read Group? {
 }
 
 fn Grading.group_score(self, name: Str) -> Score {
+  claim result == @earned_in_named(name)
+
   @group(name)?.score(marks_of(@entry.results)) else 0
+}
+
+spec fn Grading.earned_in_named(self, name: Str) -> Int {
+  group = @problem.rules.groups.first_where(each => each.name == name) else return 0
+  @earned_in(group)
+}
+
+spec fn Grading.earned_in(self, group: Group) -> Int {
+  scoring.earned_by(group, @entry.results.map(each => each.mark()))
 }
 
 fn Grading.credit(self, group: Group) -> Credit { group.weakest_credit(marks_of(@entry.results)) }
@@ -180,3 +244,26 @@ fn Grading.shortfall(self, group: Group) -> List<Text> {
 fn either<T: Key + Copy>(first: [T], second: [T]) -> List<T> { Set.of(first + second).keys() }
 
 fn indented(lines: [Text]) -> List<Text> { lines.map(line => "  {line}") }
+
+fn under(heading: Str, details: [Text]) -> List<Text> {
+  claim result.size == details.size + 1 and result[0] == heading
+  claim every block: List<Text> {
+    if has_block(details, block) { has_block(result, block) }
+  }
+
+  lines = [copy heading] + indented(details)
+  prove is_block_at(lines, details, 1)
+  proof blocks_nest(lines, details)
+  lines
+}
+
+// Whether the block's lines come one after another in `lines`, however they're indented.
+pub spec fn has_block(lines: [Text], block: [Text]) -> Bool {
+  block.is_empty() or any at in 0..lines.size { is_block_at(lines, block, at) }
+}
+
+pub spec fn is_block_at(lines: [Text], block: [Text], at: Int) -> Bool {
+  0 <= at
+    and at + block.size <= lines.size
+    and every offset, line in block { lines[at + offset].ends_with(line) }
+}

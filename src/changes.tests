@@ -118,3 +118,31 @@ test "a changed score always comes with a reason for each group" (before: World,
     if line.starts_with("    group ") { expect lines[at + 1].starts_with("      ") }
   }
 }
+
+fn verdict_in(world: World, test: Size) -> Str {
+  ["wrong answer", "50% credit", "accepted"][world.halves[test]]
+}
+
+test "every test that cost a group points is named, with what it gave" (
+  before: World,
+  after: World,
+) {
+  (was, now) = (graded(before), graded(World { ..before, halves: after.halves }))
+  lines = explain(only(was), only(now)).map(line => copy line.trim())
+  if lines.is_empty() { return }
+  changes = List.filled_by(3, test => {
+    name = now.rules.tests[test].name
+    "test {name}: {verdict_in(before, test)} -> {verdict_in(after, test)} (it was run again)"
+  })
+
+  expect lines.all(line => changes.has(line) or not line.starts_with("test "))
+  for group in now.rules.groups {
+    weakest_before = group.tests.map(test => before.halves[test]).min() else 2
+    for test in group.tests {
+      was_run = now.entries[0].results[test] is not :not_run
+      if group.points > 0 and was_run and after.halves[test] < weakest_before {
+        expect lines.has(changes[test])
+      }
+    }
+  }
+}

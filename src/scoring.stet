@@ -88,7 +88,7 @@ spec fn weakest_of(tests: [Size], marks: [Mark]) -> Int {
   min(weakest_of(tests[..tests.size - 1], marks), credit_at(marks, last))
 }
 
-spec fn earned_by(group: Group, marks: [Mark]) -> Int {
+pub spec fn earned_by(group: Group, marks: [Mark]) -> Int {
   Int(group.points) * weakest_of(group.tests, marks)
 }
 
