@@ -14,25 +14,100 @@ data Grading { problem: read GradedProblem, entry: read Entry }
 
 // Returns the report's lines, which are none if no submission's score has changed.
 pub fn explain(before: Standings, after: Standings) -> List<Text> {
-  (old_rows, new_rows) = (before.rows(), after.rows())
-  var lines = List<Text>()
-  for student in either(new_rows.map(row => row.student), old_rows.map(row => row.student)) {
-    details = either(files_of(after, student), files_of(before, student))
-      .flat_map(((problem, file)) => {
-        explain_submission(
-          find(before, student, problem, file),
-          find(after, student, problem, file),
-        )
-      })
+  claim result.is_empty() == not any student: Text { has_changed(before, after, student) }
 
-    if details.is_empty() { continue }
-    was = old_rows.first_where(row => row.student == student)
-    now = new_rows.first_where(row => row.student == student)
-    lines.push("{student}: {describe_row(was)} -> {describe_row(now)}")
-    lines.append(indented(details))
+  // Each student whose scores changed has a part, which begins with their old and new totals.
+  claim every student: Text {
+    if has_changed(before, after, student) {
+      has_block(
+        result,
+        under(heading(student, before.rows(), after.rows()), explain_files(before, after, student)),
+      )
+    }
+  }
+
+  (old_rows, new_rows) = (before.rows(), after.rows())
+  students = either(new_rows.map(row => row.student), old_rows.map(row => row.student))
+  lines = students.flat_map(student => explain_student(before, after, student, old_rows, new_rows))
+  proof pieces_are_blocks(
+    students,
+    student => explain_student(before, after, student, old_rows, new_rows),
+  )
+  prove every student: Text {
+    if has_changed(before, after, student) { students.has(student) }
   }
 
   lines
+}
+
+// Whether one of the student's files has come, gone or changed its score.
+pub spec fn has_changed(before: Standings, after: Standings, student: Str) -> Bool {
+  any problem: Text {
+    any file: Text {
+      score_in(find(before, student, problem, file))
+        != score_in(find(after, student, problem, file))
+    }
+  }
+}
+
+fn explain_student(
+  before: Standings,
+  after: Standings,
+  student: Str,
+  old_rows: [Row],
+  new_rows: [Row],
+) -> List<Text> {
+  details = explain_files(before, after, student)
+  if details.is_empty() { [] } else { under(heading(student, old_rows, new_rows), details) }
+}
+
+fn heading(student: Str, old_rows: [Row], new_rows: [Row]) -> Text {
+  claim if old_rows.all_distinct(row => row.student) and new_rows.all_distinct(row => row.student) {
+    every was in old_rows {
+      every now in new_rows {
+        if was.student == student and now.student == student {
+          result
+            == "{student}: {format(was.total)} (place {was.place}) -> {format(now.total)} (place {now.place})"
+        }
+      }
+    }
+  }
+
+  was = old_rows.first_where(row => row.student == student)
+  now = new_rows.first_where(row => row.student == student)
+  "{student}: {describe_row(was)} -> {describe_row(now)}"
+}
+
+fn explain_files(before: Standings, after: Standings, student: Str) -> List<Text> {
+  claim result.is_empty() == not has_changed(before, after, student)
+  claim every problem: Text {
+    every file: Text {
+      has_block(result, explain_file(before, after, student, (problem, file)))
+    }
+  }
+
+  files = either(files_of(after, student), files_of(before, student))
+  lines = files.flat_map(file => explain_file(before, after, student, file))
+  proof pieces_are_blocks(files, file => explain_file(before, after, student, file))
+  prove every problem: Text {
+    every file: Text {
+      files.has((problem, file))
+        or find(before, student, problem, file) is none
+          and find(after, student, problem, file) is none
+    }
+  }
+
+  lines
+}
+
+fn explain_file(
+  before: Standings,
+  after: Standings,
+  student: Str,
+  name: (Text, Text),
+) -> List<Text> {
+  (problem, file) = name
+  explain_submission(find(before, student, problem, file), find(after, student, problem, file))
 }
 
 fn describe_row(found: read Row?) -> Text {
@@ -42,6 +117,14 @@ fn describe_row(found: read Row?) -> Text {
 
 // The problem and the name of each of a student's files.
 fn files_of(all: Standings, student: Str) -> List<(Text, Text)> {
+  claim every problem in all.problems {
+    every entry in problem.entries {
+      if entry.submission.student == student {
+        result.has((problem.rules.name, entry.submission.file))
+      }
+    }
+  }
+
   all.problems.flat_map(problem => {
     problem.entries
       .filter(entry => entry.submission.student == student)
@@ -76,8 +159,8 @@ fn explain_submission(before: Grading?, after: Grading?) -> List<Text> {
     (some(was), none) => ["{was.title()}: removed, and had scored {format(was.score())}"]
     (some(was), some(now)) => {
       if was.score() == now.score() { return [] }
-      heading = "{now.title()}: {format(was.score())} -> {format(now.score())}{now.aside()}"
-      under(heading, explain_groups(was, now))
+      title = "{now.title()}: {format(was.score())} -> {format(now.score())}{now.aside()}"
+      under(title, explain_groups(was, now))
     }
   }
 }
@@ -245,13 +328,13 @@ fn either<T: Key + Copy>(first: [T], second: [T]) -> List<T> { Set.of(first + se
 
 fn indented(lines: [Text]) -> List<Text> { lines.map(line => "  {line}") }
 
-fn under(heading: Str, details: [Text]) -> List<Text> {
-  claim result.size == details.size + 1 and result[0] == heading
+fn under(title: Str, details: [Text]) -> List<Text> {
+  claim result.size == details.size + 1 and result[0] == title
   claim every block: List<Text> {
     if has_block(details, block) { has_block(result, block) }
   }
 
-  lines = [copy heading] + indented(details)
+  lines = [copy title] + indented(details)
   prove is_block_at(lines, details, 1)
   proof blocks_nest(lines, details)
   lines

@@ -161,6 +161,26 @@ fn run_jobs(
 
 fn report(published: Standings?, now: Standings, jobs: [Job]) -> Text {
   claim result.starts_with(now.table())
+  claim result.ends_with(printable(remarks(published, now, jobs)))
+
+  now.table() + printable(remarks(published, now, jobs))
+}
+
+fn printable(lines: [Text]) -> Text {
+  claim result.bytes == lines.flat_map(line => "{printf.replace_control_chars(line)}\n".bytes)
+
+  var text = ""
+  for line in lines { text.add("{printf.replace_control_chars(line)}\n") }
+  text
+}
+
+// The lines below the table.
+fn remarks(published: Standings?, now: Standings, jobs: [Job]) -> List<Text> {
+  claim if published is some(before) {
+    explanation = changes.explain(before, now)
+    changes.is_block_at(result, explanation, 2)
+      and (result[1] == "No score has changed.") == explanation.is_empty()
+  }
 
   var lines = List<Text>()
   if published is some(before) {
@@ -179,7 +199,7 @@ fn report(published: Standings?, now: Standings, jobs: [Job]) -> Text {
   }
 
   lines.extend(["", judge.summary(jobs)])
-  now.table() + lines.map(line => "{printf.replace_control_chars(line)}\n").join("")
+  lines
 }
 
 fn report_error(message: Str) -> u8 {

@@ -79,3 +79,58 @@ proof fn some_group_changed(was: Grading, now: Grading) {
     )
   }
 }
+
+// Nobody's total can change unless one of their files has a change that's explained.
+pub proof fn changed_total_is_explained(before: Standings, was: Row, after: Standings, now: Row) {
+  require before.has_distinct_names(), before.adds_up(was)
+  require after.has_distinct_names(), after.adds_up(now)
+  require was.student == now.student, not has_changed(before, after, now.student)
+  claim was.total == now.total
+
+  (old_cells, new_cells) = (named_cells(before, was), named_cells(after, now))
+  prove every at in 0..old_cells.size { is_matched(old_cells[at], new_cells) } by {
+    cell_is_kept(before, was, after, now, at)
+  }
+
+  prove every at in 0..new_cells.size { is_matched(new_cells[at], old_cells) } by {
+    cell_is_kept(after, now, before, was, at)
+  }
+
+  same_sum_by_name(old_cells, cell => cell.1, new_cells, cell => cell.1, cell => cell.0)
+}
+
+spec fn named_cells(all: Standings, row: Row) -> [(Text, Int)] {
+  range_list(0, min(all.problems.size, row.cells.size))
+    .map(at => (all.problems[at].rules.name, row.cells[at]?.score else 0))
+}
+
+spec fn is_matched(cell: (Text, Int), others: [(Text, Int)]) -> Bool {
+  cell.1 == 0 or others.has(cell)
+}
+
+proof fn cell_is_kept(one: Standings, row: Row, other: Standings, other_row: Row, at: Int) {
+  require one.has_distinct_names(), one.adds_up(row)
+  require other.has_distinct_names(), other.adds_up(other_row)
+  require row.student == other_row.student, not has_changed(one, other, row.student)
+  require 0 <= at < one.problems.size
+  claim is_matched(named_cells(one, row)[at], named_cells(other, other_row))
+
+  (problem, student) = (one.problems[at], row.student)
+  if row.cells[at] is none { return }
+  prove every entry in problem.entries {
+    score_in(find(one, entry.submission.student, problem.rules.name, entry.submission.file))
+      == problem.earned_by(entry)
+  }
+
+  if other.problems.find_where(each => each.rules.name == problem.rules.name) is some(there) {
+    twin = other.problems[there]
+    prove every entry in twin.entries {
+      score_in(find(other, entry.submission.student, problem.rules.name, entry.submission.file))
+        == twin.earned_by(entry)
+    }
+
+    prove problem.is_best(student, row.cells[at]) and twin.is_best(student, other_row.cells[there])
+    prove row.cells[at]?.score == other_row.cells[there]?.score
+    prove named_cells(other, other_row)[there] == named_cells(one, row)[at]
+  }
+}
