@@ -75,6 +75,12 @@ fn tool_setup(folder: Path) -> Setup {
 
 // Returns whether the compiler accepted the source.
 fn Program.build(self, source: [u8]) -> Bool {
+  claim if succeeds {
+    result
+      == (@language.build is none
+        or any process.run returned compiled { compiled.ending is :exited(0) })
+  }
+
   make_empty_folder(@home)
   io.save("{@home}/main.{@extension}", source, durable: false)
   template = @language.build else return true
@@ -125,6 +131,14 @@ fn LocalRunner.build_submission(
   // A rejection only counts when it's alone, and then only if the control program works.
   claim if succeeds and is_alone and not result { LocalRunner.check_control returned _ }
 
+  // The answer is the compiler's, on a source that still has the submission's digest.
+  claim if succeeds {
+    any Program.build(program, source) returned is_built {
+      is_built == result
+        and folder.source_digest(source, submission.language, program.language) == submission.digest
+    }
+  }
+
   program = @program_of(rules, submission)
   source = io.read(@folder.source(rules.name, submission.student, submission.file))
   if folder.source_digest(source, submission.language, program.language) != submission.digest {
@@ -158,8 +172,26 @@ fn LocalRunner.run_test(
     every Program.run returned finished { finished.ending is not :too_much_memory }
   }
 
+  // The test and its checker are checked once they've been used.
   claim if succeeds {
     LocalRunner.check_unchanged(rules: rules, test: test) returned _
+  }
+
+  claim if succeeds {
+    after LocalRunner.credit_for returned _ { LocalRunner.check_unchanged returned _ }
+  }
+
+  // Any credit is for the run's own output, on this test.
+  claim if succeeds and result.0 is :answered(credit) {
+    any Program.run returned finished {
+      LocalRunner.credit_for(
+        self,
+        finished.output,
+        rules,
+        rules.tests[test].name,
+        _,
+      ) returned (credit)
+    }
   }
 
   // The verdict and the time are those of the submission's own run, and not the control program's.
@@ -280,6 +312,11 @@ fn parse_credit(printed: [u8]) -> Credit? {
 // blamed, a program that's known to be good has to work. This only runs on an empty machine, so
 // one folder is enough.
 fn LocalRunner.check_control(self, extension: Str, limits: Limits) {
+  claim if succeeds {
+    Program.build returned true
+      and any Program.run returned finished { finished.ending is :exited(0) }
+  }
+
   control = @program("control", extension)
   if not control.build(control.language.control) {
     fail Fault { reason: "the control program for {extension} doesn't build" }
@@ -293,6 +330,15 @@ fn LocalRunner.check_control(self, extension: Str, limits: Limits) {
 
 // The coach may still be editing, and an outcome mustn't be saved under the old contents' digest.
 fn LocalRunner.check_unchanged(self, rules: Rules, test: Size) {
+  claim if succeeds {
+    used = rules.tests[test]
+    ContestFolder.test_digest(_, rules.name, used.name) returned (used.digest)
+  }
+
+  claim if succeeds and rules.checker is some(checker) {
+    folder.file_digest returned (checker.digest)
+  }
+
   if @folder.test_digest(rules.name, rules.tests[test].name) != rules.tests[test].digest {
     fail Fault { reason: "the test changed during the rejudge" }
   }

@@ -80,6 +80,23 @@ test "a submission's verdict follows from how it ran" {
   expect try_alone(plain) == expected
 }
 
+test "a run is given its test and its limits, and a checker the paths in order" {
+  Exec.register("cc", Script {})
+  Exec.register(meter_program, metered(right_answer))
+  Exec.register("/c/checked/check", Script { steps: [:stdout("1")] })
+  expect try_alone(checked) == "accepted"
+
+  [compiler, [_, _, sent], checker] = copy Exec.calls else panic("three programs are started")
+  home = compiler[1].trim_suffix("/main.c")
+  request = json.decode<meter.Request>(sent)
+  expect request.command == ["box", "{home}/program"] and request.memory_bytes == 256 << 20
+  expect request.limits.map(limit => (limit.resource, limit.soft))
+    == [(:file_size, 64 << 20), (:cpu, 2), (:core, 0)]
+  expect Exec.start_settings[1].input is :file(path, :read)
+    and path.display() == "/c/checked/tests/1.in"
+  expect checker[1..] == ["/c/checked/tests/1.in", "/c/checked/tests/1.ans", "{home}/output"]
+}
+
 test "a failed build is the student's only if the control program builds" {
   Exec.register_once("cc", Script { code: 1 })
   Exec.register(meter_program, metered(Script {}))
