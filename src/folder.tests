@@ -115,3 +115,22 @@ test "a test needs both of its files" {
   io.remove(file)
   expect load() fails io.Error { reason: :missing, .. }
 }
+
+test "a file with no extension is reported, and not passed over" {
+  io.save("c/sum/submissions/ann/solution", "print(3)")
+  expect mistake() == "sum/submissions/ann/solution: contest.json has no language for it"
+}
+
+test "a problem needn't have submissions, and a test needn't be in a group" {
+  io.remove_tree("c/sum/submissions")
+  edit_settings(`"*"`, `"small-1"`)
+  Problem { rules, submissions } = load().problems[0]
+  expect submissions.is_empty() and rules.tests.size == 3
+  expect rules.groups.all(group => not group.tests.has(0))
+}
+
+test "the margin is 30% unless the contest sets it" {
+  expect load().margin == 30
+  edit_settings(`"languages"`, `"margin_percent": 5, "languages"`)
+  expect load().margin == 5
+}

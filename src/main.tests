@@ -152,6 +152,63 @@ test "whatever fails while publishing, the explanation isn't lost" {
   })
 }
 
+type TestNumber = Int where 0 <= it <= 2
+type Edit = flip_answer(TestNumber) | flip_small_group | rename_bos_file | publish
+type Edits = List<Edit> where it.size <= 4
+
+// What Ann and Bo would score if every test were run.
+fn model_totals(is_yes: [Bool; 3], small_test: TestNumber) -> List<Int> {
+  [true, false].map(says_yes => {
+    (if is_yes[small_test] == says_yes { 30 } else { 0 })
+      + if is_yes.all(answer => answer == says_yes) { 70 } else { 0 }
+  })
+}
+
+fn model_place(totals: [Int], at: Size) -> Int { 1 + totals.count(other => other > totals[at]) }
+
+test "after any edits, totals are exact, and the changed ones are explained" (edits: Edits) {
+  with_contest(() => {
+    var is_yes = [true, false, true], small_test: TestNumber = 0, bos_file = 1
+    var published = model_totals(is_yes, small_test)
+    expect run_command("c").exit_code == 0
+    for change in edits {
+      match change {
+        :flip_answer(test) => {
+          is_yes[test] = not is_yes[test]
+          write_file("c/sum/tests/{test + 1}.ans", if is_yes[test] { "yes" } else { "no" })
+        }
+        :flip_small_group => {
+          small_test = if small_test == 0 { 1 } else { 0 }
+          write_file("c/contest.json", settings.replace(`["1"]`, "[\"{small_test + 1}\"]"))
+        }
+        :rename_bos_file => {
+          remove_file("c/sum/submissions/bo/{bos_file}.b")
+          bos_file += 1
+          write_file("c/sum/submissions/bo/{bos_file}.b", "")
+        }
+        :publish => {}
+      }
+
+      judged = run_command(if change is :publish { "c --publish" } else { "c" })
+      expect judged.exit_code == 0
+      totals = model_totals(is_yes, small_test)
+      rows = judged.stdout.lines()[1..3].map(line => line.words().list().join(" "))
+      for at, student in ["ann", "bo"] {
+        (was, now) = (published[at], totals[at])
+        (old_place, place) = (model_place(published, at), model_place(totals, at))
+        expect rows.has("{place} {student} {now} {now}")
+        is_explained = judged.stdout.contains(
+          "{student}: {was} (place {old_place}) -> {now} (place {place})\n    sum"
+        )
+        if was != now { expect is_explained } else if student == "ann" { expect not is_explained }
+      }
+
+      if change is :publish | :rename_bos_file { expect judged.stdout.contains("Runs: 0 made") }
+      if change is :publish { published = totals }
+    }
+  })
+}
+
 test "provisional standings don't replace the published ones" {
   with_contest(() => {
     judge_then_fix_a_test()
@@ -203,6 +260,22 @@ test "a build that fails both times earns nothing, and isn't tried for each test
     Exec.register("cc", Script {})
     expect run_command("c").stdout.starts_with(first_table)
     expect Exec.calls.count(call => call[0] == "cc") == 3  // The third is the control program.
+  })
+}
+
+test "the contest's margin decides which runs are repeated, and how long one may go on" {
+  with_contest(() => {
+    (margin, repeats, cpu_seconds) = each((30, 0, 2), (100, 1, 3))
+    write_file(
+      "c/contest.json",
+      settings.replace(`"languages"`, "\"margin_percent\": {margin}, \"languages\""),
+    )
+    Exec.register("run-ann", Script { ..prints("no"), resource_usage: (1_500_000, 0, none) })
+    remove_file("c/sum/submissions/bo/1.b")
+    expect run_command("c").stdout.contains("Runs: 1 made, {repeats} of them repeated alone")
+    expect Exec.start_settings[1].limits.any(
+      limit => limit.resource is :cpu and limit.soft == cpu_seconds
+    )
   })
 }
 

@@ -46,3 +46,21 @@ test "processes are added up, but not their shared pages or their peaks at diffe
   expect peak_kilobytes([(80, 80, 40), (80, 80, 40)]) == 80
   expect peak_kilobytes([(80, 5, 5), (80, 80, 80)]) == 80
 }
+
+// Gives a process one thread, and 60 kB that it seems to share with nobody.
+fn add_process(pid: Int, parent: Int, span_kilobytes: Int) -> Live {
+  Fs.files["/proc/{pid}/task/1/status"] =
+    copy "PPid:\t{parent}\nVmSize:\t{span_kilobytes} kB\nVmHWM:\t60 kB\nVmRSS:\t60 kB\n".bytes
+  Fs.files["/proc/{pid}/task/1/smaps_rollup"] = copy "Pss: 60 kB\n".bytes
+  Live { pid: "{pid}", threads: ["1"] }
+}
+
+test "a child is added to its parent, unless it's in that parent's memory or has just ended" {
+  run_as_written()  // Only Linux writes these files, so none holds a size that overflows.
+  (span_kilobytes, has_ended, expected) = each((901, false, 120), (900, false, 60), (901, true, 60))
+  live = [add_process(70, 1, 900), add_process(71, 70, span_kilobytes)]
+  if has_ended { _ = Fs.files.swap_remove("/proc/71/task/1/smaps_rollup") }
+  var usage = Usage {}
+  usage.add_live(live, 100 * 1024)
+  expect usage.peak_bytes == expected * 1024
+}
