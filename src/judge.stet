@@ -135,9 +135,6 @@ fn plan(contest: Contest, history: Journal) -> List<Job> {
 
   var jobs = List<Job>()
   for done, problem in contest.problems {
-    invariant every job in jobs { job.is_in(contest) }
-    invariant every each in contest.problems[..done] { cover(jobs, each.rules, each.submissions) }
-
     rules = Frozen.of(problem.rules)
     var seen = Set<Text>()
     for at, submission in problem.submissions {

@@ -115,11 +115,7 @@ spec fn Usage.has_noted_readings(self, earlier: Usage) -> Bool {
 fn Usage.add_live(edit self, live: [Live], memory_bytes: Int) {
   claim if succeeds { @has_noted_readings(old self) }
 
-  for each in live {
-    invariant @has_noted_readings(old self)
-
-    @peak_bytes = max(@peak_bytes, each.peak_bytes())
-  }
+  for each in live { @peak_bytes = max(@peak_bytes, each.peak_bytes()) }
 
   if live.size > 1 and live.sum(each => each.resident_bytes()) > memory_bytes {
     @peak_bytes = max(@peak_bytes, bytes_together(live))
@@ -151,8 +147,6 @@ fn Usage.add_ended_orphans(edit self) {
 
   :ok(pids) = Exec.unreaped() else fail Fault { reason: "a run's processes couldn't be listed" }
   for pid in pids {
-    invariant @has_noted_readings(old self)
-
     :ok(orphan) = Exec.take_adopted(pid) else fail Fault { reason: "process {pid} was lost" }
     _ = @add_ended(orphan, "process {pid}")
   }

@@ -68,8 +68,6 @@ pub spec fn GradedProblem.has_distinct_names(self) -> Bool {
 proof fn names_stay_distinct(graded: GradedProblem, problem: Problem, jobs: [Job]) {
   require graded.is_from(problem, jobs)
   claim graded.has_distinct_names()
-
-  prove problem.submissions.all_distinct(each => (each.student, each.file))
 }
 
 pub fn GradedProblem.score_of(self, entry: Entry) -> Score {

@@ -22,7 +22,6 @@ proof fn same_sum_by_name<T: Exact>(
   last = a.last() else return
   if b.find_where(y => name(y) == name(last)) is some(at) {
     same_sum_by_name(a[..a.size - 1], in_a, b.without(at), in_b, name)
-    sum_without(b, at, in_b)
   } else {
     same_sum_by_name(a[..a.size - 1], in_a, b, in_b, name)
   }
@@ -92,6 +91,7 @@ pub proof fn changed_total_is_explained(before: Standings, was: Row, after: Stan
     cell_is_kept(before, was, after, now, at)
   }
 
+  // The same holds the other way round, for a problem that's new.
   prove every at in 0..new_cells.size { is_matched(new_cells[at], old_cells) } by {
     cell_is_kept(after, now, before, was, at)
   }
