@@ -78,11 +78,11 @@ pub fn judge(contest: Contest, history: Journal, runners: Int) -> List<Job> {
 
 // Every submission has a job, and every job is for a submission, under its problem's rules.
 pub spec fn are_jobs_of(contest: Contest, jobs: [Job]) -> Bool {
-  contest.problems.all(problem => cover(jobs, problem.rules, problem.submissions))
+  contest.problems.all(problem => covers(jobs, problem.rules, problem.submissions))
     and jobs.all(job => job.is_in(contest))
 }
 
-pub spec fn cover(jobs: [Job], rules: Rules, submissions: [Submission]) -> Bool {
+pub spec fn covers(jobs: [Job], rules: Rules, submissions: [Submission]) -> Bool {
   every submission in submissions {
     any job in jobs { job.judges(rules, submission) }
   }
@@ -139,8 +139,11 @@ fn plan(contest: Contest, history: Journal) -> List<Job> {
     var seen = Set<Text>()
     for at, submission in problem.submissions {
       invariant every job in jobs { job.is_in(contest) }
-      invariant every each in contest.problems[..done] { cover(jobs, each.rules, each.submissions) }
-      invariant cover(jobs, rules, problem.submissions[..at])
+      invariant every each in contest.problems[..done] {
+        covers(jobs, each.rules, each.submissions)
+      }
+
+      invariant covers(jobs, rules, problem.submissions[..at])
       invariant every digest in seen {
         any job in jobs {
           job.sheet.rules == rules and job.sheet.submission.digest == digest

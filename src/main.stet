@@ -52,6 +52,7 @@ fn rejudge(options: Options) -> u8 {
   }
 
   // The exit code says whether the standings that were printed are final.
+  claim if succeeds and result == exit_failed { io.lock failed _ }
   claim if succeeds and result != exit_failed {
     io.write_stdout returned _ and any report(_, now, _) returned _ {
       result == if now.is_final() { 0 } else { exit_provisional }

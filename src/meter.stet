@@ -61,7 +61,10 @@ fn run(request: Request) -> End {
     (result.ending is :too_much_memory) == was_read_above(request.memory_bytes)
   }
 
-  // Otherwise it keeps the way that it ended.
+  // The peak that Linux kept for the program is always one of those readings.
+  claim if succeeds { process.resource_usage(name: request.command[0]) returned _ }
+
+  // A run that isn't marked keeps the way that it ended.
   claim if succeeds and result.ending is not :too_much_memory {
     process.reap(name: request.command[0]) returned (result.ending)
   }

@@ -24,6 +24,8 @@ const tool_output_bytes = 64 * megabyte
 
 pub LocalRunner is Runner {
   fn build(self, rules: Rules, submission: Submission, is_alone: Bool) -> Runner.build {
+    claim (result is :built) == LocalRunner.build_submission returned true
+    claim result is :built | :rejected or LocalRunner.build_submission failed _
     claim if result is :rejected {
       LocalRunner.build_submission(self, rules, submission, is_alone) returned false
     }
@@ -33,6 +35,7 @@ pub LocalRunner is Runner {
   }
 
   fn run(self, rules: Rules, submission: Submission, test: Size, is_alone: Bool) -> Runner.run {
+    claim result is :ran(_, _) or LocalRunner.run_test failed _
     claim if result is :ran(verdict, cpu_ms) {
       LocalRunner.run_test(self, rules, submission, test, is_alone) returned (verdict, cpu_ms)
     }
