@@ -208,6 +208,8 @@ fn report_error(message: Str) -> u8 {
 }
 
 fn main() -> u8 {
+  claim every rejudge returned code { code == result }
+
   if Env.args() is [flag, text]
       and flag == meter.flag
       and json.try_decode<meter.Request>(text) is some(request) {
