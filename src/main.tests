@@ -1,7 +1,7 @@
 // These tests run the real main on a simulated machine, both as the rejudge and as its meters.
 import exec { Script }
 import server/scenarios {
-  CommandResult, read_file, remove_file, run_command, start_command, wait, write_file,
+  CommandResult, HostProcess, read_file, remove_file, run_command, start_command, wait, write_file,
 }
 
 // Each student has a language of their own, so that the fake programs can tell them apart.
@@ -94,6 +94,25 @@ test "two rejudges of a contest don't share the machine" {
     }
 
     expect first.wait_for_exit(1m) == 0
+  })
+}
+
+// As Ctrl-Z and `fg` do. The rejudge's programs aren't in its process group, and so go on.
+fn suspend(rejudging: HostProcess, time: Duration) {
+  rejudging.signal(:stop)
+  wait(time)
+  rejudging.signal(:cont)
+}
+
+test "a repeat that ends while the rejudge is suspended earns its points" {
+  with_contest(() => {
+    remove_file("c/sum/submissions/bo/1.b")
+    Exec.register_once("run-ann", Script { code: 1 })
+    rejudging = start_command("c")
+    while Exec.calls.size < 4 { wait(10ms) }  // Each run starts a meter and a program.
+    suspend(rejudging, 5400ms)
+    expect rejudging.wait_for_exit(1m) == 0
+    expect rejudging.stdout().lines()[1].words().list() == ["1", "ann", "30", "30"]
   })
 }
 
