@@ -116,6 +116,24 @@ test "a repeat that ends while the rejudge is suspended earns its points" {
   })
 }
 
+// Ann's first run crashes, and the others either answer after a while or never end.
+test "no suspension changes a verdict" {
+  (delay, total) = each((100ms, "30"), (2s, "30"), (4500ms, "30"), (1h, "0"))
+  (start, length) = (each(0s, 1s, 4s), 700ms * each(1..=10))
+  with_contest(() => {
+    remove_file("c/sum/submissions/bo/1.b")
+    Exec.register_once("run-ann", Script { code: 1 })
+    Exec.register("run-ann", Script { steps: [:sleep(delay), :stdout("yes")] })
+    Exec.register("run-ann", Script {}, ["/here/c/.rejudge/work/control/main.a"])
+    rejudging = start_command("c")
+    while Exec.calls.size < 4 { wait(10ms) }
+    wait(start)
+    if rejudging.exit_code() is none { suspend(rejudging, length) }
+    expect rejudging.wait_for_exit(1m) == 0
+    expect rejudging.stdout().lines()[1].words().list() == ["1", "ann", total, total]
+  })
+}
+
 test "a contest with a mistake in it isn't judged" {
   with_contest(() => {
     expect run_command("c -j 0").exit_code == 2
