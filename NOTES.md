@@ -38,8 +38,8 @@ None.
 - Using too much memory shows as a crash, even if the run was also too slow or was killed from
   outside. It isn't excused even if the limit is too low for the language's control program.
 - A run is stopped at the first whole second of processor time past the limit plus its margin. One
-  that's still there after twice that long, plus a second, has stalled. The rejudge waits until a
-  stopped run has gone, however long that takes.
+  that's still there after twice that long, plus a second, has stalled. Time that the rejudge
+  spends suspended doesn't count. It waits until a stopped run has gone, however long that takes.
 - A compiler or a checker gets about a minute of processor time, 4 GB of heap and 64 MB of output.
   Unlike a submission's, that heap includes writable space that's only set aside.
 - A program that ends by SIGHUP, SIGINT, SIGKILL or SIGTERM, or exits with 128 plus one of those,

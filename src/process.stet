@@ -43,6 +43,8 @@ pub data Finished { ending: Ending, cpu_ms: Size, output: List<u8> }
 // SIGHUP, SIGINT, SIGKILL and SIGTERM come from a person, or from a system that's short of memory.
 const outside_signals = [1, 2, 9, 15]
 
+const short_wait = 100ms
+
 pub fn Finished.is_success(self) -> Bool { @ending is :exited(0) }
 
 pub fn Ending.describe(self) -> Text {
@@ -96,22 +98,19 @@ pub fn run(command: CommandLine, setup: Setup) -> Finished {
   is_metered = setup.memory_bytes is not none
   child = start(command, setup, cpu_seconds)
   patience = 1s * (2 * cpu_seconds + 1)
-  started = Clock.monotonic()
   var output = List<u8>()
-  cut_short = tasks.limit_waits(patience, () => watch(child, edit output, setup.max_output_bytes))
+  cut_short = watch(child, patience, edit output, setup.max_output_bytes)
   if tasks.is_canceled() { fail Fault { reason: "the rejudge was stopped" } }
 
   if cut_short is some(ending) {
-    elapsed = Clock.monotonic() - started
     usage = times_so_far(child, is_metered)
 
     // A large program can take longer to go than `stop` waits, and the next run may be a repeat.
     if exec.stop(child, :kill, 0s) is :timed_out { _ = reap(child, command[0]) }
-    if ending is :overdue and usage.running_ms <= setup.cpu_ms {
-      if usage.queued_ms > patience.ms() / 4 { fail Fault { reason: "the machine is overloaded" } }
-
-      // While this program is suspended, nothing reads the child's output.
-      if elapsed > patience + 1s { fail Fault { reason: "the runner was paused" } }
+    if ending is :overdue
+        and usage.running_ms <= setup.cpu_ms
+        and usage.queued_ms > patience.ms() / 4 {
+      fail Fault { reason: "the machine is overloaded" }
     }
 
     return Finished { ending, cpu_ms: usage.running_ms, output }
@@ -200,7 +199,20 @@ fn read_report(child: exec.Child, name: Str) -> End {
 }
 
 // Collects the output until the child has ended. If the child has to be stopped, returns why.
-fn watch(child: exec.Child, edit output: List<u8>, max_bytes: Int) -> Ending? {
+//
+// Patience is used up in short waits, and not by the clock. So however long the rejudge is
+// suspended, or the machine frozen, that takes at most one of them from the child.
+fn watch(child: exec.Child, patience: Duration, edit output: List<u8>, max_bytes: Int) -> Ending? {
+  for _ in 0..patience.ms() / short_wait.ms() {
+    cut_short = tasks.limit_waits(short_wait, () => collect(child, edit output, max_bytes))
+    if cut_short != :overdue or tasks.is_canceled() { return cut_short }
+  }
+
+  :overdue
+}
+
+// The same, but the child is overdue as soon as a wait times out.
+fn collect(child: exec.Child, edit output: List<u8>, max_bytes: Int) -> Ending? {
   stream = Exec.stream(child, :output) else fail Fault { reason: "the output was lost" }
   loop {
     match Net.read(stream, edit output, 1 << 16) {

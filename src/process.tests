@@ -86,8 +86,3 @@ test "a run isn't over until a program that was stopped has gone" {
   expect run_script(Script { steps: [:sleep(1h)] }).ending == :overdue
   expect Exec.wait returned :killed(9)
 }
-
-test "a program isn't to blame for a stall while the runner was suspended" {
-  Clock.monotonic.answer_next(Clock.monotonic() - 2s)
-  expect run_script(Script { steps: [:sleep(1h)] }) fails Fault { reason: "the runner was paused" }
-}
