@@ -7,7 +7,7 @@ import tasks
 import unix
 import ./contest { CommandLine }
 import ./meter
-import ./procfs { Times }
+import ./procfs { Live, Times }
 
 // Something went wrong that isn't the program's doing.
 pub data Fault { reason: Text }
@@ -98,12 +98,12 @@ pub fn run(command: CommandLine, setup: Setup) -> Finished {
   is_metered = setup.memory_bytes is not none
   child = start(command, setup, cpu_seconds)
   patience = 1s * (2 * cpu_seconds + 1)
-  var output = List<u8>()
-  cut_short = watch(child, patience, edit output, setup.max_output_bytes)
+  var watched = Watched { pid: "{Exec.pid(child)}", is_meter: is_metered }
+  cut_short = watched.watch(child, patience, setup.max_output_bytes)
   if tasks.is_canceled() { fail Fault { reason: "the rejudge was stopped" } }
 
   if cut_short is some(ending) {
-    usage = times_so_far(child, is_metered)
+    usage = watched.times_so_far()
 
     // A large program can take longer to go than `stop` waits, and the next run may be a repeat.
     if exec.stop(child, :kill, 0s) is :timed_out { _ = reap(child, command[0]) }
@@ -113,7 +113,7 @@ pub fn run(command: CommandLine, setup: Setup) -> Finished {
       fail Fault { reason: "the machine is overloaded" }
     }
 
-    return Finished { ending, cpu_ms: usage.running_ms, output }
+    return Finished { ending, cpu_ms: usage.running_ms, output: watched.output }
   }
 
   End { ending, cpu_micros } = if is_metered {
@@ -129,7 +129,7 @@ pub fn run(command: CommandLine, setup: Setup) -> Finished {
     fail Fault { reason: "{command[0]} {ending.describe()}" }
   }
 
-  Finished { ending, cpu_ms, output }
+  Finished { ending, cpu_ms, output: watched.output }
 }
 
 fn start(command: CommandLine, setup: Setup, cpu_seconds: Int) -> exec.Child {
@@ -198,14 +198,21 @@ fn read_report(child: exec.Child, name: Str) -> End {
   }
 }
 
+// What has been seen of a child. `ready_ms` is about how long its program has wanted a processor,
+// whether or not it had one.
+type Watched { pid: Text, is_meter: Bool, output: List<u8> = [], ready_ms: Int = 0 }
+
 // Collects the output until the child has ended. If the child has to be stopped, returns why.
 //
 // Patience is used up in short waits, and not by the clock. So however long the rejudge is
 // suspended, or the machine frozen, that takes at most one of them from the child.
-fn watch(child: exec.Child, patience: Duration, edit output: List<u8>, max_bytes: Int) -> Ending? {
+fn Watched.watch(edit self, child: exec.Child, patience: Duration, max_bytes: Int) -> Ending? {
   for _ in 0..patience.ms() / short_wait.ms() {
-    cut_short = tasks.limit_waits(short_wait, () => collect(child, edit output, max_bytes))
+    cut_short = tasks.limit_waits(short_wait, () => collect(child, edit @output, max_bytes))
     if cut_short != :overdue or tasks.is_canceled() { return cut_short }
+    if @program_in(procfs.family(@pid)).any(each => each.is_ready()) {
+      @ready_ms += short_wait.ms()
+    }
   }
 
   :overdue
@@ -230,12 +237,17 @@ fn collect(child: exec.Child, edit output: List<u8>, max_bytes: Int) -> Ending? 
   }
 }
 
-// Adds up the times of a live child and its descendants.
-fn times_so_far(child: exec.Child, is_meter: Bool) -> Times {
-  var times = procfs.family("{Exec.pid(child)}").map(each => each.times())
-  if is_meter { times[0].running_ms = 0 }
-  Times {
-    running_ms: Size(times.sum(each => each.running_ms)),
-    queued_ms: Size(times.sum(each => each.queued_ms)),
-  }
+// Adds up the times of a live child and its descendants, including those that have ended.
+fn Watched.times_so_far(self) -> Times {
+  family = procfs.family(@pid)
+  running_ms =
+    @program_in(family).sum(each => each.times().running_ms) + family.sum(each => each.reaped_ms())
+
+  // Linux's own figure misses the threads that have ended, and the watch misses a starved meter.
+  queued_ms = max(family.sum(each => each.times().queued_ms), @ready_ms - running_ms)
+  Times { running_ms: Size(running_ms), queued_ms: Size(queued_ms) }
+}
+
+fn Watched.program_in(self, family: [Live]) -> [Live] {
+  if @is_meter { family[1..] } else { family }
 }

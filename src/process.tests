@@ -80,6 +80,34 @@ test "threads that only held each other up a little don't excuse a stall" {
     == Finished { ending: :overdue, cpu_ms: 400, output: [] }
 }
 
+// Process 70 has one thread left, which has only just started. The rest of its time was spent by
+// threads that have ended, and by children that it has waited for.
+fn set_ended_usage(state: Str, threads_ms: Int, children_ms: Int) {
+  Exec.pid.answer_next(70)
+  start = "70 (a) R (b) {state} 1 70 70 0 -1 4194304 95 0 0 0"
+  Fs.files["/proc/70/stat"] =
+    copy "{start} {threads_ms / 10 - 1} 1 {children_ms / 10 - 2} 2 20 0\n".bytes
+  Fs.files["/proc/70/task/71/stat"] = copy "{start} 0 0 0 0 20 0\n".bytes
+}
+
+test "a program that's ready to run is only to blame if its threads and children had their time" {
+  (state, threads_ms, children_ms, expected) = each(
+    ("R", 100, 200, "the machine is overloaded"),
+    ("R", 700, 600, "the machine is overloaded"),
+    ("R", 700, 610, "overdue after 1310 ms"),
+    ("S", 100, 200, "overdue after 300 ms"),
+  )
+  set_ended_usage(state, threads_ms, children_ms)
+  found = {
+    finished = run_script(Script { steps: [:sleep(1h)] })
+    "{finished.ending} after {finished.cpu_ms} ms"
+  } catch e {
+    "{e}"
+  }
+
+  expect found == expected
+}
+
 // Linux can take seconds to free the memory of a large program that has been killed.
 test "a run isn't over until a program that was stopped has gone" {
   Exec.wait.answer_next(:timed_out)

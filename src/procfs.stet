@@ -31,16 +31,39 @@ fn Live.children(self) -> List<Text> {
   @threads.flat_map(thread => @read(thread, "children").words().map(pid => copy pid))
 }
 
-// `queued_ms` is the time spent ready to run, but waiting for a processor.
+// Whether one of its threads is running, or is waiting for a processor.
+pub fn Live.is_ready(self) -> Bool {
+  @threads.any(thread => stat_field(@read(thread, "stat"), 3) == "R")
+}
+
+// `queued_ms` is the time spent ready to run, but waiting for a processor. Linux only keeps that
+// for threads that are alive.
 pub data Times { running_ms: Size = 0, queued_ms: Size = 0 }
 
 // Threads queue at the same time, and often behind each other, so only the longest wait counts.
 pub fn Live.times(self) -> Times {
   times = @threads.map(thread => @thread_times(thread))
+
+  // The threads' figures are finer, but only the process's include the threads that have ended.
   Times {
-    running_ms: Size(times.sum(each => each.running_ms)),
+    running_ms: Size(max(times.sum(each => each.running_ms), @stat_ms([14, 15]))),
     queued_ms: times.map(each => each.queued_ms).max() else 0,
   }
+}
+
+// The processor time of the children that it has waited for.
+pub fn Live.reaped_ms(self) -> Int { @stat_ms([16, 17]) }
+
+// Adds up some of the process's times, which Linux gives in hundredths of a second.
+fn Live.stat_ms(self, fields: [Size]) -> Int {
+  stat = read_or_empty("/proc/{@pid}/stat")
+  10 * fields.sum(field => stat_field(stat, field)?.to_int() else 0)
+}
+
+// Fields are numbered as in `man proc_pid_stat`. The second is a name in parentheses, which can
+// hold any character.
+fn stat_field(stat: Str, number: Size) -> Str? {
+  (try stat.cut_last(')').1).words().get(number - 3)
 }
 
 fn Live.thread_times(self, thread: Str) -> Times {
@@ -92,9 +115,12 @@ fn number_after(label: Str, figures: Str) -> Int? {
   (try line.words().get(1)).to_int()
 }
 
+fn Live.read(self, thread: Str, file: Str) -> Text {
+  read_or_empty("/proc/{@pid}/task/{thread}/{file}")
+}
+
 // A thread that has just ended has no files, or has ones that fail with ESRCH, which is `other`.
 // A thread's name needn't be UTF-8.
-fn Live.read(self, thread: Str, file: Str) -> Text {
-  path: Path = "/proc/{@pid}/task/{thread}/{file}"
+fn read_or_empty(path: Path) -> Text {
   io.read(path).utf8_lossy() catch io.Error { reason: :missing | :other, .. } { "" }
 }
