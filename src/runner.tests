@@ -106,6 +106,14 @@ test "a failed build is the student's only if the control program builds" {
   expect try_alone(plain) == expected
 }
 
+test "a build that fails on a nearly full disk isn't the student's, though the control fits" {
+  Fs.free_bytes = 50_000
+  Exec.register_once("cc", Script { code: 1, steps: [:stderr("No space left on device")] })
+  Exec.register("cc", Script {})
+  Exec.register(meter_program, metered(Script {}))
+  expect try_alone(plain) == "fault: the disk is nearly full"
+}
+
 test "a crash isn't the student's if the control program crashes too" {
   Exec.register("cc", Script {})
   Exec.register(meter_program, metered(Script { code: 127 }))
