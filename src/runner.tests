@@ -114,6 +114,24 @@ test "a build that fails on a nearly full disk isn't the student's, though the c
   expect try_alone(plain) == "fault: the disk is nearly full"
 }
 
+test "a run is only blamed for failing if the disk had room, and an answer always counts" {
+  (build_code, script, verdict) = each(
+    (1, right_answer, "failed to build"),
+    (0, Script { code: 1 }, "crashed"),
+    (0, Script { steps: [:sleep(1h)] }, "stalled"),
+    (0, right_answer, "accepted"),
+  )
+  (free_bytes, has_room) =
+    each((10_000, false), (1 << 20, false), (63 << 20, false), (65 << 20, true))
+  Fs.free_bytes = free_bytes
+  Exec.register_once("cc", Script { code: build_code })
+  Exec.register("cc", Script {})
+  Exec.register_once(meter_program, metered(if build_code == 0 { script } else { Script {} }))
+  Exec.register(meter_program, metered(Script {}))
+  expect try_alone(plain)
+    == if has_room or verdict == "accepted" { verdict } else { "fault: the disk is nearly full" }
+}
+
 test "a crash isn't the student's if the control program crashes too" {
   Exec.register("cc", Script {})
   Exec.register(meter_program, metered(Script { code: 127 }))
