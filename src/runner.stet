@@ -1,6 +1,7 @@
 // The real runner, which builds and runs submissions as child processes.
 import exec
 import io
+import unix
 import ./contest { Checker, CommandLine, Contest, Language, Rules, Submission }
 import ./folder { ContestFolder }
 import ./judge { Runner }
@@ -21,6 +22,9 @@ const megabyte = 1 << 20
 const tool_cpu_ms = 60_000
 const tool_memory_bytes = 4096 * megabyte
 const tool_output_bytes = 64 * megabyte
+
+// With less than this free, a build or a run may have failed for lack of room.
+const spare_disk_bytes = 64 * megabyte
 
 pub LocalRunner is Runner {
   fn build(self, rules: Rules, submission: Submission, is_alone: Bool) -> Runner.build {
@@ -320,6 +324,9 @@ fn LocalRunner.check_control(self, extension: Str, limits: Limits) {
       and any Program.run returned finished { finished.ending is :exited(0) }
   }
 
+  // The control program is tiny, and so can fit where the submission didn't.
+  if @is_short_of_room() { fail Fault { reason: "the disk is nearly full" } }
+
   control = @program("control", extension)
   if not control.build(control.language.control) {
     fail Fault { reason: "the control program for {extension} doesn't build" }
@@ -329,6 +336,13 @@ fn LocalRunner.check_control(self, extension: Str, limits: Limits) {
   if not finished.is_success() {
     fail Fault { reason: "the control program for {extension} {finished.ending.describe()}" }
   }
+}
+
+// A disk whose size is 0 is one that doesn't say.
+fn LocalRunner.is_short_of_room(self) -> Bool {
+  :ok(space) = FileInfo.disk_space(@work)
+    else fail Fault { reason: "the disk's free space couldn't be read" }
+  space.total > 0 and space.available < spare_disk_bytes
 }
 
 // The coach may still be editing, and an outcome mustn't be saved under the old contents' digest.
