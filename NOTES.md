@@ -26,7 +26,8 @@ None.
 - Provisional standings are never published, even with `--publish`.
 - Students, problems, files, groups and tests are compared with the published ones by name. Results
   are reused by contents, so renaming a file runs nothing.
-- Results that were saved when the memory limit counted space set aside are never reused. A score
+- Results that were saved when the memory limit counted space set aside are never reused. Nor are
+  the stalls, crashes and failed builds of releases that didn't check the disk for room. A score
   that changes because of that is explained as "it was run again".
 - Identical submissions to a problem share their results, and so do its identical tests.
 - Upgrading a compiler, or editing a file that the checker loads, isn't noticed. Remove

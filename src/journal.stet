@@ -7,14 +7,20 @@ import sha256
 import ./contest { RunKey }
 import ./outcomes { Margin, Outcome }
 
-// Raise this when runs are judged differently, and every saved outcome will be run again.
-// In edition 1, the memory limit counted space that was only set aside.
-const current_edition = 2
+// Raise this when runs are judged differently, and say in `is_trusted` which outcomes still stand.
+const current_edition = 3
 
 pub data Record { key: RunKey, outcome: Outcome, edition: Int = 1 }
 Record is Json { is_saved = true }
 
-// `earlier` has what the file held of this edition when it was opened.
+// In edition 1, the memory limit counted space that was only set aside. In edition 2, a submission
+// could be blamed for a busy machine, a suspended rejudge or a nearly full disk.
+fn Record.is_trusted(self) -> Bool {
+  @edition == current_edition
+    or @edition == 2 and @outcome.verdict is not :stalled | :crashed | :not_built
+}
+
+// `earlier` has the trusted outcomes that the file held when it was opened.
 pub type Journal { file: io.File, pub readonly earlier: Map<RunKey, Outcome> }
 
 // The caller has to keep other processes away from the file. Damaged lines are dropped, which is
@@ -25,7 +31,7 @@ pub fn Journal.open(path: Path) -> Journal {
     every key, outcome in result.earlier {
       any io.read returned contents {
         any line in contents.parts('\n') {
-          decode_line(line) == Record { key, outcome, edition: current_edition }
+          decode_line(line) is some(record) and record.vouches_for(key, outcome)
         }
       }
     }
@@ -33,6 +39,12 @@ pub fn Journal.open(path: Path) -> Journal {
 
   contents = io.read(path) catch io.Error { reason: :missing, .. } { List<u8>() }
   records = contents.split('\n').filter_map(line => decode_line(line))
+
+  // Without this step, the proof takes a long search.
+  prove every record in records {
+    any line in contents.parts('\n') { decode_line(line) == record }
+  }
+
   if records.size < contents.count(byte => byte == '\n')
       or contents.last() is some(end) and end != '\n' {
     Log.line("rejudge: some saved results were damaged, and have been dropped")
@@ -67,18 +79,22 @@ pub fn Journal.add(self, key: RunKey, outcome: Outcome) {
   @file.add(encode_line(Record { key, outcome, edition: current_edition }))
 }
 
-// A later record replaces an earlier one with the same key. Other editions are left out.
+// A later record replaces an earlier one with the same key. Those that aren't trusted are left out.
 fn index(records: [Record]) -> Map<RunKey, Outcome> {
   claim every key, outcome in result {
-    records.has(Record { key, outcome, edition: current_edition })
+    any record in records { record.vouches_for(key, outcome) }
   }
 
   var by_key = Map<RunKey, Outcome>()
   for record in records {
-    if record.edition == current_edition { by_key[record.key] = record.outcome }
+    if record.is_trusted() { by_key[record.key] = record.outcome }
   }
 
   by_key
+}
+
+spec fn Record.vouches_for(self, key: RunKey, outcome: Outcome) -> Bool {
+  @key == key and @outcome == outcome and @is_trusted()
 }
 
 fn encode_line(record: Record) -> Text {

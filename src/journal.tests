@@ -1,5 +1,5 @@
 import system { FakeDisk }
-import ./outcomes { Limits }
+import ./outcomes { Limits, Verdict }
 
 with Fs, Disk, FileInfo, FileControl = FakeDisk.new()
 
@@ -32,6 +32,21 @@ test "a wider margin brings an old run into doubt, and its retiming replaces it"
   retimed = Outcome { ..accepted, was_alone: true }
   Journal.open("results").add(key, retimed)
   expect Journal.open("results").reusable(key, 40) == retimed
+}
+
+test "an earlier edition's outcome is reused unless it may have been the machine's doing" {
+  (verdict, editions): (Verdict, List<Int>) = each(
+    (:answered(10_000), [2, 3]),
+    (:answered(0), [2, 3]),
+    (:too_slow, [2, 3]),
+    (:too_much_output, [2, 3]),
+    (:stalled, [3]),
+    (:crashed, [3]),
+    (:not_built, [3]),
+  )
+  edition = each(1..=4)
+  io.save("results", encode_line(Record { key, outcome: Outcome { ..crashed, verdict }, edition }))
+  expect Journal.open("results").earlier.has(key) == editions.has(edition)
 }
 
 test "a line that was cut short doesn't spoil the next one" {
