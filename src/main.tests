@@ -281,6 +281,20 @@ test "one source gets each problem's own score, for everyone who submitted it" {
   })
 }
 
+test "a source that passes a shared test only once keeps its scores in the next rejudge" {
+  with_contest(() => {
+    easy =
+      `{"name": "easy", "time_ms": 1000, "groups": [{"name": "", "points": 5, "tests": ["1"]}]}`
+    write_file("c/contest.json", settings.replace(`"problems": [`, `"problems": [` + "{easy}, "))
+    write_file("c/easy/tests/1.in", "1")
+    write_file("c/easy/tests/1.ans", "yes")
+    write_file("c/easy/submissions/ann/1.a", "")
+    Exec.register_once("run-ann", prints("no"))
+    expect run_command("c -j 1").exit_code == 0
+    expect run_command("c").stdout.contains("No score has changed.\n\nRuns: 0 made")
+  })
+}
+
 test "damaged standings are reported, and not replaced" {
   with_contest(() => {
     write_file("c/.rejudge/published.json", "\{")
