@@ -239,3 +239,49 @@ test "whatever fails, nobody loses points, and the next rejudge gets the exact s
 
   expect scores(contest_of(overlapping, mixed_class)) == exact
 }
+
+// Gives these credits in turn, whatever it's asked to run, and takes longer for some.
+type Dice { halves: [Halves; 12], thrown: Size = 0 }
+type Halves = Int where 0 <= it <= 2
+
+shared port Throws = Dice { next }
+
+fn Dice.next(edit self) -> Halves {
+  @thrown = (@thrown + 1) % @halves.size
+  @halves[@thrown]
+}
+
+data ErraticRunner {}
+
+ErraticRunner is Runner {
+  fn build(self, _rules: Rules, _submission: Submission, _is_alone: Bool) -> Runner.build { :built }
+
+  fn run(self, _rules: Rules, _submission: Submission, _test: Size, _is_alone: Bool) -> Runner.run {
+    halves = Throws.next()
+    _ = tasks.sleep(100ms * halves)
+    :ran(:answered(halves * 5000), if Throws.next() == 1 { 990 } else { 10 })
+  }
+}
+
+// Each problem has the same two sources, and four tests that it takes from the same three.
+test "however runs vary, a rejudge with nothing to do gives the last one's scores" (
+  halves: [Halves; 12],
+  picks: [[Halves; 4]; 3],
+  is_parallel: Bool,
+) {
+  students = List.filled(2, Student { on_test: [Behavior.passes; 4] })
+  problems = List.filled_by(picks.size, at => {
+    var problem = contest_of(overlapping, students, picks[at].map(pick => "{pick}")).problems[0]
+    problem.rules.name = "{at}"
+    problem
+  })
+
+  contest = Contest { margin: 30, languages: Map(), problems }
+  with Throws = Dice { halves } {
+    with Runner = ErraticRunner {} {
+      first = scores(contest, runners: if is_parallel { 4 } else { 1 })
+      saved = io.read("results")
+      expect scores(contest) == first and io.read("results") == saved
+    }
+  }
+}
