@@ -29,7 +29,8 @@ None.
 - Results that were saved when the memory limit counted space set aside are never reused. Nor are
   the stalls, crashes and failed builds of releases that didn't check the disk for room. A score
   that changes because of that is explained as "it was run again".
-- Identical submissions to a problem share their results, and so do its identical tests.
+- Identical submissions to a problem share their results, and so do its identical tests. If two
+  problems have the same source, test, checker and limits, the first result counts for both.
 - Upgrading a compiler, or editing a file that the checker loads, isn't noticed. Remove
   .rejudge/results to run everything again.
 - A submission runs one test at a time, each in an empty folder.

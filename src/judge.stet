@@ -8,6 +8,7 @@
 import system
 import tasks
 import ./contest { Contest, Rules, RunKey, Submission }
+import ./firsts { FirstOutcomes, Firsts }
 import ./journal { Journal }
 import ./outcomes { Outcome, Verdict }
 import ./sheet { Sheet, TestResult }
@@ -48,11 +49,14 @@ pub fn judge(contest: Contest, history: Journal, runners: Int) -> List<Job> {
 
   // All that's saved is what a runner gave for that very key. So an excused test never is.
   claim before Journal.add(_, key, outcome) { was_given(key, outcome) }
+  claim before FirstOutcomes.offer(_, key, outcome) { was_given(key, outcome) }
 
-  // The same goes for what's put on a sheet, and a test is only excused if a runner failed on it.
+  // The same goes for what's put on a sheet, unless it's the first that was offered for its key. A
+  // test is only excused if a runner failed on it.
   claim before Sheet.fill_in(filled, test, found) {
     test < filled.rules.tests.size and match found {
       :judged(outcome) => was_given(filled.rules.key(filled.submission, test), outcome)
+        or FirstOutcomes.offer(_, filled.rules.key(filled.submission, test), _) returned (outcome)
       :excused(_) => has_run_failed(filled.rules, filled.submission, test)
         or has_build_failed(filled.rules, filled.submission)
       :not_run => false
@@ -64,12 +68,14 @@ pub fn judge(contest: Contest, history: Journal, runners: Int) -> List<Job> {
   claim never uses tasks except [share_machine, Runner]
 
   var jobs = plan(contest, history)
-  while jobs.any(job => job.sheet.next_test() is not none) {
-    invariant are_jobs_of(contest, jobs)
+  with Firsts = FirstOutcomes() {
+    while jobs.any(job => job.sheet.next_test() is not none) {
+      invariant are_jobs_of(contest, jobs)
 
-    share_machine(edit jobs, history, runners)
-    for edit job in jobs {
-      if job.sheet.next_test() is some(test) { job.repeat_alone(test, history) }
+      share_machine(edit jobs, history, runners)
+      for edit job in jobs {
+        if job.sheet.next_test() is some(test) { job.repeat_alone(test, history) }
+      }
     }
   }
 
@@ -187,8 +193,8 @@ fn Job.repeat_alone(edit self, test: Size, history: Journal) {
     if latest.test_result is :excused(_) { latest = @try_test(test, is_alone: true) }
   }
 
-  @log("{@sheet.rules.tests[test].name}, alone: {latest.test_result.describe()}")
   @record(test, latest.test_result, history)
+  @log("{@sheet.rules.tests[test].name}, alone: {@sheet.results[test].describe()}")
   if latest.is_from_build {
     while @sheet.next_test() is some(other) { @record(other, latest.test_result, history) }
   }
@@ -234,11 +240,21 @@ fn Job.build(self, is_alone: Bool) -> TestResult? {
 fn Job.record(edit self, test: Size, found: TestResult, history: Journal) {
   proved require @sheet.accepts(found)
   claim if succeeds and found is :judged(outcome) {
-    Journal.add(key: @sheet.rules.key(@sheet.submission, test), outcome: outcome) returned _
+    key = @sheet.rules.key(@sheet.submission, test)
+    Journal.add(key: key, outcome: outcome) returned _ or Firsts.offer(key, _) returned some(_)
   }
 
+  // No key is saved twice in a rejudge.
+  claim before Journal.add(_, key, outcome) { Firsts.offer(key, outcome) returned none }
+
   if found is :judged(outcome) {
-    history.add(@sheet.rules.key(@sheet.submission, test), outcome)
+    key = @sheet.rules.key(@sheet.submission, test)
+    if Firsts.offer(key, outcome) is some(first) {
+      if not @sheet.accepts(:judged(first)) { panic("it counted under the same limits and margin") }
+      return @sheet.fill_in(test, :judged(first))
+    }
+
+    history.add(key, outcome)
   }
 
   @sheet.fill_in(test, found)
