@@ -39,6 +39,8 @@ None.
   than the output limit shows as a crash.
 - Using too much memory shows as a crash, even if the run was also too slow or was killed from
   outside. It isn't excused even if the limit is too low for the language's control program.
+- If a program ignores SIGCHLD, its children's time is only known from a look every 10 ms. So up to
+  about 30 ms of each such child can be missed.
 - A run is stopped at the first whole second of processor time past the limit plus its margin. One
   that's still there after twice that long, plus a second, has stalled. Time that the rejudge
   spends suspended doesn't count. It waits until a stopped run has gone, however long that takes.

@@ -11,7 +11,7 @@ import tasks
 import unix
 import ./contest { CommandLine }
 import ./process { End, Ending, Fault, ResourceLimit }
-import ./procfs { Live }
+import ./procfs { Live, SeenTimes }
 
 // This is followed by a Request.
 pub const flag = "--meter"
@@ -105,8 +105,9 @@ spec fn was_read_above(bytes: Int) -> Bool {
     or any process.resource_usage returned used { used.1 is some(peak) and peak > bytes }
 }
 
-// What a program and all of its processes have used. Only those that have ended count for time.
-data Usage { cpu_micros: Int = 0, peak_bytes: Int = 0 }
+// What a program and all of its processes have used. `cpu_micros` is for those that were waited
+// for.
+data Usage { cpu_micros: Int = 0, seen: SeenTimes = SeenTimes(), peak_bytes: Int = 0 }
 
 // Whether the peak is the largest of the earlier one and the readings since.
 spec fn Usage.has_noted_readings(self, earlier: Usage) -> Bool {
@@ -118,6 +119,7 @@ spec fn Usage.has_noted_readings(self, earlier: Usage) -> Bool {
 fn Usage.add_live(edit self, live: [Live], memory_bytes: Int) {
   claim if succeeds { @has_noted_readings(old self) }
 
+  @seen.note(live)
   for each in live { @peak_bytes = max(@peak_bytes, each.peak_bytes()) }
 
   if live.size > 1 and live.sum(each => each.resident_bytes()) > memory_bytes {
@@ -161,7 +163,7 @@ fn Usage.end(self, ending: Ending, memory_bytes: Int) -> End {
 
   End {
     ending: if @peak_bytes > memory_bytes { :too_much_memory } else { ending },
-    cpu_micros: @cpu_micros,
+    cpu_micros: max(@cpu_micros, 1000 * @seen.total_ms()),
   }
 }
 

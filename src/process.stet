@@ -7,7 +7,7 @@ import tasks
 import unix
 import ./contest { CommandLine }
 import ./meter
-import ./procfs { Live, Times }
+import ./procfs { Live, SeenTimes, Times }
 
 // Something went wrong that isn't the program's doing.
 pub data Fault { reason: Text }
@@ -200,7 +200,13 @@ fn read_report(child: exec.Child, name: Str) -> End {
 
 // What has been seen of a child. `ready_ms` is about how long its program has wanted a processor,
 // whether or not it had one.
-type Watched { pid: Text, is_meter: Bool, output: List<u8> = [], ready_ms: Int = 0 }
+type Watched {
+  pid: Text,
+  is_meter: Bool,
+  output: List<u8> = [],
+  ready_ms: Int = 0,
+  seen: SeenTimes = SeenTimes(),
+}
 
 // Collects the output until the child has ended. If the child has to be stopped, returns why.
 //
@@ -210,9 +216,10 @@ fn Watched.watch(edit self, child: exec.Child, patience: Duration, max_bytes: In
   for _ in 0..patience.ms() / short_wait.ms() {
     cut_short = tasks.limit_waits(short_wait, () => collect(child, edit @output, max_bytes))
     if cut_short != :overdue or tasks.is_canceled() { return cut_short }
-    if @program_in(procfs.family(@pid)).any(each => each.is_ready()) {
-      @ready_ms += short_wait.ms()
-    }
+    family = procfs.family(@pid)
+    program = @program_in(family)
+    if program.any(each => each.is_ready()) { @ready_ms += short_wait.ms() }
+    @seen.note(program)
   }
 
   :overdue
@@ -240,8 +247,9 @@ fn collect(child: exec.Child, edit output: List<u8>, max_bytes: Int) -> Ending? 
 // Adds up the times of a live child and its descendants, including those that have ended.
 fn Watched.times_so_far(self) -> Times {
   family = procfs.family(@pid)
-  running_ms =
+  recorded_ms =
     @program_in(family).sum(each => each.times().running_ms) + family.sum(each => each.reaped_ms())
+  running_ms = max(recorded_ms, @seen.total_ms())
 
   // Linux's own figure misses the threads that have ended, and the watch misses a starved meter.
   queued_ms = max(family.sum(each => each.times().queued_ms), @ready_ms - running_ms)
@@ -249,5 +257,7 @@ fn Watched.times_so_far(self) -> Times {
 }
 
 fn Watched.program_in(self, family: [Live]) -> [Live] {
+  from family
+
   if @is_meter { family[1..] } else { family }
 }

@@ -46,13 +46,30 @@ pub fn Live.times(self) -> Times {
 
   // The threads' figures are finer, but only the process's include the threads that have ended.
   Times {
-    running_ms: Size(max(times.sum(each => each.running_ms), @stat_ms([14, 15]))),
+    running_ms: Size(max(times.sum(each => each.running_ms), @own_ms())),
     queued_ms: times.map(each => each.queued_ms).max() else 0,
   }
 }
 
+fn Live.own_ms(self) -> Int { @stat_ms([14, 15]) }
+
 // The processor time of the children that it has waited for.
 pub fn Live.reaped_ms(self) -> Int { @stat_ms([16, 17]) }
+
+// The processor time that each process had used when it was last seen. Linux keeps no record of one
+// whose parent ignores SIGCHLD, so this is all that there is for those. It's never too high.
+pub type SeenTimes { ms_by_pid: Map<Text, Int> }
+
+pub fn SeenTimes.new() -> SeenTimes { SeenTimes { ms_by_pid: Map() } }
+
+pub fn SeenTimes.note(edit self, live: [Live]) {
+  for each in live {
+    edit ms = @ms_by_pid.get_or_insert(each.pid, 0)
+    ms = max(ms, each.own_ms())
+  }
+}
+
+pub fn SeenTimes.total_ms(self) -> Int { @ms_by_pid.values().sum() }
 
 // Adds up some of the process's times, which Linux gives in hundredths of a second.
 fn Live.stat_ms(self, fields: [Size]) -> Int {
