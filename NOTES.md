@@ -1,7 +1,25 @@
 # Notes
 
 ## Open questions
-None.
+Each says what happens today, and then what could instead.
+1. **Should a student be able to keep the standings provisional?** A wrong program that exits with
+   130, or whose output crashes the checker, has `100?` until the coach steps in. If that happens in
+   the first rejudge, nothing is published, so the next one explains no changes. An ending that's
+   the same in all three tries could count as a crash, at some risk to rule 3.
+2. **Should a failed build be reused?** A fault of the machine that spares the tiny control program,
+   such as a low `ulimit -f` or a nearly full /tmp, costs the points, even once it's mended. Every
+   rejudge could try those builds again, at the cost of building each twice.
+3. **Are the gaps in rules 7 and 8 acceptable?** A program that sets aside 100 GB in one piece
+   crashes if the machine has less. One that keeps 300 MB in unmapped memory files passes under a
+   64 MB limit, and so can a brief peak that README.md says may be missed. Closing the last two, and
+   the gap in time below, needs a control group, which an ordinary user may not have.
+4. **Should a checker's other files count as part of the test?** Fixing a file that the checker loads
+   reruns nothing, and the report says "No score has changed". All the files beside it could be
+   covered, but then editing a statement would rerun the problem.
+5. **Should odd tests be refused?** Tests in a folder inside tests/ are ignored without a warning. A
+   byte-order mark at the start of an answer, as some editors write, fails every submission.
+6. **Should rejudges of different contests take turns?** One's repeats can run beside the other's
+   work, and still count as alone.
 
 ## Rules that must always hold
 1. Skipping a test never changes my score: I get what running every test would have given me.
@@ -44,6 +62,8 @@ None.
 - A run is stopped at the first whole second of processor time past the limit plus its margin. One
   that's still there after twice that long, plus a second, has stalled. Time that the rejudge
   spends suspended doesn't count. It waits until a stopped run has gone, however long that takes.
+- A run that would have stalled is excused if it spent over a quarter of that time waiting for a
+  processor. Waiting for a slow disk isn't excused.
 - A compiler or a checker gets about a minute of processor time, 4 GB of heap and 64 MB of output.
   Unlike a submission's, that heap includes writable space that's only set aside.
 - A program that ends by SIGHUP, SIGINT, SIGKILL or SIGTERM, or exits with 128 plus one of those,
