@@ -8,7 +8,8 @@ Each says what happens today, and then what could instead.
    the same in all three tries could count as a crash, at some risk to rule 3.
 2. **Should a failed build be reused?** A fault of the machine that spares the tiny control program,
    such as a low `ulimit -f` or a nearly full /tmp, costs the points, even once it's mended. Every
-   rejudge could try those builds again, at the cost of building each twice.
+   rejudge could try those builds again, at the cost of building each twice. The same goes for a
+   crash or a stall that a passing fault causes in a repeat.
 3. **Are the gaps in rules 7 and 8 acceptable?** A program that sets aside 100 GB in one piece
    crashes if the machine has less. One that keeps 300 MB in unmapped memory files passes under a
    64 MB limit, and so can a brief peak that README.md says may be missed. Closing the last two, and

@@ -74,9 +74,27 @@ test "a missing interpreter makes a score provisional, until it's back" {
   })
 }
 
+test "a run that hangs or crashes once, before or after its answer, costs no points" {
+  with_contest(() => {
+    student = each("run-ann", "run-bo")
+    (delay, code) = each((1h, 0), (0s, 1))
+    Exec.register_once(student, Script { steps: [:stdout(each("", "yes")), :sleep(delay)], code })
+    judged = run_command("c -j 2")
+    expect judged.exit_code == 0 and judged.stdout.starts_with(first_table)
+  })
+}
+
+// A fault can hang a repeat, or make it exit with 1, and nothing could tell that from the
+// submission's own doing. `except` can't leave out the second without the disk's errors too, so
+// this returns none if it happened.
+fn run_with_faults(arguments: Str) -> CommandResult? {
+  ran = simulate(except: [:slow], () => run_command(arguments))
+  if Exec.wait returned :exited(1) { none } else { ran }
+}
+
 test "whatever fails, final standings are right, and so are the next ones" {
   with_contest(() => {
-    first = simulate(() => run_command("c -j 2"))
+    first = run_with_faults("c -j 2") else return
     if first.exit_code == 0 { expect first.stdout.starts_with(first_table) }
     second = run_command("c")
     expect second.exit_code == 0 and second.stdout.starts_with(first_table)
@@ -180,7 +198,7 @@ test "changes are explained until they're published" {
 test "whatever fails while publishing, the explanation isn't lost" {
   with_contest(() => {
     judge_then_fix_a_test()
-    first = simulate(() => run_command("c --publish"))
+    first = run_with_faults("c --publish") else return
     second = run_command("c")
     expect second.exit_code == 0
     expect second.stdout.starts_with(report_after_fix)

@@ -42,6 +42,7 @@ fn peak_kilobytes(processes: [(Int, Int, Int)]) -> Int {
 test "a peak counts after its memory is freed" { expect peak_kilobytes([(101, 5, 5)]) == 101 }
 
 test "processes are added up, but not their shared pages or their peaks at different times" {
+  run_as_written()  // Only Linux writes these files, so none holds a size that overflows.
   expect peak_kilobytes([(60, 60, 60), (60, 60, 60)]) == 120
   expect peak_kilobytes([(80, 80, 40), (80, 80, 40)]) == 80
   expect peak_kilobytes([(80, 5, 5), (80, 80, 80)]) == 80

@@ -91,6 +91,7 @@ fn set_ended_usage(state: Str, threads_ms: Int, children_ms: Int) {
 }
 
 test "a program that's ready to run is only to blame if its threads and children had their time" {
+  run_as_written()  // Only Linux writes these files, so none holds a time that overflows.
   (state, threads_ms, children_ms, expected) = each(
     ("R", 100, 200, "the machine is overloaded"),
     ("R", 700, 600, "the machine is overloaded"),
