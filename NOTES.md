@@ -14,9 +14,9 @@ Each says what happens today, and then what could instead.
    crashes if the machine has less. One that keeps 300 MB in unmapped memory files passes under a
    64 MB limit, and so can a brief peak that README.md says may be missed. Closing the last two, and
    the gap in time below, needs a control group, which an ordinary user may not have.
-4. **Should a checker's other files count as part of the test?** Fixing a file that the checker loads
-   reruns nothing, and the report says "No score has changed". All the files beside it could be
-   covered, but then editing a statement would rerun the problem.
+4. **Should a checker's other files count as part of the test?** Fixing a file that the checker
+   loads reruns nothing, and the report says "No score has changed". All the files beside it could
+   be covered, but then editing a statement would rerun the problem.
 5. **Should odd tests be refused?** Tests in a folder inside tests/ are ignored without a warning. A
    byte-order mark at the start of an answer, as some editors write, fails every submission.
 6. **Should rejudges of different contests take turns?** One's repeats can run beside the other's
