@@ -444,3 +444,57 @@ test "the first edition's results are run again once, and its standings are comp
     expect run_command("c").stdout.contains("Runs: 0 made, 0 of them repeated alone, 3 reused")
   })
 }
+
+// Leaves one test, which is worth 100 points, and which Ann passes and Bo fails.
+fn with_one_test(scene: fn(Str)) {
+  with_contest(() => {
+    one_group = `"groups": [{"name": "all", "points": 100, "tests": ["*"]}]}]}`
+    contest_json = settings.cut_text(`"groups"`).0 + one_group
+    write_file("c/contest.json", contest_json)
+    for file in ["2.in", "2.ans", "3.in", "3.ans"] { remove_file("c/sum/tests/{file}") }
+    scene(contest_json)
+  })
+}
+
+const checker_program = "/here/c/sum/check.sh"
+
+// The checker calls check.py, and accepts anything.
+fn add_checker(contest_json: Str) {
+  write_file("c/contest.json", contest_json.replace("1000", `1000, "checker": "check.sh"`))
+  write_file("c/sum/check.sh", "python3 check.py")
+  write_file("c/sum/check.py", "print(1)")
+  Exec.register(checker_program, prints("1"))
+}
+
+test "fixing a file that the checker calls reruns the problem" {
+  with_one_test(contest_json => {
+    add_checker(contest_json)
+    expect run_command("c").stdout == """
+      Place  Student  sum  Total
+          1  ann      100    100
+          1  bo       100    100
+
+      Runs: 2 made, 0 of them repeated alone, 0 reused, 0 skipped.
+
+      """
+
+    write_file("c/sum/check.py", "print(int(output == answer))")
+    for credit in ["1", "0"] { Exec.register_once(checker_program, prints(credit)) }
+    fixed = run_command("c -j 1")
+    expect fixed.exit_code == 0 and fixed.stdout == """
+      Place  Student  sum  Total
+          1  ann      100    100
+          2  bo         0      0
+
+      Changed scores:
+        bo: 100 (place 1) -> 0 (place 2)
+          sum, 1.b: 100 -> 0
+            group all: 100 -> 0
+              test 1: accepted -> wrong answer (the checker changed)
+
+      Runs: 2 made, 0 of them repeated alone, 0 reused, 0 skipped.
+
+      """
+    expect run_command("c").stdout.contains("Runs: 0 made")
+  })
+}
