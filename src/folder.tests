@@ -63,6 +63,55 @@ test "editing any file that a run depends on changes its key" {
   expect first_key() != before
 }
 
+// Only the first three are directly in the problem's folder, and have no dot in front.
+const neighbors = ["a", "ab", "lib.py", ".a.swp", "docs/a"]
+
+type Neighbor = Int where 0 <= it <= 4
+type Contents = empty | b | other
+type FileEdit = save(Neighbor, Contents) | remove(Neighbor) | rename(Neighbor, Neighbor)
+type FileEdits = List<FileEdit> where it.size <= 8
+
+fn neighbor(at: Neighbor) -> Path {
+  root: Path = "c/sum"
+  root.inside(neighbors[at]) else panic("it's a plain path")
+}
+
+test "two runs share a key exactly when their checkers had the same files beside them" (
+  edits: FileEdits,
+) {
+  io.make_folders("c/sum/docs")
+  var model = List<Contents?>.filled(neighbors.size, none)
+  var seen = List<(List<Contents?>, contest.RunKey)>()
+  seen.push((copy model[..3], first_key()))
+  for change in edits {
+    match change {
+      :save(at, contents) => {
+        io.save(neighbor(at), if contents is :empty { "" } else { contents.name })
+        model[at] = contents
+      }
+      :remove(at) => {
+        io.remove(neighbor(at))
+        model[at] = none
+      }
+      :rename(from, to) => if model[from].take() is some(contents) {
+        io.rename(neighbor(from), neighbor(to))
+        model[to] = contents
+      }
+    }
+
+    key = first_key()
+    for (files, earlier_key) in seen { expect (key == earlier_key) == (files == model[..3]) }
+    seen.push((copy model[..3], key))
+  }
+}
+
+test "a problem's other files don't matter if it has no checker" {
+  edit_settings(`"checker": "check",`, "")
+  before = first_key()
+  io.save("c/sum/statement.pdf", "new")
+  expect first_key() == before
+}
+
 test "moving bytes from a test's input to its answer changes its key" {
   before = first_key()
   io.save("c/sum/tests/big.in", "1 ")

@@ -498,3 +498,41 @@ test "fixing a file that the checker calls reruns the problem" {
     expect run_command("c").stdout.contains("Runs: 0 made")
   })
 }
+
+// What the third edition wrote when that checker accepted Bo's answer. The line is wrapped.
+const third_edition_result = `
+  243e4379d18b3824 {"key":{"submission":"405c09c770717405bf03881907cdae4e2bad60b3d8ebf80d392fb3bf3c81e2c2",
+  "test":"731e37977a14f26c2f15b49c4138d598099b75112fb74b890edad47fa62a02c3",
+  "checker":"fb8c8aef0c6e7ef474d88fdad30b85a2bacce56dba17216e767e8dee9981f356",
+  "limits":{"time_ms":1000,"memory_mb":256,"output_mb":64}},
+  "outcome":{"verdict":{"answered":10000},"cpu_ms":2,"was_alone":false},"edition":3}
+  `
+
+fn with_third_edition_result(scene: fn()) {
+  with_one_test(contest_json => {
+    add_checker(contest_json)
+    remove_file("c/sum/submissions/ann/1.a")
+    write_file("c/.rejudge/results", third_edition_result.replace("\n", "") + "\n")
+    scene()
+  })
+}
+
+test "the third edition's results stand if the checker has no file beside it" {
+  with_third_edition_result(() => {
+    remove_file("c/sum/check.py")
+    for file in [".check.sh.swp", "docs/statement.pdf"] { write_file("c/sum/{file}", "") }
+    for _ in 0..2 { expect run_command("c").stdout.contains("Runs: 0 made") }
+  })
+}
+
+test "otherwise they're run again once, and don't come back when that file is removed" {
+  with_third_edition_result(() => {
+    for made in [1, 0] {
+      judged = run_command("c")
+      expect judged.stdout.contains("Runs: {made} made") and not judged.stderr.contains("damaged")
+    }
+
+    remove_file("c/sum/check.py")
+    for made in [1, 0] { expect run_command("c").stdout.contains("Runs: {made} made") }
+  })
+}

@@ -173,6 +173,7 @@ test "a file that's edited during the rejudge gives no verdict" {
     ("tests/1.in", "test"),
     ("tests/1.ans", "test"),
     ("check", "checker"),
+    ("check.py", "checker"),
     ("submissions/ann/1.c", "submission"),
   )
   Exec.register("cc", Script {})
