@@ -14,12 +14,9 @@ Each says what happens today, and then what could instead.
    crashes if the machine has less. One that keeps 300 MB in unmapped memory files passes under a
    64 MB limit, and so can a brief peak that README.md says may be missed. Closing the last two, and
    the gap in time below, needs a control group, which an ordinary user may not have.
-4. **Should a checker's other files count as part of the test?** Fixing a file that the checker
-   loads reruns nothing, and the report says "No score has changed". All the files beside it could
-   be covered, but then editing a statement would rerun the problem.
-5. **Should odd tests be refused?** Tests in a folder inside tests/ are ignored without a warning. A
+4. **Should odd tests be refused?** Tests in a folder inside tests/ are ignored without a warning. A
    byte-order mark at the start of an answer, as some editors write, fails every submission.
-6. **Should rejudges of different contests take turns?** One's repeats can run beside the other's
+5. **Should rejudges of different contests take turns?** One's repeats can run beside the other's
    work, and still count as alone.
 
 ## Rules that must always hold
@@ -32,6 +29,7 @@ Each says what happens today, and then what could instead.
 7. If my submission stays within the memory limit, it never loses points for memory, whatever
    threads it starts or space it sets aside.
 8. A run that really uses more than the memory limit never earns points.
+9. No result is reused after the checker, or a file beside it, has changed.
 
 ## Other rules
 - A test that no runner can judge counts as passed, and the score is provisional until a later
@@ -44,14 +42,17 @@ Each says what happens today, and then what could instead.
 - Students with equal totals share a place. A student who submitted nothing isn't listed.
 - Provisional standings are never published, even with `--publish`.
 - Students, problems, files, groups and tests are compared with the published ones by name. Results
-  are reused by contents, so renaming a file runs nothing.
+  are reused by contents, so undoing an edit runs nothing. Nor does renaming a file, unless it's
+  one that's beside a checker.
 - Results that were saved when the memory limit counted space set aside are never reused. Nor are
   the stalls, crashes and failed builds of releases that didn't check the disk for room. A score
   that changes because of that is explained as "it was run again".
+- Results from releases that ignored the files beside a checker are only kept while their problem
+  has the same test and checker, with no such file. If running them again changes a score, the
+  reason that's given is "the checker changed".
 - Identical submissions to a problem share their results, and so do its identical tests. If two
   problems have the same source, test, checker and limits, the first result counts for both.
-- Upgrading a compiler, or editing a file that the checker loads, isn't noticed. Remove
-  .rejudge/results to run everything again.
+- Upgrading a compiler isn't noticed. Remove .rejudge/results to run everything again.
 - A submission runs one test at a time, each in an empty folder.
 - A checker's credit is rounded to four decimal places. Nothing else is rounded.
 - A run that takes exactly the time limit or the memory limit passes. Writing a file that's larger
@@ -72,7 +73,7 @@ Each says what happens today, and then what could instead.
 - Nothing is judged if a test lacks one of its two files, a pattern matches no test, a submission
   has no language, or published.json is damaged. A test that's in no group only gets a warning.
 - Files and folders whose names begin with a dot are ignored, and links can't lead out of the folder
-  that they're in.
+  that they're in. One that's beside a checker can lead anywhere in the contest.
 - A damaged line in .rejudge/results is dropped with a warning, and its run is repeated. If a result
   can't be saved, the rejudge stops.
 - A second rejudge of the same contest is refused while one is running. Rejudges of different

@@ -35,6 +35,7 @@ fn are_distinct<T: Key + Copy>(names: [T]) -> Bool {
   Set.of(names).size == names.size
 }
 
+// `digest` covers the executable and the files beside it.
 pub data Checker is Json { file: Text, digest: Digest }
 
 // `digest` covers the input and the answer.

@@ -8,7 +8,12 @@ import ./contest { Checker, Contest, Digest, Language, Problem, Rules, Submissio
 import ./outcomes { Limits, Margin, Positive }
 import ./scoring { Group, Points }
 
-pub data ContestFolder { root: Path }
+// A file that can't be read may have changed, so it's given a digest that's new in each rejudge.
+pub type ContestFolder { pub readonly root: Path, unread_digest: Digest }
+
+pub fn ContestFolder.new(root: Path) -> ContestFolder {
+  ContestFolder { root, unread_digest: digest_of(Random.bytes(16)) }
+}
 
 // A mistake in how the contest is set up.
 pub data Mistake { message: Text }
@@ -81,8 +86,18 @@ fn ContestFolder.load_rules(self, problem: ProblemSettings) -> Rules {
     }
   }
 
-  checker = problem.checker.map(file => Checker { file, digest: file_digest(@checker(name, file)) })
+  checker = problem.checker.map(file => @load_checker(name, file))
   Rules { name, limits: Limits { time_ms, memory_mb, output_mb }, checker, tests, groups }
+}
+
+fn ContestFolder.load_checker(self, problem: Str, file: Str) -> Checker {
+  for name in visible_names("{@root}/{problem}") {
+    if kind_of(@entry(problem, name)) is :unreadable {
+      Log.line("rejudge: {problem}: {name} can't be read, so this problem's results aren't reused")
+    }
+  }
+
+  Checker { file, digest: @checker_digest(problem, file) }
 }
 
 fn resolve_group(problem: Str, group: GroupSettings, tests: [Test]) -> Group {
@@ -136,6 +151,24 @@ pub fn ContestFolder.test_digest(self, problem: Str, test: Str) -> Digest {
   digest_of(file_digest(@input(problem, test)) + file_digest(@answer(problem, test)))
 }
 
+// Covers the checker, and the names and contents of the files beside it, which it may load. One
+// that has none keeps the digest that its results have always been saved under.
+pub fn ContestFolder.checker_digest(self, problem: Str, file: Str) -> Digest {
+  own = file_digest(@checker(problem, file))
+  var beside = List<(Text, Digest)>()
+  for name in visible_names("{@root}/{problem}") {
+    if name == file { continue }
+    path = @entry(problem, name)
+    match kind_of(path) {
+      :file => beside.push((name, file_digest(path)))
+      :unreadable => beside.push((name, @unread_digest))
+      :folder | :other => {}
+    }
+  }
+
+  if beside.is_empty() { own } else { digest_of(json.encode((own, beside))) }
+}
+
 // The control program is left out, since it has no bearing on what a submission does.
 pub fn source_digest(source: [u8], extension: Str, language: Language) -> Digest {
   digest_of(
@@ -143,7 +176,7 @@ pub fn source_digest(source: [u8], extension: Str, language: Language) -> Digest
   )
 }
 
-pub fn file_digest(path: Path) -> Digest {
+fn file_digest(path: Path) -> Digest {
   var hash = sha256.Sha256.new()
   io.open(path).read_with(chunk => hash.add(chunk))
   codec.hex(hash.digest())
@@ -153,6 +186,33 @@ fn digest_of(bytes: [u8]) -> Digest { codec.hex(sha256.sha256(bytes)) }
 
 fn visible_names(folder: Path) -> List<Text> {
   io.list_names(folder).filter(name => not name.starts_with("."))
+}
+
+// The path of a name that a folder lists. If it's a link, it may lead anywhere in the contest.
+fn ContestFolder.entry(self, folder: Str, name: Str) -> Path {
+  @root.inside("{folder}/{name}") else panic("the folder was just listed, and had this name")
+}
+
+// A link that leads out of the contest is unreadable, and one that leads nowhere is `other`.
+type Kind = file | folder | unreadable | other
+
+fn kind_of(path: Path) -> Kind {
+  {
+    match io.stat(path)?.kind {
+      some(:file) => {
+        _ = io.open(path)
+        Kind.file
+      }
+      some(:folder) => :folder
+      else => :other
+    }
+  } catch e {
+    match e.reason {
+      :denied => :unreadable
+      :invalid => :other  // Links form a loop.
+      else => fail e
+    }
+  }
 }
 
 fn repeated(names: [Text]) -> Text? {

@@ -28,7 +28,7 @@ fn disk_with_contest() -> FakeDisk {
 
 with Fs, Disk, FileInfo, FileControl = disk_with_contest()
 
-fn load() -> Contest { ContestFolder { root: "c" }.load() }
+fn load() -> Contest { ContestFolder("c").load() }
 
 // The key of the first submission on the test named big.
 fn first_key() -> contest.RunKey {

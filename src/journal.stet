@@ -4,11 +4,11 @@ import codec
 import io
 import json { Json }
 import sha256
-import ./contest { RunKey }
+import ./contest { Problem, RunKey }
 import ./outcomes { Margin, Outcome }
 
 // Raise this when runs are judged differently, and say in `is_trusted` which outcomes still stand.
-const current_edition = 3
+const current_edition = 4
 
 pub data Record { key: RunKey, outcome: Outcome, edition: Int = 1 }
 Record is Json { is_saved = true }
@@ -17,15 +17,25 @@ Record is Json { is_saved = true }
 // could be blamed for a busy machine, a suspended rejudge or a nearly full disk.
 fn Record.is_trusted(self) -> Bool {
   @edition == current_edition
+    or @edition == 3
     or @edition == 2 and @outcome.verdict is not :stalled | :crashed | :not_built
+}
+
+// Until edition 4, a checker's digest left out the files beside it, so it only fits a checker that
+// has none. Other such records have to go, or they would fit again if those files were removed.
+fn Record.is_outdated(self, problems: [Problem]) -> Bool {
+  @edition < 4 and @key.checker is not none and not problems.any(problem => {
+    problem.rules.checker?.digest == @key.checker
+      and problem.rules.tests.any(test => test.digest == @key.test)
+  })
 }
 
 // `earlier` has the trusted outcomes that the file held when it was opened.
 pub type Journal { file: io.File, pub readonly earlier: Map<RunKey, Outcome> }
 
-// The caller has to keep other processes away from the file. Damaged lines are dropped, which is
-// safe because their runs are simply repeated.
-pub fn Journal.open(path: Path) -> Journal {
+// The caller has to keep other processes away from the file. Lines that are damaged, or outdated
+// for these problems, are dropped, which is safe because their runs are simply repeated.
+pub fn Journal.open(path: Path, problems: [Problem] = []) -> Journal {
   // Every earlier outcome comes from a line of the file, and has that line's key.
   claim if succeeds {
     every key, outcome in result.earlier {
@@ -38,16 +48,21 @@ pub fn Journal.open(path: Path) -> Journal {
   }
 
   contents = io.read(path) catch io.Error { reason: :missing, .. } { List<u8>() }
-  records = contents.split('\n').filter_map(line => decode_line(line))
+  intact = contents.split('\n').filter_map(line => decode_line(line))
+  records = intact.filter(record => not record.is_outdated(problems))
 
   // Without this step, the proof takes a long search.
   prove every record in records {
     any line in contents.parts('\n') { decode_line(line) == record }
   }
 
-  if records.size < contents.count(byte => byte == '\n')
-      or contents.last() is some(end) and end != '\n' {
+  is_damaged = intact.size < contents.count(byte => byte == '\n')
+    or contents.last() is some(end) and end != '\n'
+  if is_damaged {
     Log.line("rejudge: some saved results were damaged, and have been dropped")
+  }
+
+  if is_damaged or records.size < intact.size {
     io.save_with(path, add => for record in records { add(encode_line(record)) })
   }
 

@@ -36,15 +36,15 @@ test "a wider margin brings an old run into doubt, and its retiming replaces it"
 
 test "an earlier edition's outcome is reused unless it may have been the machine's doing" {
   (verdict, editions): (Verdict, List<Int>) = each(
-    (:answered(10_000), [2, 3]),
-    (:answered(0), [2, 3]),
-    (:too_slow, [2, 3]),
-    (:too_much_output, [2, 3]),
-    (:stalled, [3]),
-    (:crashed, [3]),
-    (:not_built, [3]),
+    (:answered(10_000), [2, 3, 4]),
+    (:answered(0), [2, 3, 4]),
+    (:too_slow, [2, 3, 4]),
+    (:too_much_output, [2, 3, 4]),
+    (:stalled, [3, 4]),
+    (:crashed, [3, 4]),
+    (:not_built, [3, 4]),
   )
-  edition = each(1..=4)
+  edition = each(1..=5)
   io.save("results", encode_line(Record { key, outcome: Outcome { ..crashed, verdict }, edition }))
   expect Journal.open("results").earlier.has(key) == editions.has(edition)
 }

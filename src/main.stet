@@ -66,7 +66,7 @@ fn rejudge(options: Options) -> u8 {
     publish returned _ or not options.publish and read_published returned some(_)
   }
 
-  contest_folder = ContestFolder { root: options.contest.path() }
+  contest_folder = ContestFolder(options.contest.path())
   loaded = contest_folder.load()
 
   state: Path = "{contest_folder.root}/.rejudge"
@@ -145,7 +145,7 @@ fn run_jobs(
     }
   }
 
-  history = Journal.open("{state}/results")
+  history = Journal.open("{state}/results", loaded.problems)
   work: Path = "{state}/work"
   io.make_folders(work, durable: false)
   local = LocalRunner {

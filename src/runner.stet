@@ -353,7 +353,7 @@ fn LocalRunner.check_unchanged(self, rules: Rules, test: Size) {
   }
 
   claim if succeeds and rules.checker is some(checker) {
-    folder.file_digest returned (checker.digest)
+    ContestFolder.checker_digest(_, rules.name, checker.file) returned (checker.digest)
   }
 
   if @folder.test_digest(rules.name, rules.tests[test].name) != rules.tests[test].digest {
@@ -361,7 +361,7 @@ fn LocalRunner.check_unchanged(self, rules: Rules, test: Size) {
   }
 
   if rules.checker is some(checker)
-      and folder.file_digest(@folder.checker(rules.name, checker.file)) != checker.digest {
+      and @folder.checker_digest(rules.name, checker.file) != checker.digest {
     fail Fault { reason: "the checker changed during the rejudge" }
   }
 }

@@ -50,7 +50,7 @@ fn do_nothing() {}
 
 // Builds and runs the problem's submission on an empty machine, and says how that went.
 fn try_alone(problem: Size, after_loading: fn() = do_nothing) -> Text {
-  contest_folder = ContestFolder { root: "/c" }
+  contest_folder = ContestFolder("/c")
   Contest { margin, languages, problems } = contest_folder.load()
   after_loading()
   (rules, submission) = (problems[problem].rules, problems[problem].submissions[0])
