@@ -536,3 +536,44 @@ test "otherwise they're run again once, and don't come back when that file is re
     for made in [1, 0] { expect run_command("c").stdout.contains("Runs: {made} made") }
   })
 }
+
+// This looks like a kill from outside, so Bo's score is provisional.
+const is_interrupted = Script { code: 130 }
+
+test "a change since a provisional first judging is explained" {
+  with_one_test(_ => {
+    Exec.register("run-bo", is_interrupted)
+    write_file("c/sum/tests/1.ans", "maybe")
+    ending = """
+      Provisional (?): the runners failed on these tests, so they count as passed.
+        bo's 1.b for sum, on 1: run-bo exited with 130
+
+      Runs: 2 made, 1 of them repeated alone, 0 reused, 0 skipped.
+
+      """
+    first = run_command("c")
+    expect first.exit_code == 1 and first.stdout == """
+      Place  Student   sum  Total
+          1  bo       100?   100?
+          2  ann         0      0
+
+      {ending}
+      """
+
+    write_file("c/sum/tests/1.ans", "yes")
+    fixed = run_command("c")
+    expect fixed.exit_code == 1 and fixed.stdout == """
+      Place  Student   sum  Total
+          1  ann       100    100
+          1  bo       100?   100?
+
+      Changed scores:
+        ann: 0 (place 2) -> 100 (place 1)
+          sum, 1.a: 0 -> 100
+            group all: 0 -> 100
+              test 1: wrong answer -> accepted (the test changed)
+
+      {ending}
+      """
+  })
+}
