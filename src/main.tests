@@ -315,10 +315,11 @@ test "a source that passes a shared test only once keeps its scores in the next 
 
 test "damaged standings are reported, and not replaced" {
   with_contest(() => {
-    write_file("c/.rejudge/published.json", "\{")
+    file = each("published.json", "provisional.json")
+    write_file("c/.rejudge/{file}", "\{")
     refused = run_command("c --publish")
-    expect refused.exit_code == 2 and refused.stderr.contains("published.json is damaged")
-    expect read_file("c/.rejudge/published.json") == "\{"
+    expect refused.exit_code == 2 and refused.stderr.contains("{file} is damaged")
+    expect read_file("c/.rejudge/{file}") == "\{" and Exec.calls.is_empty()
   })
 }
 
@@ -575,5 +576,81 @@ test "a change since a provisional first judging is explained" {
 
       {ending}
       """
+  })
+}
+
+type Event = flip_answer(TestNumber) | break_or_mend_bo | publish | remove_published
+type Events = List<Event> where it.size <= 5
+
+test "changes are counted from the published standings, or else the first provisional ones" (
+  events: Events,
+) {
+  with_contest(() => {
+    var is_yes = [true, false, true], is_broken = true, is_published = false
+    var compared: List<Int>? = none
+    for at, event in events {
+      match event {
+        :flip_answer(test) => {
+          is_yes[test] = not is_yes[test]
+          write_file("c/sum/tests/{test + 1}.ans", if is_yes[test] { "yes" } else { "no" })
+        }
+        :break_or_mend_bo => {
+          is_broken = not is_broken
+          write_file("c/sum/submissions/bo/1.b", "version {at}")
+        }
+        :remove_published => if is_published {
+          remove_file("c/.rejudge/published.json")
+          (compared, is_published) = (none, false)
+        }
+        :publish => {}
+      }
+
+      Exec.register("run-bo", if is_broken { is_interrupted } else { prints("no") })
+      judged = run_command(if event is :publish { "c --publish" } else { "c" })
+      expect judged.exit_code == if is_broken { 1 } else { 0 }
+      var totals = model_totals(is_yes, 0)
+      if is_broken { totals[1] = 100 }
+      expect judged.stdout.contains("No score has changed.") == (compared == totals)
+      expect judged.stdout.contains("Changed scores:") == (compared is some(was) and was != totals)
+      if compared is some(was) {
+        for row, student in ["ann", "bo"] {
+          from = "{was[row]} (place {model_place(was, row)})"
+          to = "{totals[row]} (place {model_place(totals, row)})"
+          expect judged.stdout.contains("{student}: {from} -> {to}\n    sum")
+            == (was[row] != totals[row])
+        }
+      }
+
+      is_publishing = not is_broken and (event is :publish or not is_published)
+      if is_publishing or compared is none { compared = totals }
+      is_published = is_published or is_publishing
+      expect (read_file("c/.rejudge/published.json") is not none) == is_published
+    }
+  })
+}
+
+const reason_for_bo = "test 1: excused, since run-bo exited with 130 -> wrong answer"
+
+test "whatever fails, provisional standings that were printed are compared with" {
+  with_one_test(_ => {
+    Exec.register("run-bo", is_interrupted)
+    first = run_with_faults("c") else return
+    Exec.register("run-bo", prints("no"))
+    second = run_command("c")
+    expect second.exit_code == 0
+    if first.stdout.contains("exited with 130") { expect second.stdout.contains(reason_for_bo) }
+  })
+}
+
+test "whatever fails while the first final standings are published, their changes are explained" {
+  with_one_test(_ => {
+    Exec.register("run-bo", is_interrupted)
+    expect run_command("c").exit_code == 1
+    Exec.register("run-bo", prints("no"))
+    first = run_with_faults("c") else return
+    second = run_command("c")
+    expect second.exit_code == 0
+    expect second.stdout.contains(reason_for_bo)
+      or first.stdout.contains(reason_for_bo) and second.stdout.contains("No score has changed.")
   })
 }
