@@ -3,8 +3,7 @@
 ## Open questions
 Each says what happens today, and then what could instead.
 1. **Should a student be able to keep the standings provisional?** A wrong program that exits with
-   130, or whose output crashes the checker, has `100?` until the coach steps in. If that happens in
-   the first rejudge, nothing is published, so the next one explains no changes. An ending that's
+   130, or whose output crashes the checker, has `100?` until the coach steps in. An ending that's
    the same in all three tries could count as a crash, at some risk to rule 3.
 2. **Should a failed build be reused?** A fault of the machine that spares the tiny control program,
    such as a low `ulimit -f` or a nearly full /tmp, costs the points, even once it's mended. Every
@@ -25,7 +24,8 @@ Each says what happens today, and then what could instead.
 3. A runner's own failure never costs me points.
 4. If my run was close to the time limit, the one that counts had the machine to itself.
 5. No test is run unless its result could still change a score.
-6. If my score changed, the report says why.
+6. If my score differs from the standings being compared with, the report says why, even when those
+   were provisional.
 7. If my submission stays within the memory limit, it never loses points for memory, whatever
    threads it starts or space it sets aside.
 8. A run that really uses more than the memory limit never earns points.
@@ -40,8 +40,11 @@ Each says what happens today, and then what could instead.
   that a coach can fix tests in several goes and still see every change.
 - A student's best submission for each problem counts. Groups aren't combined across submissions.
 - Students with equal totals share a place. A student who submitted nothing isn't listed.
-- Provisional standings are never published, even with `--publish`.
-- Students, problems, files, groups and tests are compared with the published ones by name. Results
+- Provisional standings are never published, even with `--publish`. A provisional score that
+  becomes final at the same points hasn't changed.
+- The first provisional standings are kept before they're printed, and if they can't be, the rejudge
+  stops. Publishing removes them, so removing published.json starts the comparison afresh.
+- Students, problems, files, groups and tests are compared with the earlier ones by name. Results
   are reused by contents, so undoing an edit runs nothing. Nor does renaming a file, unless it's
   one that's beside a checker.
 - Results that were saved when the memory limit counted space set aside are never reused. Nor are
@@ -71,7 +74,8 @@ Each says what happens today, and then what could instead.
 - A program that ends by SIGHUP, SIGINT, SIGKILL or SIGTERM, or exits with 128 plus one of those,
   counts as killed from outside.
 - Nothing is judged if a test lacks one of its two files, a pattern matches no test, a submission
-  has no language, or published.json is damaged. A test that's in no group only gets a warning.
+  has no language, or the standings to compare with are damaged. A test that's in no group only gets
+  a warning.
 - Files and folders whose names begin with a dot are ignored, and links can't lead out of the folder
   that they're in. One that's beside a checker can lead anywhere in the contest.
 - A damaged line in .rejudge/results is dropped with a warning, and its run is repeated. If a result

@@ -21,7 +21,16 @@ claim never uses Runner except [judge.judge]
 
 // Nothing else writes a result or the standings.
 claim never uses Journal.add except [judge.judge]
-claim never uses files except [files.read, io.make_folders, io.lock, run_jobs, publish, meter.serve]
+
+claim never uses files except [
+  files.read,
+  io.make_folders,
+  io.lock,
+  run_jobs,
+  keep,
+  publish,
+  meter.serve,
+]
 
 // Regrades a contest, prints its standings, and explains the changes since they were published.
 data Options {
@@ -35,14 +44,41 @@ Options is cli.Cli { contest as "CONTEST", runners as "-j --runners N" }
 const exit_provisional = 1
 const exit_failed = 2
 
+// The standings that changes are counted from. The first provisional ones are only kept until some
+// are published.
+table Baseline | file: Str {
+  published    | "published.json"
+  provisional  | "provisional.json"
+}
+
 // Two processors are often threads of one core, and sharing it can slow a run by more than the
 // margin.
 fn default_runners() -> Int { Process.cpus().size.ceil_div(2) }
 
 fn rejudge(options: Options) -> u8 {
-  // What's printed is the report on the judged standings, compared with the published ones.
-  claim before report(published, now, _) {
-    read_published returned (published) and were_judged(now)
+  // What's printed is the report on the judged standings, compared with the published ones, or else
+  // with any provisional ones that were kept.
+  claim before report(earlier, now, _) {
+    were_judged(now)
+      and if read_standings(_, :published) returned none {
+        read_standings(_, :provisional) returned (earlier)
+      } else {
+        read_standings(_, :published) returned (earlier)
+      }
+  }
+
+  // Provisional standings are kept before they're printed, exactly if they're the first.
+  claim before io.write_stdout {
+    any report(earlier, now, _) returned _ {
+      earlier is not none or now.is_final() or keep(_, now) returned _
+    }
+  }
+
+  claim before keep(_, now) {
+    were_judged(now)
+      and not now.is_final()
+      and read_standings(_, :published) returned none
+      and read_standings(_, :provisional) returned none
   }
 
   claim never uses Stdout except [io.write_stdout]
@@ -61,9 +97,12 @@ fn rejudge(options: Options) -> u8 {
 
   // Those same standings are published, once they're printed, if they're the first or on request.
   claim before publish(_, now) { report(now: now) returned _ and io.write_stdout returned _ }
-  claim before publish { options.publish or read_published returned none }
+  claim before publish {
+    options.publish or read_standings(_, :published) returned none
+  }
+
   claim if succeeds and result == 0 {
-    publish returned _ or not options.publish and read_published returned some(_)
+    publish returned _ or not options.publish and read_standings(_, :published) returned some(_)
   }
 
   contest_folder = ContestFolder(options.contest.path())
@@ -75,13 +114,14 @@ fn rejudge(options: Options) -> u8 {
     return report_error("another rejudge of this contest is running")
   }
 
-  published_file: Path = "{state}/published.json"
-  published = read_published(published_file)
+  published = read_standings(state, :published)
+  earlier = published else read_standings(state, :provisional)
   jobs = run_jobs(contest_folder, loaded, state, options.runners else default_runners())
   now = Standings.of(loaded, jobs)
+  if earlier is none and now.is_provisional() { keep(state, now) }
 
   // The report comes first, since publishing gives up the standings that it compares with.
-  io.write_stdout(report(published, now, jobs))
+  io.write_stdout(report(earlier, now, jobs))
   if now.is_provisional() {
     if options.publish {
       Log.line("rejudge: not published, since some scores are provisional")
@@ -90,7 +130,7 @@ fn rejudge(options: Options) -> u8 {
     return exit_provisional
   }
 
-  if options.publish or published is none { publish(published_file, now) }
+  if options.publish or published is none { publish(state, now) }
   0
 }
 
@@ -101,20 +141,33 @@ spec fn were_judged(now: Standings) -> Bool {
   }
 }
 
-fn publish(file: Path, now: Standings) {
-  proved require now.is_final(), now.has_distinct_names()
-  claim if succeeds {
-    any io.save(path, saved, durable) returned _ {
-      durable and path == file and json.spells(saved, now)
-    }
-  }
+fn Baseline.path(self, state: Path) -> Path { "{state}/{@file}" }
 
-  io.save(file, json.encode(now))
+fn publish(state: Path, now: Standings) {
+  proved require now.is_final(), now.has_distinct_names()
+  claim if succeeds { were_saved(state, :published, now) }
+  claim before io.remove { were_saved(state, :published, now) }
+
+  io.save(Baseline.published.path(state), json.encode(now))
   Log.line("rejudge: published, so later rejudges will compare with these standings")
+  io.remove(Baseline.provisional.path(state))
 }
 
-fn read_published(file: Path) -> Standings? {
-  // Only a missing file means that nothing is published, and what was saved is read as it was.
+fn keep(state: Path, now: Standings) {
+  proved require now.has_distinct_names()
+  claim if succeeds { were_saved(state, :provisional, now) }
+
+  io.save(Baseline.provisional.path(state), json.encode(now))
+}
+
+spec fn were_saved(state: Path, baseline: Baseline, now: Standings) -> Bool {
+  any io.save(path, saved, durable) returned _ {
+    durable and Baseline.path(baseline, state) returned (path) and json.spells(saved, now)
+  }
+}
+
+fn read_standings(state: Path, baseline: Baseline) -> Standings? {
+  // Only a missing file means that there are none, and what was saved is read as it was.
   claim if succeeds and result is none { io.read failed io.Error { reason: :missing, .. } }
   claim every saved: Standings {
     if any io.read returned contents { json.spells(contents, saved) } {
@@ -122,9 +175,9 @@ fn read_published(file: Path) -> Standings? {
     }
   }
 
-  contents = io.read(file) catch io.Error { reason: :missing, .. } { return none }
+  contents = io.read(baseline.path(state)) catch io.Error { reason: :missing, .. } { return none }
   json.decode_saved<Standings>(contents) catch e {
-    fail Mistake { message: ".rejudge/published.json is damaged, so restore or remove it: {e}" }
+    fail Mistake { message: ".rejudge/{baseline.file} is damaged, so restore or remove it: {e}" }
   }
 }
 
@@ -160,11 +213,11 @@ fn run_jobs(
   jobs
 }
 
-fn report(published: Standings?, now: Standings, jobs: [Job]) -> Text {
+fn report(earlier: Standings?, now: Standings, jobs: [Job]) -> Text {
   claim result.starts_with(now.table())
-  claim result.ends_with(printable(remarks(published, now, jobs)))
+  claim result.ends_with(printable(remarks(earlier, now, jobs)))
 
-  now.table() + printable(remarks(published, now, jobs))
+  now.table() + printable(remarks(earlier, now, jobs))
 }
 
 fn printable(lines: [Text]) -> Text {
@@ -176,15 +229,15 @@ fn printable(lines: [Text]) -> Text {
 }
 
 // The lines below the table.
-fn remarks(published: Standings?, now: Standings, jobs: [Job]) -> List<Text> {
-  claim if published is some(before) {
+fn remarks(earlier: Standings?, now: Standings, jobs: [Job]) -> List<Text> {
+  claim if earlier is some(before) {
     explanation = changes.explain(before, now)
     changes.is_block_at(result, explanation, 2)
       and (result[1] == "No score has changed.") == explanation.is_empty()
   }
 
   var lines = List<Text>()
-  if published is some(before) {
+  if earlier is some(before) {
     explanation = changes.explain(before, now)
     heading = if explanation.is_empty() { "No score has changed." } else { "Changed scores:" }
     lines.extend(["", heading])

@@ -67,10 +67,11 @@ test "a missing interpreter makes a score provisional, until it's back" {
     expect broken.exit_code == 1
     expect broken.stdout.contains("1  bo       100?   100?")
     expect broken.stdout.contains("bo's 1.b for sum, on 1, 2, 3: run-bo isn't a program")
+    expect read_file("c/.rejudge/published.json") is none
 
     mended = run_command("c")
     expect mended.exit_code == 0 and mended.stdout.starts_with(first_table)
-    expect not mended.stdout.contains("Changed")  // The provisional standings weren't published.
+    expect mended.stdout.contains("bo: 100 (place 1) -> 0 (place 2)")
   })
 }
 
