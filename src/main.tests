@@ -655,3 +655,47 @@ test "whatever fails while the first final standings are published, their change
       or first.stdout.contains(reason_for_bo) and second.stdout.contains("No score has changed.")
   })
 }
+
+// Ann's build needs more room than the machine has at first, and Bo's source is at fault.
+test "a build that the machine broke earns its points once the machine is mended" {
+  with_one_test(contest_json => {
+    languages = `"c": {"run": ["run-ann"], "control": ""}, "a": {"build": ["cc-ann"], `
+    write_file(
+      "c/contest.json",
+      contest_json.replace(`"a": {`, languages).replace(`"b": {`, `"b": {"build": ["cc-bo"], `),
+    )
+    write_file("c/sum/submissions/cy/1.c", "")
+    for compiler in ["cc-ann", "cc-bo"] {
+      for _ in 0..2 { Exec.register_once(compiler, Script { code: 1 }) }
+      Exec.register(compiler, Script {})
+    }
+
+    expect run_command("c").stdout == """
+      Place  Student  sum  Total
+          1  cy       100    100
+          2  ann        0      0
+          2  bo         0      0
+
+      Runs: 3 made, 2 of them repeated alone, 0 reused, 0 skipped.
+
+      """
+
+    for _ in 0..2 { Exec.register_once("cc-bo", Script { code: 1 }) }
+    mended = run_command("c")
+    expect mended.exit_code == 0 and mended.stdout == """
+      Place  Student  sum  Total
+          1  ann      100    100
+          1  cy       100    100
+          3  bo         0      0
+
+      Changed scores:
+        ann: 0 (place 2) -> 100 (place 1)
+          sum, 1.a: 0 -> 100
+            group all: 0 -> 100
+              test 1: failed to build -> accepted (it was run again)
+
+      Runs: 2 made, 1 of them repeated alone, 1 reused, 0 skipped.
+
+      """
+  })
+}
