@@ -34,7 +34,7 @@ test "a wider margin brings an old run into doubt, and its retiming replaces it"
   expect Journal.open("results").reusable(key, 40) == retimed
 }
 
-test "an earlier edition's outcome is reused unless it may have been the machine's doing" {
+test "a saved outcome is reused unless it may have been the machine's doing" {
   (verdict, editions): (Verdict, List<Int>) = each(
     (:answered(10_000), [2, 3, 4]),
     (:answered(0), [2, 3, 4]),
@@ -42,7 +42,7 @@ test "an earlier edition's outcome is reused unless it may have been the machine
     (:too_much_output, [2, 3, 4]),
     (:stalled, [3, 4]),
     (:crashed, [3, 4]),
-    (:not_built, [3, 4]),
+    (:not_built, []),
   )
   edition = each(1..=5)
   io.save("results", encode_line(Record { key, outcome: Outcome { ..crashed, verdict }, edition }))

@@ -168,6 +168,29 @@ test "scores match running everything alone" (small: SmallGroups, students: Stud
   expect Machine.seen().all(call => students[call.student].on_test[call.test] is :breaks_runner)
 }
 
+type Builds = List<Build> where it.size <= 4
+
+// Two problems have the same submission, and may share its runs.
+test "however builds have gone before, one that works earns its score" (
+  earlier: Builds,
+  on_test: [Behavior; 4],
+  is_shared: Bool,
+) {
+  student = Student { on_test }
+  var contest = contest_of(overlapping, [student])
+  var other = copy contest.problems[0]
+  other.rules.name = "other"
+  if not is_shared { other.rules.limits.memory_mb = 128 }
+  contest.problems.push(other)
+  for build in earlier {
+    Machine.set_up([Student { build, on_test }])
+    _ = scores(contest)
+  }
+
+  Machine.set_up([student])
+  expect scores(contest) == List.filled(2, model_score(overlapping, student))
+}
+
 test "a failed test ends the groups that it's in" {
   student = Student { on_test: [:passes, :passes, :fails_it, :passes] }
   expect scores(contest_of(overlapping, [student])) == [30]

@@ -69,6 +69,11 @@ pub fn Sheet.new(
       or each is :judged(outcome) and history.earlier.get(rules.key(submission, test)) == outcome
   }
 
+  // Only this rejudge's own build can fail a submission.
+  claim every each in result.results {
+    if each is :judged(outcome) { outcome.verdict is not :not_built }
+  }
+
   // No valid outcome is passed over.
   claim every test, each in result.results {
     if history.earlier.get(rules.key(submission, test)) is some(outcome)
