@@ -5,10 +5,8 @@ Each says what happens today, and then what could instead.
 1. **Should a student be able to keep the standings provisional?** A wrong program that exits with
    130, or whose output crashes the checker, has `100?` until the coach steps in. An ending that's
    the same in all three tries could count as a crash, at some risk to rule 3.
-2. **Should a failed build be reused?** A fault of the machine that spares the tiny control program,
-   such as a low `ulimit -f` or a nearly full /tmp, costs the points, even once it's mended. Every
-   rejudge could try those builds again, at the cost of building each twice. The same goes for a
-   crash or a stall that a passing fault causes in a repeat.
+2. **Should a crash or a stall be reused?** A passing fault of the machine that causes one in a
+   repeat, and spares the tiny control program, costs the points even once it's mended.
 3. **Are the gaps in rules 7 and 8 acceptable?** A program that sets aside 100 GB in one piece
    crashes if the machine has less. One that keeps 300 MB in unmapped memory files passes under a
    64 MB limit, and so can a brief peak that README.md says may be missed. Closing the last two, and
@@ -30,6 +28,7 @@ Each says what happens today, and then what could instead.
    threads it starts or space it sets aside.
 8. A run that really uses more than the memory limit never earns points.
 9. No result is reused after the checker, or a file beside it, has changed.
+10. A failed build never costs me points in a later rejudge in which it would have built.
 
 ## Other rules
 - A test that no runner can judge counts as passed, and the score is provisional until a later
@@ -48,8 +47,8 @@ Each says what happens today, and then what could instead.
   are reused by contents, so undoing an edit runs nothing. Nor does renaming a file, unless it's
   one that's beside a checker.
 - Results that were saved when the memory limit counted space set aside are never reused. Nor are
-  the stalls, crashes and failed builds of releases that didn't check the disk for room. A score
-  that changes because of that is explained as "it was run again".
+  the stalls and crashes of releases that didn't check the disk for room, or any release's failed
+  builds. A score that changes because of that is explained as "it was run again".
 - Results from releases that ignored the files beside a checker are only kept while their problem
   has the same test and checker, with no such file. If running them again changes a score, the
   reason that's given is "the checker changed".

@@ -14,11 +14,13 @@ pub data Record { key: RunKey, outcome: Outcome, edition: Int = 1 }
 Record is Json { is_saved = true }
 
 // In edition 1, the memory limit counted space that was only set aside. In edition 2, a submission
-// could be blamed for a busy machine, a suspended rejudge or a nearly full disk.
+// could be blamed for a busy machine, a suspended rejudge or a nearly full disk. In any edition, a
+// failed build may have been the machine's doing.
 fn Record.is_trusted(self) -> Bool {
+  if @outcome.verdict is :not_built { return false }
   @edition == current_edition
     or @edition == 3
-    or @edition == 2 and @outcome.verdict is not :stalled | :crashed | :not_built
+    or @edition == 2 and @outcome.verdict is not :stalled | :crashed
 }
 
 // Until edition 4, a checker's digest left out the files beside it, so it only fits a checker that
@@ -32,6 +34,7 @@ fn Record.is_outdated(self, problems: [Problem]) -> Bool {
 
 // `earlier` has the trusted outcomes that the file held when it was opened.
 pub type Journal { file: io.File, pub readonly earlier: Map<RunKey, Outcome> }
+  claim every _, outcome in @earlier { outcome.verdict is not :not_built }
 
 // The caller has to keep other processes away from the file. Lines that are damaged, or outdated
 // for these problems, are dropped, which is safe because their runs are simply repeated.

@@ -47,8 +47,8 @@ pub fn judge(contest: Contest, history: Journal, runners: Int) -> List<Job> {
     every job in result { job.sheet.is_settled() }
   }
 
-  // All that's saved is what a runner gave for that very key. So an excused test never is.
-  claim before Journal.add(_, key, outcome) { was_given(key, outcome) }
+  // All that's saved is what a run gave for that very key. So an excused test never is.
+  claim before Journal.add(_, key, outcome) { was_run(key, outcome) }
   claim before FirstOutcomes.offer(_, key, outcome) { was_given(key, outcome) }
 
   // The same goes for what's put on a sheet, unless it's the first that was offered for its key. A
@@ -236,10 +236,10 @@ fn Job.build(self, is_alone: Bool) -> TestResult? {
   }
 }
 
-// An excused test isn't saved, so the next rejudge tries it again.
+// An excused test or a failed build isn't saved, so the next rejudge tries it again.
 fn Job.record(edit self, test: Size, found: TestResult, history: Journal) {
   proved require @sheet.accepts(found)
-  claim if succeeds and found is :judged(outcome) {
+  claim if succeeds and found is :judged(outcome) and outcome.verdict is not :not_built {
     key = @sheet.rules.key(@sheet.submission, test)
     Journal.add(key: key, outcome: outcome) returned _ or Firsts.offer(key, _) returned some(_)
   }
@@ -254,7 +254,7 @@ fn Job.record(edit self, test: Size, found: TestResult, history: Journal) {
       return @sheet.fill_in(test, :judged(first))
     }
 
-    history.add(key, outcome)
+    if outcome.verdict is not :not_built { history.add(key, outcome) }
   }
 
   @sheet.fill_in(test, found)
