@@ -699,3 +699,15 @@ test "a build that the machine broke earns its points once the machine is mended
       """
   })
 }
+
+test "an answer that begins with a byte-order mark stops the judging" {
+  with_one_test(_ => {
+    write_file("c/sum/tests/1.ans", "\u{feff}yes\r\n")
+    expect run_command(each("c", "c --publish")) == CommandResult {
+      exit_code: 2,
+      stderr: "rejudge: sum/tests/1.ans: begins with a byte-order mark, so save it as UTF-8 without one\n",
+    }
+
+    expect Exec.calls.is_empty() and read_file("c/.rejudge/published.json") is none
+  })
+}
