@@ -165,6 +165,27 @@ test "a test needs both of its files" {
   expect load() fails io.Error { reason: :missing, .. }
 }
 
+// These make the marks of UTF-8 and UTF-16, parts of them, and marks that come later in a file.
+const pieces: List<List<u8>> = [[], [0xef, 0xbb], [0xbf], [0xfe], [0xff], ['3']]
+
+test "a test is refused exactly if one of its files begins with a byte-order mark" {
+  file = each("big.in", "big.ans", "small-2.in", "small-2.ans")
+  edit_settings(`"*"`, `"small-1"`)  // These two tests are now in no group, and in both.
+  contents = concat([each(pieces), each(pieces), each(pieces)])
+  io.save("c/sum/tests/{file}", contents)
+  if ["efbbbf", "feff", "fffe"].any(mark => codec.hex(contents).starts_with(mark)) {
+    expect mistake().starts_with("sum/tests/{file}: begins with a byte-order mark")
+  } else {
+    expect mistake() == "no mistake"
+  }
+}
+
+test "other files may begin with a byte-order mark" {
+  file: Path = each("c/sum/tests/notes", "c/sum/check", "c/sum/submissions/ann/1.py")
+  io.save(file, "\u{feff}")
+  expect mistake() == "no mistake"
+}
+
 test "a file with no extension is reported, and not passed over" {
   io.save("c/sum/submissions/ann/solution", "print(3)")
   expect mistake() == "sum/submissions/ann/solution: contest.json has no language for it"
