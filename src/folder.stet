@@ -77,8 +77,7 @@ fn ContestFolder.load_rules(self, problem: ProblemSettings) -> Rules {
   // Going by both kinds of file means that one without its partner is reported.
   names = visible_names("{@root}/{name}/tests")
     .filter_map(file => copy (file.strip_suffix(".in") else file.strip_suffix(".ans")))
-  tests =
-    Set.of(names).keys().sorted().map(test => Test { name: test, digest: @test_digest(name, test) })
+  tests = Set.of(names).keys().sorted().map(test => @load_test(name, test))
   groups = problem.groups.map(group => resolve_group(name, group, tests))
   for at, test in tests {
     if not groups.any(group => group.tests.has(at)) {
@@ -88,6 +87,29 @@ fn ContestFolder.load_rules(self, problem: ProblemSettings) -> Rules {
 
   checker = problem.checker.map(file => @load_checker(name, file))
   Rules { name, limits: Limits { time_ms, memory_mb, output_mb }, checker, tests, groups }
+}
+
+fn ContestFolder.load_test(self, problem: Str, name: Str) -> Test {
+  // The digest comes first, so that a mark that's added after the check is an edit like any other.
+  digest = @test_digest(problem, name)
+  for (path, extension) in [(@input(problem, name), "in"), (@answer(problem, name), "ans")] {
+    if has_byte_order_mark(path) {
+      fail Mistake {
+        message: "{problem}/tests/{name}.{extension}: begins with a byte-order mark, "
+          + "so save it as UTF-8 without one",
+      }
+    }
+  }
+
+  Test { name, digest }
+}
+
+// Those of UTF-8, and of UTF-16 in either order.
+const byte_order_marks: List<List<u8>> = [[0xef, 0xbb, 0xbf], [0xfe, 0xff], [0xff, 0xfe]]
+
+fn has_byte_order_mark(path: Path) -> Bool {
+  file = io.open(path)
+  byte_order_marks.any(mark => file.read_exact(0, mark.size) == mark)
 }
 
 fn ContestFolder.load_checker(self, problem: Str, file: Str) -> Checker {
