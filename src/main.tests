@@ -711,3 +711,22 @@ test "an answer that begins with a byte-order mark stops the judging" {
     expect Exec.calls.is_empty() and read_file("c/.rejudge/published.json") is none
   })
 }
+
+test "a test in a subfolder doesn't count, and each rejudge says so" {
+  with_one_test(_ => {
+    remove_file("c/sum/submissions/bo/1.b")
+    write_file("c/sum/tests/extra/2.in", "2")
+    write_file("c/sum/tests/extra/2.ans", "no")
+    warning = "rejudge: sum: extra is a folder in tests/, so nothing in it counts\n"
+    first = run_command("c")
+    expect first.exit_code == 0 and first.stdout == """
+      Place  Student  sum  Total
+          1  ann      100    100
+
+      Runs: 1 made, 0 of them repeated alone, 0 reused, 0 skipped.
+
+      """
+    expect first.stderr.contains(warning)
+    expect run_command("c").stderr == warning
+  })
+}
