@@ -1,4 +1,5 @@
-import system { FakeDisk }
+import file_details
+import system { FakeDisk, FakeLog }
 
 const settings = `
   {
@@ -203,4 +204,38 @@ test "the margin is 30% unless the contest sets it" {
   expect load().margin == 30
   edit_settings(`"languages"`, `"margin_percent": 5, "languages"`)
   expect load().margin == 5
+}
+
+type Thing = empty_folder | folder_of_tests | link_to_folder
+
+test "every visible folder in tests/ is warned about, and changes nothing"
+    with Log = FakeLog.new() {
+  before = load()
+  names = [each("extra", "4.in", "old.ans", ".git"), each("more tests", ".old.in")]
+  for name in names {
+    path: Path = "c/sum/tests/{name}"
+    match each(Thing.all) {
+      :empty_folder => io.make_folders(path)
+      :folder_of_tests => for file in ["4.in", "4.ans", "deeper/5.in"] {
+        Fs.files["c/sum/tests/{name}/{file}"] = []
+      }
+      :link_to_folder => file_details.make_symlink("../submissions", path)
+    }
+  }
+
+  io.save("c/sum/tests/generate.py", "")
+  expect load() == before
+  visible = names.filter(name => not name.starts_with("."))
+  expect Log.lines.size == visible.size
+  for name in visible {
+    expect Log.lines.any(line => line.contains(name) and line.contains("is a folder in tests/"))
+  }
+}
+
+test "a name in tests/ that can't be looked at is warned about too" with Log = FakeLog.new() {
+  before = load()
+  io.make_folders("c/sum/tests/extra")
+  Fs.denied = ["c/sum/tests/extra"]
+  expect load() == before
+  expect Log.lines == ["rejudge: sum: extra in tests/ can't be read, so it doesn't count"]
 }
