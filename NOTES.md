@@ -11,8 +11,7 @@ Each says what happens today, and then what could instead.
    crashes if the machine has less. One that keeps 300 MB in unmapped memory files passes under a
    64 MB limit, and so can a brief peak that README.md says may be missed. Closing the last two, and
    the gap in time below, needs a control group, which an ordinary user may not have.
-4. **Should odd tests be refused?** Tests in a folder inside tests/ are ignored without a warning.
-5. **Should rejudges of different contests take turns?** One's repeats can run beside the other's
+4. **Should rejudges of different contests take turns?** One's repeats can run beside the other's
    work, and still count as alone.
 
 ## Rules that must always hold
@@ -75,6 +74,8 @@ Each says what happens today, and then what could instead.
   has no language, or the standings to compare with are damaged. A test that's in no group only gets
   a warning.
 - A byte-order mark stops the judging even if its test is in no group. The first one is reported.
+- A folder in tests/ gets a warning even if it's empty, a link, or named like a test's file. So does
+  anything else there that isn't a test and can't be read, since it may be a link to a folder.
 - Files and folders whose names begin with a dot are ignored, and links can't lead out of the folder
   that they're in. One that's beside a checker can lead anywhere in the contest.
 - A damaged line in .rejudge/results is dropped with a warning, and its run is repeated. If a result

@@ -74,10 +74,7 @@ fn ContestFolder.load_rules(self, problem: ProblemSettings) -> Rules {
     fail Mistake { message: "{name}: two groups are named {group}" }
   }
 
-  // Going by both kinds of file means that one without its partner is reported.
-  names = visible_names("{@root}/{name}/tests")
-    .filter_map(file => copy (file.strip_suffix(".in") else file.strip_suffix(".ans")))
-  tests = Set.of(names).keys().sorted().map(test => @load_test(name, test))
+  tests = @test_names(name).map(test => @load_test(name, test))
   groups = problem.groups.map(group => resolve_group(name, group, tests))
   for at, test in tests {
     if not groups.any(group => group.tests.has(at)) {
@@ -87,6 +84,23 @@ fn ContestFolder.load_rules(self, problem: ProblemSettings) -> Rules {
 
   checker = problem.checker.map(file => @load_checker(name, file))
   Rules { name, limits: Limits { time_ms, memory_mb, output_mb }, checker, tests, groups }
+}
+
+// Going by both kinds of file means that one without its partner is reported.
+fn ContestFolder.test_names(self, problem: Str) -> List<Text> {
+  var names = Set<Text>()
+  for file in visible_names("{@root}/{problem}/tests") {
+    kind = kind_of(@entry("{problem}/tests", file))
+    if kind is :folder {
+      Log.line("rejudge: {problem}: {file} is a folder in tests/, so nothing in it counts")
+    } else if (file.strip_suffix(".in") else file.strip_suffix(".ans")) is some(name) {
+      names.add(name)
+    } else if kind is :unreadable {
+      Log.line("rejudge: {problem}: {file} in tests/ can't be read, so it doesn't count")
+    }
+  }
+
+  names.keys().sorted()
 }
 
 fn ContestFolder.load_test(self, problem: Str, name: Str) -> Test {
