@@ -1,20 +1,10 @@
 # Notes
 
 ## Open questions
-Each says what happens today, and then what could instead.
-1. **Should a student be able to keep the standings provisional?** A wrong program that exits with
-   130, or whose output crashes the checker, has `100?` until the coach steps in. An ending that's
-   the same in all three tries could count as a crash, at some risk to rule 3.
-2. **Should a crash or a stall be reused?** A passing fault of the machine that causes one in a
-   repeat, and spares the tiny control program, costs the points even once it's mended.
-3. **Are the gaps in rules 7 and 8 acceptable?** A program that sets aside 100 GB in one piece
-   crashes if the machine has less. One that keeps 300 MB in unmapped memory files passes under a
-   64 MB limit, and so can a brief peak that README.md says may be missed. Closing the last two, and
-   the gap in time below, needs a control group, which an ordinary user may not have.
-4. **Should rejudges of different contests take turns?** One's repeats can run beside the other's
-   work, and still count as alone.
+None.
 
 ## Rules that must always hold
+README.md gives the accepted limits of rules 3, 4, 7, 8 and 9.
 1. Skipping a test never changes my score: I get what running every test would have given me.
 2. An old result is reused only if my submission, the test and the limits are unchanged.
 3. A runner's own failure never costs me points.
@@ -29,9 +19,6 @@ Each says what happens today, and then what could instead.
 10. A failed build never costs me points in a later rejudge in which it would have built.
 
 ## Other rules
-- A test that no runner can judge counts as passed, and the score is provisional until a later
-  rejudge settles it. So a program that sends itself SIGKILL, which looks just like the system
-  killing it, has provisional full marks until the coach deals with it.
 - "Close to the time limit" is within 30% on either side, unless the contest says otherwise.
 - Changes are counted from when the standings were last published, and not from the last rejudge, so
   that a coach can fix tests in several goes and still see every change.
@@ -51,7 +38,8 @@ Each says what happens today, and then what could instead.
   has the same test and checker, with no such file. If running them again changes a score, the
   reason that's given is "the checker changed".
 - Identical submissions to a problem share their results, and so do its identical tests. If two
-  problems have the same source, test, checker and limits, the first result counts for both.
+  problems have the same source, test, checker and limits, the first result counts for both. In
+  that one rejudge, so does a failed build.
 - Upgrading a compiler isn't noticed. Remove .rejudge/results to run everything again.
 - A submission runs one test at a time, each in an empty folder.
 - A checker's credit is rounded to four decimal places. Nothing else is rounded.
@@ -59,8 +47,6 @@ Each says what happens today, and then what could instead.
   than the output limit shows as a crash.
 - Using too much memory shows as a crash, even if the run was also too slow or was killed from
   outside. It isn't excused even if the limit is too low for the language's control program.
-- If a program ignores SIGCHLD, its children's time is only known from a look every 10 ms. So up to
-  about 30 ms of each such child can be missed.
 - A run is stopped at the first whole second of processor time past the limit plus its margin. One
   that's still there after twice that long, plus a second, has stalled. Time that the rejudge
   spends suspended doesn't count. It waits until a stopped run has gone, however long that takes.
@@ -80,5 +66,4 @@ Each says what happens today, and then what could instead.
   that they're in. One that's beside a checker can lead anywhere in the contest.
 - A damaged line in .rejudge/results is dropped with a warning, and its run is repeated. If a result
   can't be saved, the rejudge stops.
-- A second rejudge of the same contest is refused while one is running. Rejudges of different
-  contests don't know about each other.
+- A second rejudge of the same contest is refused while one is running.
