@@ -56,5 +56,6 @@ expect_text out "unlucky's 1.gone for sum, on 1: the control program for gone ex
 [ ! -e c/.rejudge/work ]
 
 rm -r c/sum/submissions/killed c/sum/submissions/unlucky
-"$PROGRAM" c > out
-expect_text out 'Runs: 0 made, 0 of them repeated alone, 10 reused'
+"$PROGRAM" c > out 2> err
+expect_text out 'Runs: 1 made, 1 of them repeated alone, 9 reused'
+expect_text err "unbuilt's 1.sh for sum: 1, alone: failed to build"
