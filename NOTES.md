@@ -9,7 +9,7 @@ README.md gives the accepted limits of rules 3, 4, 7, 8 and 9.
 2. An old result is reused only if my submission, the test and the limits are unchanged.
 3. A runner's own failure never costs me points.
 4. If my run was close to the time limit, the one that counts had the machine to itself.
-5. No test is run unless its result could still change a score.
+5. No test is run unless its result could still change a score, or `--full` asks for it.
 6. If my score differs from the standings being compared with, the report says why, even when those
    were provisional.
 7. If my submission stays within the memory limit, it never loses points for memory, whatever
@@ -17,6 +17,12 @@ README.md gives the accepted limits of rules 3, 4, 7, 8 and 9.
 8. A run that really uses more than the memory limit never earns points.
 9. No result is reused after the checker, or a file beside it, has changed.
 10. A failed build never costs me points in a later rejudge in which it would have built.
+11. What I'm shown is what I was scored on: each verdict and note comes from the run that counted,
+    and my groups add up to my score.
+12. Neither `--show` nor `--full` changes anyone's score, a `?`, the exit code of a finished
+    rejudge, or whether the standings are published.
+13. Whatever a program prints, it can't add lines to the report or send control characters to the
+    terminal.
 
 ## Other rules
 - "Close to the time limit" is within 30% on either side, unless the contest says otherwise.
@@ -67,3 +73,18 @@ README.md gives the accepted limits of rules 3, 4, 7, 8 and 9.
 - A damaged line in .rejudge/results is dropped with a warning, and its run is repeated. If a result
   can't be saved, the rejudge stops.
 - A second rejudge of the same contest is refused while one is running.
+- If WHO is exactly a student's name, `--show` takes just that student, even if it's also a pattern.
+  A student who submitted nothing doesn't match.
+- Of a student's equal scores for a problem, a final one `(counts)` before a provisional one, as in
+  the table. After that, it's the first file by name.
+- The runs for `--full` start once every score is settled. They only show in the students' sections
+  and the "Runs" line, and not in the changes, the provisional list or the saved standings. A later
+  rejudge reuses them like any others.
+- If a build that only `--full` needed fails, the section says so, and the score stays. A test that
+  it failed for has no time, since it wasn't run.
+- A run that was too slow is `stopped` if the rejudge, a limit or a kill from outside ended it. One
+  that ended by itself has no note, even if it crashed.
+- In a note, a character is a Unicode code point. A control character, even a tab, shows as U+FFFD,
+  and so does each byte that isn't UTF-8.
+- Only the source's whole path, as `{source}` gives it, is replaced in a compiler's lines. What a
+  compiler writes to standard error past 64 MB is dropped, and doesn't fail the build.
