@@ -25,6 +25,12 @@ test "an outcome is reused only for the same submission, test, checker and limit
   expect journal.reusable(changed, 30) is none
 }
 
+test "any note reads back as it was saved" (text: Text) {
+  noted = Outcome { ..accepted, note: :remark(text) }
+  Journal.open("results").add(key, noted)
+  expect Journal.open("results").reusable(key, 30) == noted
+}
+
 test "a wider margin brings an old run into doubt, and its retiming replaces it" {
   Journal.open("results").add(key, accepted)
   expect Journal.open("results").reusable(key, 40) is none

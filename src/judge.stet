@@ -10,6 +10,7 @@ import tasks
 import ./contest { Contest, Rules, RunKey, Submission }
 import ./firsts { FirstOutcomes, Firsts }
 import ./journal { Journal }
+import ./notes { Note }
 import ./outcomes { Outcome, Verdict }
 import ./sheet { Sheet, TestResult }
 
@@ -19,7 +20,7 @@ pub port Runner {
     -> built | rejected | failed(Text)
 
   run(rules: Rules, submission: Submission, test: Size, is_alone: Bool) within forever
-    -> ran(verdict: Verdict, cpu_ms: Size) | failed(Text)
+    -> ran(verdict: Verdict, cpu_ms: Size, note: Note?) | failed(Text)
 }
 
 // `runs` counts submission and test pairs, however many tries each took.
@@ -113,7 +114,7 @@ spec fn was_run(key: RunKey, outcome: Outcome) -> Bool {
   any Runner.run(rules, submission, test, is_alone) returned answer {
     test < rules.tests.size
       and rules.key(submission, test) == key
-      and answer == :ran(outcome.verdict, outcome.cpu_ms)
+      and answer == :ran(outcome.verdict, outcome.cpu_ms, outcome.note)
       and is_alone == outcome.was_alone
   }
 }
@@ -126,7 +127,7 @@ spec fn was_rejected(key: RunKey, was_alone: Bool) -> Bool {
 
 spec fn has_run_failed(rules: Rules, submission: Submission, test: Size) -> Bool {
   any Runner.run(sent_rules, sent, sent_test, _) returned answer {
-    sent_rules == rules and sent == submission and sent_test == test and answer is not :ran(_, _)
+    sent_rules == rules and sent == submission and sent_test == test and answer is not :ran(_, _, _)
   }
 }
 
@@ -208,7 +209,9 @@ fn Job.try_test(edit self, test: Size, is_alone: Bool) -> Try {
   // A verdict only ever comes from a runner that did its job.
   claim if result.test_result is :judged(outcome) {
     (any Runner.run(_, _, sent, alone) returned answer {
-      sent == test and alone == is_alone and answer == :ran(outcome.verdict, outcome.cpu_ms)
+      sent == test
+        and alone == is_alone
+        and answer == :ran(outcome.verdict, outcome.cpu_ms, outcome.note)
     }) or (outcome.verdict is :not_built and Runner.build returned :rejected)
   }
 
@@ -218,7 +221,7 @@ fn Job.try_test(edit self, test: Size, is_alone: Bool) -> Try {
   }
 
   test_result: TestResult = match Runner.run(@sheet.rules, @sheet.submission, test, is_alone) {
-    :ran(verdict, cpu_ms) => :judged(Outcome { verdict, cpu_ms, was_alone: is_alone })
+    :ran(verdict, cpu_ms, note) => :judged(Outcome { verdict, cpu_ms, was_alone: is_alone, note })
     :failed(reason) => :excused(reason)
     :timed_out | :canceled | :malformed => :excused("the runner didn't answer")
   }

@@ -80,18 +80,20 @@ FakeRunner is Runner {
   fn run(self, _rules: Rules, submission: Submission, test: Size, is_alone: Bool) -> Runner.run {
     tries = Machine.note(Call { student: number_of(submission), test, is_alone })
     passed = Verdict.answered(10_000)
-    match work_on(submission, is_alone).on_test[test] {
-      :passes => :ran(passed, 10)
-      :earns_half => :ran(:answered(5000), 10)
-      :fails_it => :ran(:answered(0), 10)
-      :loops => :ran(:too_slow, 2000)
-      :crashes => :ran(:crashed, 10)
-      :passes_only_alone => if is_alone { :ran(passed, 950) } else { :ran(:too_slow, 1200) }
-      :slow_even_alone => if is_alone { :ran(:too_slow, 1010) } else { :ran(passed, 990) }
-      :crashes_when_busy => :ran(if is_alone { passed } else { :crashed }, 10)
-      :breaks_runner_once => if tries == 1 { :failed("no processes") } else { :ran(passed, 10) }
-      :breaks_runner => :failed("the checker crashed")
+    (verdict, cpu_ms): (Verdict, Size) = match work_on(submission, is_alone).on_test[test] {
+      :passes => (passed, 10)
+      :earns_half => (:answered(5000), 10)
+      :fails_it => (:answered(0), 10)
+      :loops => (:too_slow, 2000)
+      :crashes => (:crashed, 10)
+      :passes_only_alone => if is_alone { (passed, 950) } else { (:too_slow, 1200) }
+      :slow_even_alone => if is_alone { (:too_slow, 1010) } else { (passed, 990) }
+      :crashes_when_busy => (if is_alone { passed } else { :crashed }, 10)
+      :breaks_runner_once => if tries == 1 { return :failed("no processes") } else { (passed, 10) }
+      :breaks_runner => return :failed("the checker crashed")
     }
+
+    :ran(verdict, cpu_ms, :remark("try {tries}"))
   }
 }
 
@@ -221,6 +223,18 @@ test "a run that's close to the limit is repeated alone, and a plainly slow one 
     == [(0, false), (0, true), (1, false), (2, false)]
 }
 
+test "a repeated run has the repeat's note, and keeps it when it's reused" {
+  student = Student { on_test: [:passes_only_alone, :passes, :crashes, :passes] }
+  for _ in 0..2 {
+    [job] = judge(contest_of(overlapping, [student]), Journal.open("results"), 2)
+      else panic("there's one submission")
+    expect job.sheet.results.filter_map(each => if each is :judged(run) { run.note } else { none })
+      == [:remark("try 2"), :remark("try 1"), :remark("try 2")]
+  }
+
+  expect tests_sent().is_empty()
+}
+
 const mixed_class: List<Student> = [
   Student { on_test: [:passes_only_alone, :passes, :slow_even_alone, :passes] },
   Student { on_test: [:passes, :earns_half, :crashes_when_busy, :passes] },
@@ -282,7 +296,7 @@ ErraticRunner is Runner {
   fn run(self, _rules: Rules, _submission: Submission, _test: Size, _is_alone: Bool) -> Runner.run {
     halves = Throws.next()
     _ = tasks.sleep(100ms * halves)
-    :ran(:answered(halves * 5000), if Throws.next() == 1 { 990 } else { 10 })
+    :ran(:answered(halves * 5000), if Throws.next() == 1 { 990 } else { 10 }, none)
   }
 }
 

@@ -1,5 +1,6 @@
 // What came of running a submission on a test, and when that can be trusted.
 import json { Json }
+import ./notes { Note }
 import ./scoring { Credit, full_credit }
 
 pub type Positive = u32 where it > 0
@@ -18,7 +19,8 @@ pub type Verdict =
   | crashed
   | not_built
 
-pub data Outcome is Json { verdict: Verdict, cpu_ms: Size, was_alone: Bool }
+// Earlier releases saved no note.
+pub data Outcome is Json { verdict: Verdict, cpu_ms: Size, was_alone: Bool, note: Note? = none }
 
 pub fn Verdict.credit(self) -> Credit {
   if self is :answered(credit) { credit } else { 0 }

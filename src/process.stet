@@ -43,6 +43,9 @@ pub data Finished { ending: Ending, cpu_ms: Size, output: List<u8> }
 // SIGHUP, SIGINT, SIGKILL and SIGTERM come from a person, or from a system that's short of memory.
 const outside_signals = [1, 2, 9, 15]
 
+// SIGXCPU and SIGXFSZ come from the limits on processor time and on a file's size.
+const limit_signals = [24, 25]
+
 const short_wait = 100ms
 
 pub fn Finished.is_success(self) -> Bool { @ending is :exited(0) }
@@ -58,8 +61,15 @@ pub fn Ending.describe(self) -> Text {
 }
 
 // A shell or a sandbox reports its child's signal as 128 plus the number.
-fn Ending.is_from_outside(self) -> Bool {
-  outside_signals.any(signal => self == :killed(signal) or self == :exited(128 + signal))
+fn Ending.is_by(self, signals: [Int]) -> Bool {
+  signals.any(signal => self == :killed(signal) or self == :exited(128 + signal))
+}
+
+fn Ending.is_from_outside(self) -> Bool { @is_by(outside_signals) }
+
+// Whether the program wasn't allowed to finish.
+pub fn Ending.was_stopped(self) -> Bool {
+  self is not :exited(_) | :killed(_) or @is_from_outside() or @is_by(limit_signals)
 }
 
 pub fn run(command: CommandLine, setup: Setup) -> Finished {

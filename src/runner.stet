@@ -5,8 +5,9 @@ import unix
 import ./contest { Checker, CommandLine, Contest, Language, Rules, Submission }
 import ./folder { ContestFolder }
 import ./judge { Runner }
+import ./notes { Note }
 import ./outcomes { Limits, Margin, Verdict }
-import ./process { Fault, Finished, Setup }
+import ./process { Ending, Fault, Finished, Setup }
 import ./scoring { Credit, full_credit }
 
 pub data LocalRunner {
@@ -39,16 +40,16 @@ pub LocalRunner is Runner {
   }
 
   fn run(self, rules: Rules, submission: Submission, test: Size, is_alone: Bool) -> Runner.run {
-    claim result is :ran(_, _) or LocalRunner.run_test failed _
-    claim if result is :ran(verdict, cpu_ms) {
-      LocalRunner.run_test(self, rules, submission, test, is_alone) returned (verdict, cpu_ms)
+    claim result is :ran(_, _, _) or LocalRunner.run_test failed _
+    claim if result is :ran(verdict, cpu_ms, note) {
+      LocalRunner.run_test(self, rules, submission, test, is_alone) returned (verdict, cpu_ms, note)
     }
 
-    (verdict, cpu_ms) = @run_test(rules, submission, test, is_alone) catch e {
+    (verdict, cpu_ms, note) = @run_test(rules, submission, test, is_alone) catch e {
       return :failed("{e}")
     }
 
-    :ran(verdict, cpu_ms)
+    :ran(verdict, cpu_ms, note)
   }
 }
 
@@ -163,7 +164,7 @@ fn LocalRunner.run_test(
   submission: Submission,
   test: Size,
   is_alone: Bool,
-) -> (Verdict, Size) {
+) -> (Verdict, Size, Note?) {
   claim if succeeds and is_alone and result.0 is :crashed | :stalled {
     (LocalRunner.check_control returned _)
       or any Program.run returned finished { finished.ending is :too_much_memory }
@@ -188,26 +189,26 @@ fn LocalRunner.run_test(
     after LocalRunner.credit_for returned _ { LocalRunner.check_unchanged returned _ }
   }
 
-  // Any credit is for the run's own output, on this test.
+  // Any credit is for the run's own output, on this test, and so is its note.
   claim if succeeds and result.0 is :answered(credit) {
+    note = result.2
     any Program.run returned finished {
-      LocalRunner.credit_for(
-        self,
-        finished.output,
-        rules,
-        rules.tests[test].name,
-        _,
-      ) returned (credit)
+      LocalRunner.credit_for(self, finished.output, rules, rules.tests[test].name, _) returned (
+        credit,
+        note,
+      )
     }
   }
 
-  // The verdict and the time are those of the submission's own run, and not the control program's.
+  // The verdict, the time and the note are those of the submission's own run, and not the control
+  // program's.
   claim if succeeds {
     any Program.run(ran, _, limits, _) returned finished {
       identical(ran, @program_of(rules, submission))
         and limits == rules.limits
         and is_verdict_of(finished, limits, result.0)
         and result.1 == finished.cpu_ms
+        and (result.0 is :answered(_) or result.2 == note_on_failure(result.0, finished.ending))
     }
   }
 
@@ -222,14 +223,19 @@ fn LocalRunner.run_test(
   program = @program_of(rules, submission)
   name = rules.tests[test].name
   finished = program.run(:file(@folder.input(rules.name, name), :read), rules.limits, @margin)
-  verdict = failure_of(finished, rules.limits)
-    else :answered(@credit_for(finished.output, rules, name, program.home))
+  (verdict, note) = if failure_of(finished, rules.limits) is some(failure) {
+    (failure, note_on_failure(failure, finished.ending))
+  } else {
+    (credit, remark) = @credit_for(finished.output, rules, name, program.home)
+    (Verdict.answered(credit), remark)
+  }
+
   if is_alone and verdict is :crashed | :stalled and finished.ending is not :too_much_memory {
     @check_control(submission.language, rules.limits)
   }
 
   @check_unchanged(rules, test)
-  (verdict, finished.cpu_ms)
+  (verdict, finished.cpu_ms, note)
 }
 
 // What has to be true of a run for it to get each verdict. Only one that ended well is answered.
@@ -259,23 +265,42 @@ fn failure_of(finished: Finished, limits: Limits) -> Verdict? {
   }
 }
 
-fn LocalRunner.credit_for(self, output: [u8], rules: Rules, test: Str, home: Path) -> Credit {
+fn note_on_failure(verdict: Verdict, ending: Ending) -> Note? {
+  match verdict {
+    :crashed => :remark(ending.describe())
+    :too_slow if ending.was_stopped() => :remark("stopped")
+    else => none
+  }
+}
+
+fn LocalRunner.credit_for(
+  self,
+  output: [u8],
+  rules: Rules,
+  test: Str,
+  home: Path,
+) -> (Credit, Note?) {
   claim if succeeds and rules.checker is none {
     any io.read returned expected {
-      result == if output.word_list() == expected.word_list() { full_credit } else { 0 }
+      result.0 == if output.word_list() == expected.word_list() { full_credit } else { 0 }
     }
   }
 
   // A checker that didn't exit with 0 gives no credit, not even none.
   claim if succeeds and rules.checker is not none {
     any process.run returned checked {
-      checked.ending is :exited(0) and parse_credit(checked.output) == result
+      checked.ending is :exited(0)
+        and parse_credit(checked.output) == result.0
+        and notes.of_checker(checked.output) == result.1
     }
   }
 
   answer = @folder.answer(rules.name, test)
-  checker = rules.checker
-    else return if has_same_words(output, io.read(answer)) { full_credit } else { 0 }
+  checker = rules.checker else {
+    wanted = io.read(answer)
+    if has_same_words(output, wanted) { return (full_credit, none) }
+    return (0, notes.of_difference(output, wanted))
+  }
 
   saved: Path = "{home}/output"
   io.save(saved, output, durable: false)
@@ -291,8 +316,9 @@ fn LocalRunner.credit_for(self, output: [u8], rules: Rules, test: Str, home: Pat
     fail Fault { reason: "the checker {finished.ending.describe()}" }
   }
 
-  parse_credit(finished.output)
+  credit = parse_credit(finished.output)
     else fail Fault { reason: "the checker didn't print a number from 0 to 1" }
+  (credit, notes.of_checker(finished.output))
 }
 
 fn has_same_words(output: [u8], answer: [u8]) -> Bool {

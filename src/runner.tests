@@ -57,25 +57,47 @@ fn try_alone(problem: Size, after_loading: fn() = do_nothing) -> Text {
   runner = LocalRunner { folder: contest_folder, work: "/c/work", languages, margin }
   {
     if not runner.build_submission(rules, submission, is_alone: true) { return "failed to build" }
-    runner.run_test(rules, submission, 0, is_alone: true).0.describe()
+    (verdict, _, note) = runner.run_test(rules, submission, 0, is_alone: true)
+    verdict.describe() + if note is some(:remark(text)) { ": {text}" } else { "" }
   } catch e {
     "fault: {e}"
   }
 }
 
-test "a submission's verdict follows from how it ran" {
+test "a submission's verdict and note follow from how it ran" {
   (script, expected) = each(
     (Script { steps: [:stdout(" 3\r\n4")] }, "accepted"),
     (Script { ..right_answer, resource_usage: (1_000_000, 0, none) }, "accepted"),
     (Script { ..right_answer, resource_usage: (1_000_000, 1, none) }, "too slow"),
-    (Script { steps: [:stdout("3")] }, "wrong answer"),
-    (Script { steps: [:stdout("34")] }, "wrong answer"),
-    (Script { steps: [:stdout("3 4 5")] }, "wrong answer"),
-    (Script { ..right_answer, code: 1 }, "crashed"),
+    (Script { steps: [:stdout("3")] }, `wrong answer: word 2: got nothing, wanted "4"`),
+    (Script { steps: [:stdout("34")] }, `wrong answer: word 1: got "34", wanted "3"`),
+    (Script { steps: [:stdout("3 4 5")] }, `wrong answer: word 3: got "5", wanted nothing`),
+    (Script { ..right_answer, code: 1 }, "crashed: exited with 1"),
     (Script { steps: [:stdout("3 4"), :sleep(1h)] }, "stalled"),
   )
   Exec.register("cc", Script {})
   Exec.register_once(meter_program, metered(script))
+  Exec.register(meter_program, metered(Script {}))
+  expect try_alone(plain) == expected
+}
+
+test "a crash says how it ended, and a slow run whether it was stopped" {
+  (ending, cpu_ms, expected): (Ending, Int, Text) = each(
+    (:killed(11), 5, "crashed: was killed by signal 11"),
+    (:too_much_memory, 2000, "crashed: used too much memory"),
+    (:killed(24), 2000, "too slow: stopped"),
+    (:exited(152), 2000, "too slow: stopped"),
+    (:killed(9), 3000, "too slow: stopped"),
+    (:overdue, 1500, "too slow: stopped"),
+    (:too_much_output, 1500, "too slow: stopped"),
+    (:too_much_output, 5, "too much output"),
+    (:exited(0), 1900, "too slow"),
+    (:exited(3), 1900, "too slow"),
+    (:killed(11), 1900, "too slow"),
+  )
+  report = meter.Report.ended(End { ending, cpu_micros: cpu_ms * 1000 })
+  Exec.register("cc", Script {})
+  Exec.register_once(meter_program, Script { steps: [:stderr(json.encode(report))] })
   Exec.register(meter_program, metered(Script {}))
   expect try_alone(plain) == expected
 }
@@ -117,7 +139,7 @@ test "a build that fails on a nearly full disk isn't the student's, though the c
 test "a run is only blamed for failing if the disk had room, and an answer always counts" {
   (build_code, script, verdict) = each(
     (1, right_answer, "failed to build"),
-    (0, Script { code: 1 }, "crashed"),
+    (0, Script { code: 1 }, "crashed: exited with 1"),
     (0, Script { steps: [:sleep(1h)] }, "stalled"),
     (0, right_answer, "accepted"),
   )
@@ -154,7 +176,7 @@ test "a checker gives partial credit, and its failures aren't the student's" {
   no_number = "fault: the checker didn't print a number from 0 to 1"
   (printed, code, expected) = each(
     ("1\n", 0, "accepted"),
-    ("0.333333 too long\n", 0, "33.33% credit"),
+    ("0.333333 too long\n", 0, "33.33% credit: too long"),
     ("0", 0, "wrong answer"),
     ("0", 1, "fault: the checker exited with 1"),
     ("", 0, no_number),
