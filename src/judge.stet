@@ -10,14 +10,14 @@ import tasks
 import ./contest { Contest, Rules, RunKey, Submission }
 import ./firsts { FirstOutcomes, Firsts }
 import ./journal { Journal }
-import ./notes { Note }
+import ./notes { CompilerLine, Note }
 import ./outcomes { Outcome, Verdict }
 import ./sheet { Sheet, TestResult }
 
 // `failed` means that the runner itself did, and says nothing about the submission.
 pub port Runner {
   build(rules: Rules, submission: Submission, is_alone: Bool) within forever
-    -> built | rejected | failed(Text)
+    -> built | rejected(List<CompilerLine>) | failed(Text)
 
   run(rules: Rules, submission: Submission, test: Size, is_alone: Bool) within forever
     -> ran(verdict: Verdict, cpu_ms: Size, note: Note?) | failed(Text)
@@ -107,7 +107,7 @@ pub spec fn Job.judges(self, rules: Rules, submission: Submission) -> Bool {
 
 // Whether a runner has given this outcome for this key. A rejected build holds for every test.
 spec fn was_given(key: RunKey, outcome: Outcome) -> Bool {
-  was_run(key, outcome) or outcome.verdict is :not_built and was_rejected(key, outcome.was_alone)
+  was_run(key, outcome) or outcome.verdict is :not_built and was_rejected(key, outcome)
 }
 
 spec fn was_run(key: RunKey, outcome: Outcome) -> Bool {
@@ -119,9 +119,13 @@ spec fn was_run(key: RunKey, outcome: Outcome) -> Bool {
   }
 }
 
-spec fn was_rejected(key: RunKey, was_alone: Bool) -> Bool {
-  any Runner.build(rules, submission, is_alone) returned :rejected {
-    key.submission == submission.digest and key.limits == rules.limits and is_alone == was_alone
+spec fn was_rejected(key: RunKey, outcome: Outcome) -> Bool {
+  any Runner.build(rules, submission, is_alone) returned answer {
+    key.submission == submission.digest
+      and key.limits == rules.limits
+      and is_alone == outcome.was_alone
+      and answer is :rejected(lines)
+      and outcome.note == :compiler(lines)
   }
 }
 
@@ -133,7 +137,7 @@ spec fn has_run_failed(rules: Rules, submission: Submission, test: Size) -> Bool
 
 spec fn has_build_failed(rules: Rules, submission: Submission) -> Bool {
   any Runner.build(sent_rules, sent, _) returned answer {
-    sent_rules == rules and sent == submission and answer is not :built | :rejected
+    sent_rules == rules and sent == submission and answer is not :built | :rejected(_)
   }
 }
 
@@ -212,7 +216,7 @@ fn Job.try_test(edit self, test: Size, is_alone: Bool) -> Try {
       sent == test
         and alone == is_alone
         and answer == :ran(outcome.verdict, outcome.cpu_ms, outcome.note)
-    }) or (outcome.verdict is :not_built and Runner.build returned :rejected)
+    }) or (outcome.verdict is :not_built and Runner.build returned :rejected(_))
   }
 
   if not @is_built {
@@ -233,7 +237,12 @@ fn Job.try_test(edit self, test: Size, is_alone: Bool) -> Try {
 fn Job.build(self, is_alone: Bool) -> TestResult? {
   match Runner.build(@sheet.rules, @sheet.submission, is_alone) {
     :built => none
-    :rejected => :judged(Outcome { verdict: :not_built, cpu_ms: 0, was_alone: is_alone })
+    :rejected(lines) => :judged(Outcome {
+      verdict: :not_built,
+      cpu_ms: 0,
+      was_alone: is_alone,
+      note: :compiler(lines),
+    })
     :failed(reason) => :excused(reason)
     :timed_out | :canceled | :malformed => :excused("the runner didn't answer")
   }

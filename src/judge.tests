@@ -71,8 +71,8 @@ FakeRunner is Runner {
   fn build(self, _rules: Rules, submission: Submission, is_alone: Bool) -> Runner.build {
     match work_on(submission, is_alone).build {
       :works => :built
-      :is_rejected => :rejected
-      :is_rejected_when_busy => if is_alone { :built } else { :rejected }
+      :is_rejected => :rejected([])
+      :is_rejected_when_busy => if is_alone { :built } else { :rejected([]) }
       :breaks => :failed("no compiler")
     }
   }

@@ -3,12 +3,17 @@
 // A note may hold anything that a program printed, so it has to be made safe before it's shown.
 import json { Json }
 
-pub type Note = remark(Text)
+pub type Note = remark(Text) | compiler(List<CompilerLine>)
+
+// A line that's split wherever it had the source's path. Identical submissions share their results,
+// so the file's name can only be filled in when it's shown.
+pub data CompilerLine { pieces: List<Text> }
 
 pub Note is Json
 
 const max_word_chars = 30
 const max_line_chars = 200
+const max_compiler_lines = 10
 
 // Names the first word in which an output differs from its answer, if there is one.
 pub fn of_difference(output: [u8], answer: [u8]) -> Note? {
@@ -45,6 +50,39 @@ pub fn of_checker(printed: [u8]) -> Note? {
   credit = try line.words().first()
   rest = line[credit.size..].trim()
   if rest.is_empty() { none } else { :remark(decode(rest[..size_of_first(rest, max_line_chars)])) }
+}
+
+// The first lines that a compiler printed, when it was given the source at this path.
+pub fn compiler_lines(errors: [u8], output: [u8], path: Str) -> List<CompilerLine> {
+  var lines = List<CompilerLine>()
+  for stream in [errors, output] {
+    var rest = stream
+    while not rest.is_empty() and lines.size < max_compiler_lines {
+      (line, after) = rest.cut('\n')
+      lines.push(CompilerLine.of(line.strip_suffix("\r") else line, path))
+      rest = after else ""
+    }
+  }
+
+  lines
+}
+
+// Keeps as much as could be shown with the shortest name, which has one character.
+fn CompilerLine.of(line: [u8], path: Str) -> CompilerLine {
+  var pieces = List<Text>(), rest = line, room = max_line_chars
+  while room >= 0 {
+    (before, after) = rest.cut_bytes(path)
+    piece = decode(before[..size_of_first(before, room)])
+    room -= piece.char_count() + 1
+    pieces.push(piece)
+    rest = after else break
+  }
+
+  CompilerLine { pieces }
+}
+
+pub fn CompilerLine.naming(self, file: Str) -> Text {
+  @pieces.join(file).first_chars(max_line_chars)
 }
 
 // A program's output needn't be UTF-8. Here, each byte that isn't counts as a character.

@@ -79,3 +79,31 @@ test remark_in {
 }
 
 expect remark_in("0   " + "é".repeat(201)) == "é".repeat(200)
+
+const path = "/c/work/main.c"
+
+fn shown_lines(errors: [u8], output: [u8], file: Str = "a.c") -> List<Text> {
+  compiler_lines(errors, output, path).map(line => line.naming(file))
+}
+
+test "a compiler's first ten lines are kept, from its errors and then its output" {
+  expect shown_lines("", "").is_empty()
+  expect shown_lines("a\r\n\n  b", "c\n") == ["a", "", "  b", "c"]
+  expect shown_lines("e\n".repeat(8), "1\n2\n3\n") == List.filled(8, copy "e") + ["1", "2"]
+  expect shown_lines("e\n".repeat(11), "1\n") == List.filled(10, copy "e")
+}
+
+type Part = source(times: u8) | text(times: u8) | placeholder
+
+test "a compiler's line is cut after the student's file is named" (parts: List<Part>, length: u8) {
+  file = "é".repeat(Int(length) + 1)
+  line = parts
+    .map(part => match part {
+      :source(times) => path.repeat(times)
+      :text(times) => "è".repeat(times)
+      :placeholder => copy `{source}`
+    })
+    .join("")
+
+  expect shown_lines("{line}\n", "", file) == [line.replace(path, file).first_chars(200)]
+}

@@ -22,6 +22,8 @@ pub data Setup {
   // The program is stopped within a second after it has used this much processor time.
   cpu_ms: Int,
   max_output_bytes: Int,
+  // Whether to keep its standard error too, up to that size. A meter's is its report.
+  keeps_errors: Bool = false,
   // The most that it may really use, which a meter sees to.
   memory_bytes: Size? = none,
   resources: List<(unix.Resource, Int)>,
@@ -38,7 +40,7 @@ pub type Ending = exited(Int) | killed(Int) | overdue | too_much_output | too_mu
 
 pub data End { ending: Ending, cpu_micros: Int }
 
-pub data Finished { ending: Ending, cpu_ms: Size, output: List<u8> }
+pub data Finished { ending: Ending, cpu_ms: Size, output: List<u8>, errors: List<u8> = [] }
 
 // SIGHUP, SIGINT, SIGKILL and SIGTERM come from a person, or from a system that's short of memory.
 const outside_signals = [1, 2, 9, 15]
@@ -108,7 +110,12 @@ pub fn run(command: CommandLine, setup: Setup) -> Finished {
   is_metered = setup.memory_bytes is not none
   child = start(command, setup, cpu_seconds)
   patience = 1s * (2 * cpu_seconds + 1)
-  var watched = Watched { pid: "{Exec.pid(child)}", is_meter: is_metered }
+  var watched = Watched {
+    pid: "{Exec.pid(child)}",
+    is_meter: is_metered,
+    keeps_errors: setup.keeps_errors,
+  }
+
   cut_short = watched.watch(child, patience, setup.max_output_bytes)
   if tasks.is_canceled() { fail Fault { reason: "the rejudge was stopped" } }
 
@@ -123,7 +130,12 @@ pub fn run(command: CommandLine, setup: Setup) -> Finished {
       fail Fault { reason: "the machine is overloaded" }
     }
 
-    return Finished { ending, cpu_ms: usage.running_ms, output: watched.output }
+    return Finished {
+      ending,
+      cpu_ms: usage.running_ms,
+      output: watched.output,
+      errors: watched.errors,
+    }
   }
 
   End { ending, cpu_micros } = if is_metered {
@@ -139,7 +151,7 @@ pub fn run(command: CommandLine, setup: Setup) -> Finished {
     fail Fault { reason: "{command[0]} {ending.describe()}" }
   }
 
-  Finished { ending, cpu_ms, output: watched.output }
+  Finished { ending, cpu_ms, output: watched.output, errors: watched.errors }
 }
 
 fn start(command: CommandLine, setup: Setup, cpu_seconds: Int) -> exec.Child {
@@ -151,6 +163,7 @@ fn start(command: CommandLine, setup: Setup, cpu_seconds: Int) -> exec.Child {
     input: setup.input,
     // With a file here, a full disk would look like a wrong answer.
     output: :pipe,
+    error: if setup.keeps_errors { :pipe } else { :discard },
     folder: setup.folder.any_links(),
     // Whatever the program leaves running is killed, so that the machine really empties. A tree
     // is also started by a fresh process, so a meter doesn't inherit the rejudge's peak.
@@ -213,7 +226,9 @@ fn read_report(child: exec.Child, name: Str) -> End {
 type Watched {
   pid: Text,
   is_meter: Bool,
+  keeps_errors: Bool,
   output: List<u8> = [],
+  errors: List<u8> = [],
   ready_ms: Int = 0,
   seen: SeenTimes = SeenTimes(),
 }
@@ -224,7 +239,14 @@ type Watched {
 // suspended, or the machine frozen, that takes at most one of them from the child.
 fn Watched.watch(edit self, child: exec.Child, patience: Duration, max_bytes: Int) -> Ending? {
   for _ in 0..patience.ms() / short_wait.ms() {
-    cut_short = tasks.limit_waits(short_wait, () => collect(child, edit @output, max_bytes))
+    cut_short = tasks.limit_waits(short_wait, () => @collect_both(child, max_bytes))
+    if cut_short is none and @keeps_errors {
+      // The wait may have run out just as the child ended, with its last errors unread.
+      @errors.append(
+        tasks.limit_waits(short_wait, () => read_errors(child, max_bytes - @errors.size))
+      )
+    }
+
     if cut_short != :overdue or tasks.is_canceled() { return cut_short }
     family = procfs.family(@pid)
     program = @program_in(family)
@@ -236,6 +258,17 @@ fn Watched.watch(edit self, child: exec.Child, patience: Duration, max_bytes: In
 }
 
 // The same, but the child is overdue as soon as a wait times out.
+fn Watched.collect_both(edit self, child: exec.Child, max_bytes: Int) -> Ending? {
+  if not @keeps_errors { return collect(child, edit @output, max_bytes) }
+
+  // The child would block if either pipe filled up.
+  room = max_bytes - @errors.size
+  (cut_short, errors) =
+    tasks.all(() => collect(child, edit @output, max_bytes), () => read_errors(child, room))
+  @errors.append(errors)
+  cut_short
+}
+
 fn collect(child: exec.Child, edit output: List<u8>, max_bytes: Int) -> Ending? {
   stream = Exec.stream(child, :output) else fail Fault { reason: "the output was lost" }
   loop {
@@ -251,6 +284,19 @@ fn collect(child: exec.Child, edit output: List<u8>, max_bytes: Int) -> Ending? 
     :exited => none
     :timed_out | :canceled => :overdue
     :closed | :malformed => fail Fault { reason: "the exit was lost" }
+  }
+}
+
+// Reads until the stream ends or a wait times out, and drops what there's no room for.
+fn read_errors(child: exec.Child, room: Int) -> List<u8> {
+  stream = Exec.stream(child, :error) else fail Fault { reason: "the output was lost" }
+  var errors = List<u8>()
+  loop {
+    match Net.read(stream, edit errors, 1 << 16) {
+      :ok(_) => errors.truncate(room)
+      :closed | :timed_out | :canceled => return errors
+      :malformed => fail Fault { reason: "the output was lost" }
+    }
   }
 }
 

@@ -115,3 +115,14 @@ test "a run isn't over until a program that was stopped has gone" {
   expect run_script(Script { steps: [:sleep(1h)] }).ending == :overdue
   expect Exec.wait returned :killed(9)
 }
+
+test "errors are kept on request, and too many of them don't stop a program" {
+  Exec.register("cc", Script {
+    steps: [:stderr("abc"), :sleep(each(0s, 100ms, 1s)), :stdout("12"), :stderr("defg")],
+  })
+
+  (keeps_errors, errors) = each((true, "abcde"), (false, ""))
+  setup = Setup { folder: ".", cpu_ms: 1300, max_output_bytes: 5, keeps_errors, resources: [] }
+  expect run(["cc"], setup)
+    == Finished { ending: :exited(0), cpu_ms: 0, output: "12".bytes, errors: errors.bytes }
+}

@@ -5,7 +5,7 @@ import unix
 import ./contest { Checker, CommandLine, Contest, Language, Rules, Submission }
 import ./folder { ContestFolder }
 import ./judge { Runner }
-import ./notes { Note }
+import ./notes { CompilerLine, Note }
 import ./outcomes { Limits, Margin, Verdict }
 import ./process { Ending, Fault, Finished, Setup }
 import ./scoring { Credit, full_credit }
@@ -29,14 +29,14 @@ const spare_disk_bytes = 64 * megabyte
 
 pub LocalRunner is Runner {
   fn build(self, rules: Rules, submission: Submission, is_alone: Bool) -> Runner.build {
-    claim (result is :built) == LocalRunner.build_submission returned true
-    claim result is :built | :rejected or LocalRunner.build_submission failed _
-    claim if result is :rejected {
-      LocalRunner.build_submission(self, rules, submission, is_alone) returned false
+    claim (result is :built) == LocalRunner.build_submission returned none
+    claim result is :built | :rejected(_) or LocalRunner.build_submission failed _
+    claim if result is :rejected(lines) {
+      LocalRunner.build_submission(self, rules, submission, is_alone) returned some(lines)
     }
 
-    is_built = @build_submission(rules, submission, is_alone) catch e { return :failed("{e}") }
-    if is_built { :built } else { :rejected }
+    rejection = @build_submission(rules, submission, is_alone) catch e { return :failed("{e}") }
+    if rejection is some(lines) { :rejected(lines) } else { :built }
   }
 
   fn run(self, rules: Rules, submission: Submission, test: Size, is_alone: Bool) -> Runner.run {
@@ -65,10 +65,15 @@ fn LocalRunner.program_of(self, rules: Rules, submission: Submission) -> Program
   @program("{rules.name}-{submission.digest}", submission.language)
 }
 
-fn Program.command(self, template: CommandLine) -> CommandLine {
-  // The paths are absolute, since the programs start in other folders.
+// The paths of its source and of what's built. They're absolute, since the programs start in other
+// folders.
+fn Program.paths(self) -> (Text, Text) {
   home = io.real_path(@home)
-  (source, program) = ("{home}/main.{@extension}", "{home}/program")
+  ("{home}/main.{@extension}", "{home}/program")
+}
+
+fn Program.command(self, template: CommandLine) -> CommandLine {
+  (source, program) = @paths()
   template.map(word => word.replace(`{source}`, source).replace(`{program}`, program))
 }
 
@@ -81,18 +86,24 @@ fn tool_setup(folder: Path) -> Setup {
   }
 }
 
-// Returns whether the compiler accepted the source.
-fn Program.build(self, source: [u8]) -> Bool {
+// Returns what the compiler said if it rejected the source, or none if it accepted it.
+fn Program.build(self, source: [u8]) -> List<CompilerLine>? {
   claim if succeeds {
-    result
+    (result is none)
       == (@language.build is none
         or any process.run returned compiled { compiled.ending is :exited(0) })
   }
 
   make_empty_folder(@home)
   io.save("{@home}/main.{@extension}", source, durable: false)
-  template = @language.build else return true
-  process.run(@command(template), tool_setup(@home)).is_success()
+  template = @language.build else return none
+  (path, _) = @paths()
+  compiled = process.run(@command(template), Setup { ..tool_setup(@home), keeps_errors: true })
+  if compiled.is_success() {
+    none
+  } else {
+    notes.compiler_lines(compiled.errors, compiled.output, path)
+  }
 }
 
 // Each run starts in an empty folder, so that it can't depend on which tests ran before it.
@@ -135,14 +146,14 @@ fn LocalRunner.build_submission(
   rules: Rules,
   submission: Submission,
   is_alone: Bool,
-) -> Bool {
+) -> List<CompilerLine>? {
   // A rejection only counts when it's alone, and then only if the control program works.
-  claim if succeeds and is_alone and not result { LocalRunner.check_control returned _ }
+  claim if succeeds and is_alone and result is not none { LocalRunner.check_control returned _ }
 
   // The answer is the compiler's, on a source that still has the submission's digest.
   claim if succeeds {
-    any Program.build(program, source) returned is_built {
-      is_built == result
+    any Program.build(program, source) returned rejection {
+      rejection == result
         and folder.source_digest(source, submission.language, program.language) == submission.digest
     }
   }
@@ -153,9 +164,9 @@ fn LocalRunner.build_submission(
     fail Fault { reason: "the submission changed during the rejudge" }
   }
 
-  is_built = program.build(source)
-  if is_alone and not is_built { @check_control(submission.language, rules.limits) }
-  is_built
+  rejection = program.build(source)
+  if is_alone and rejection is not none { @check_control(submission.language, rules.limits) }
+  rejection
 }
 
 fn LocalRunner.run_test(
@@ -346,7 +357,7 @@ fn parse_credit(printed: [u8]) -> Credit? {
 // one folder is enough.
 fn LocalRunner.check_control(self, extension: Str, limits: Limits) {
   claim if succeeds {
-    Program.build returned true
+    Program.build returned none
       and any Program.run returned finished { finished.ending is :exited(0) }
   }
 
@@ -354,7 +365,7 @@ fn LocalRunner.check_control(self, extension: Str, limits: Limits) {
   if @is_short_of_room() { fail Fault { reason: "the disk is nearly full" } }
 
   control = @program("control", extension)
-  if not control.build(control.language.control) {
+  if control.build(control.language.control) is not none {
     fail Fault { reason: "the control program for {extension} doesn't build" }
   }
 

@@ -56,7 +56,10 @@ fn try_alone(problem: Size, after_loading: fn() = do_nothing) -> Text {
   (rules, submission) = (problems[problem].rules, problems[problem].submissions[0])
   runner = LocalRunner { folder: contest_folder, work: "/c/work", languages, margin }
   {
-    if not runner.build_submission(rules, submission, is_alone: true) { return "failed to build" }
+    if runner.build_submission(rules, submission, is_alone: true) is some(lines) {
+      return "failed to build" + lines.map(line => "\n{line.naming("1.c")}").join("")
+    }
+
     (verdict, _, note) = runner.run_test(rules, submission, 0, is_alone: true)
     verdict.describe() + if note is some(:remark(text)) { ": {text}" } else { "" }
   } catch e {
@@ -126,6 +129,13 @@ test "a failed build is the student's only if the control program builds" {
     each((0, "failed to build"), (1, "fault: the control program for c doesn't build"))
   Exec.register("cc", Script { code })
   expect try_alone(plain) == expected
+}
+
+test "a failed build's note is from its own compiler, and not the control program's" {
+  Exec.register_once("cc", Script { code: 1, steps: [:stdout("1 error\n"), :stderr("no main")] })
+  Exec.register("cc", Script { steps: [:stderr("a warning")] })
+  Exec.register(meter_program, metered(Script {}))
+  expect try_alone(plain) == "failed to build\nno main\n1 error"
 }
 
 test "a build that fails on a nearly full disk isn't the student's, though the control fits" {
