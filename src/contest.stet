@@ -28,6 +28,11 @@ pub data Rules is Json {
     every test in group.tests { test < tests.size }
   }
 
+// The tests that are in some group, in order.
+pub fn Rules.grouped_tests(self) -> List<Size> {
+  Set.of(@groups.flat_map(group => group.tests)).keys().sorted()
+}
+
 // Changes are found by name, so a name that was used twice could hide one.
 fn are_distinct<T: Key + Copy>(names: [T]) -> Bool {
   claim result == names.all_distinct(name => name)

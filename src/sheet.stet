@@ -2,6 +2,7 @@
 import json { Json }
 import ./contest { Rules, Submission }
 import ./journal { Journal }
+import ./notes { CompilerLine }
 import ./outcomes { Margin, Outcome }
 import ./scoring { Mark }
 
@@ -35,6 +36,17 @@ pub fn TestResult.describe(self) -> Text {
 }
 
 pub fn marks_of(results: [TestResult]) -> List<Mark> { results.map(each => each.mark()) }
+
+// What the compiler said, if one of these results is a failed build.
+pub fn build_failure(results: [TestResult]) -> List<CompilerLine>? {
+  for each in results {
+    if each is :judged(outcome) and outcome.verdict is :not_built {
+      return if outcome.note is some(:compiler(lines)) { lines } else { [] }
+    }
+  }
+
+  none
+}
 
 pub type Sheet {
   pub readonly rules: Frozen<Rules>,

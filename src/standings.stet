@@ -256,7 +256,7 @@ spec fn shows(text: Str, score: Score, is_provisional: Bool) -> Bool {
   text == if is_provisional { "{scoring.format(score)}?" } else { scoring.format(score) }
 }
 
-fn Best.text(self) -> Text {
+pub fn Best.text(self) -> Text {
   scoring.format(@score) + if @is_provisional { "?" } else { "" }
 }
 

@@ -1,0 +1,87 @@
+// Shows students where their points went, with a section for each of their submissions.
+import ./scoring { Group, format, full_credit }
+import ./sheet { TestResult, marks_of }
+import ./standings { Best, Entry, GradedProblem, Standings }
+
+data Section { problem: read GradedProblem, entry: read Entry }
+
+// Each section comes after a blank line.
+pub fn sections(now: Standings, students: Set<Text>) -> List<Text> {
+  var lines = List<Text>()
+  for row in now.rows() {
+    if not students.has(row.student) { continue }
+    for problem in now.problems {
+      entries = problem.entries
+        .filter(entry => entry.submission.student == row.student)
+        .sorted_by(entry => entry.submission.file[..])
+      counted = find_counted(problem, entries)
+      for at, entry in entries {
+        lines.push("")
+        lines.append(Section { problem, entry }.lines(counts: at == counted))
+      }
+    }
+  }
+
+  lines
+}
+
+// The first of a student's submissions that gives their score, as the table has it.
+fn find_counted(problem: GradedProblem, entries: [Entry]) -> Int? {
+  entries.find_max_by(entry => (problem.score_of(entry), not problem.is_provisional(entry)))
+}
+
+fn Section.lines(self, counts: Bool) -> List<Text> {
+  var lines: List<Text> = [@heading(counts)]
+  if sheet.build_failure(@entry.results) is some(said) {
+    lines.push("  failed to build")
+    lines.append(said.map(line => "    {line.naming(@entry.submission.file)}"))
+    if @problem.score_of(@entry) == 0 { return lines }
+  }
+
+  lines + @problem.rules.groups.map(group => @group_line(group)) + @test_lines()
+}
+
+fn Section.heading(self, counts: Bool) -> Text {
+  (rules, submission) = (@problem.rules, @entry.submission)
+  earned = Best {
+    score: @problem.score_of(@entry),
+    is_provisional: @problem.is_provisional(@entry),
+  }
+
+  points = rules.groups.sum(group => Int(group.points))
+  mark = if counts { " (counts)" } else { "" }
+  "{submission.student}, {rules.name}, {submission.file}: {earned.text()} of {points}{mark}"
+}
+
+fn Section.group_line(self, group: Group) -> Text {
+  marks = marks_of(@entry.results)
+  earned = Best {
+    score: group.score(marks),
+    is_provisional: scoring.is_provisional([group], marks),
+  }
+
+  line = "  group {group.name}: {earned.text()} of {group.points}"
+  if earned.score == Int(group.points) * full_credit { return line }
+  "{line}, weakest test {@test_name(@weakest_test(group))}"
+}
+
+fn Section.weakest_test(self, group: Group) -> Size {
+  group.tests.min_by(test => (@entry.results[test].mark().credit(), @test_name(test)))
+    else panic("a group that lost points has a test")
+}
+
+fn Section.test_name(self, test: Size) -> Str { @problem.rules.tests[test].name }
+
+fn Section.test_lines(self) -> List<Text> {
+  @problem.rules.grouped_tests()
+    .map(test => "  test {@test_name(test)}: {describe(@entry.results[test])}")
+}
+
+fn describe(found: TestResult) -> Text {
+  :judged(outcome) = found else return found.describe()
+  if outcome.verdict is :not_built { return found.describe() }
+  tenths = max(outcome.cpu_ms.ceil_div(100), 1)
+  alone = if outcome.was_alone { " alone" } else { "" }
+  note = if outcome.note is some(:remark(text)) { ": {text}" } else { "" }
+  "{found.describe()}, {tenths / 10}.{tenths % 10} s{alone}{note}"
+}
