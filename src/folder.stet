@@ -159,6 +159,19 @@ fn resolve_group(problem: Str, group: GroupSettings, tests: [Test]) -> Group {
   Group { name: group.name, points: group.points, tests: members.keys() }
 }
 
+// The student with this name, or else those who match it as a pattern. There's at least one.
+pub fn resolve_students(contest: Contest, who: Str) -> Set<Text> {
+  students = contest.problems.flat_map(problem => problem.submissions.map(each => each.student))
+  if students.has(who) { return Set.of([copy who]) }
+  message = "no student matches \"{who}\""
+  matching = students.filter(student => glob.fnmatch(who, student, glob.Options {})) catch e {
+    fail Mistake { message: "{message}: {e}" }
+  }
+
+  if matching.is_empty() { fail Mistake { message } }
+  Set.of(matching)
+}
+
 fn ContestFolder.load_submissions(
   self,
   problem: Str,

@@ -4,6 +4,7 @@ import json
 import printf
 import system
 import unix
+import ./breakdown
 import ./changes
 import ./contest { Contest }
 import ./folder { ContestFolder, Mistake }
@@ -37,9 +38,12 @@ data Options {
   contest: cli.File,   // the folder that has contest.json
   runners: Positive?,  // use N runners, and not one for every two processors
   publish: Bool,       // compare later rejudges with these standings
+  show: Text?,         // show where the points went, for a student's name or a pattern
 }
 
-Options is cli.Cli { contest as "CONTEST", runners as "-j --runners N" }
+Options is cli.Cli {
+  contest as "CONTEST", runners as "-j --runners N", show as "--show WHO"
+}
 
 const exit_provisional = 1
 const exit_failed = 2
@@ -58,7 +62,7 @@ fn default_runners() -> Int { Process.cpus().size.ceil_div(2) }
 fn rejudge(options: Options) -> u8 {
   // What's printed is the report on the judged standings, compared with the published ones, or else
   // with any provisional ones that were kept.
-  claim before report(earlier, now, _) {
+  claim before report(earlier, now, _, _) {
     were_judged(now)
       and if read_standings(_, :published) returned none {
         read_standings(_, :provisional) returned (earlier)
@@ -69,7 +73,7 @@ fn rejudge(options: Options) -> u8 {
 
   // Provisional standings are kept before they're printed, exactly if they're the first.
   claim before io.write_stdout {
-    any report(earlier, now, _) returned _ {
+    any report(earlier, now, _, _) returned _ {
       earlier is not none or now.is_final() or keep(_, now) returned _
     }
   }
@@ -90,7 +94,7 @@ fn rejudge(options: Options) -> u8 {
   // The exit code says whether the standings that were printed are final.
   claim if succeeds and result == exit_failed { io.lock failed _ }
   claim if succeeds and result != exit_failed {
-    io.write_stdout returned _ and any report(_, now, _) returned _ {
+    io.write_stdout returned _ and any report(_, now, _, _) returned _ {
       result == if now.is_final() { 0 } else { exit_provisional }
     }
   }
@@ -107,6 +111,7 @@ fn rejudge(options: Options) -> u8 {
 
   contest_folder = ContestFolder(options.contest.path())
   loaded = contest_folder.load()
+  shown = if options.show is some(who) { folder.resolve_students(loaded, who) } else { Set<Text>() }
 
   state: Path = "{contest_folder.root}/.rejudge"
   io.make_folders(state)
@@ -121,7 +126,7 @@ fn rejudge(options: Options) -> u8 {
   if earlier is none and now.is_provisional() { keep(state, now) }
 
   // The report comes first, since publishing gives up the standings that it compares with.
-  io.write_stdout(report(earlier, now, jobs))
+  io.write_stdout(report(earlier, now, jobs, shown))
   if now.is_provisional() {
     if options.publish {
       Log.line("rejudge: not published, since some scores are provisional")
@@ -213,11 +218,11 @@ fn run_jobs(
   jobs
 }
 
-fn report(earlier: Standings?, now: Standings, jobs: [Job]) -> Text {
+fn report(earlier: Standings?, now: Standings, jobs: [Job], shown: Set<Text>) -> Text {
   claim result.starts_with(now.table())
-  claim result.ends_with(printable(remarks(earlier, now, jobs)))
+  claim result.ends_with(printable(remarks(earlier, now, jobs, shown)))
 
-  now.table() + printable(remarks(earlier, now, jobs))
+  now.table() + printable(remarks(earlier, now, jobs, shown))
 }
 
 fn printable(lines: [Text]) -> Text {
@@ -229,7 +234,7 @@ fn printable(lines: [Text]) -> Text {
 }
 
 // The lines below the table.
-fn remarks(earlier: Standings?, now: Standings, jobs: [Job]) -> List<Text> {
+fn remarks(earlier: Standings?, now: Standings, jobs: [Job], shown: Set<Text>) -> List<Text> {
   claim if earlier is some(before) {
     explanation = changes.explain(before, now)
     changes.is_block_at(result, explanation, 2)
@@ -252,6 +257,7 @@ fn remarks(earlier: Standings?, now: Standings, jobs: [Job]) -> List<Text> {
     lines.append(now.excuses().map(line => "  {line}"))
   }
 
+  lines.append(breakdown.sections(now, shown))
   lines.extend(["", judge.summary(jobs)])
   lines
 }

@@ -730,3 +730,80 @@ test "a test in a subfolder doesn't count, and each rejudge says so" {
     expect run_command("c").stderr == warning
   })
 }
+
+const anns_section = """
+  ann, sum, 1.a: 30 of 100 (counts)
+    group small: 30 of 30
+    group all: 0 of 70, weakest test 2
+    test 1: accepted, 0.1 s
+    test 2: wrong answer, 0.1 s: word 1: got "yes", wanted "no"
+    test 3: skipped
+  """
+
+test "a student's section comes just before the runs, and looks the same when it's reused" {
+  with_contest(() => {
+    who = each("ann", "a*", "[ac]??")
+    expect run_command("c --show {who}").stdout == """
+      {first_table}
+      {anns_section}
+
+      Runs: 3 made, 0 of them repeated alone, 0 reused, 3 skipped.
+
+      """
+    expect run_command("c --show {who}").stdout == """
+      {first_table}
+      No score has changed.
+
+      {anns_section}
+
+      Runs: 0 made, 0 of them repeated alone, 3 reused, 3 skipped.
+
+      """
+  })
+}
+
+test "notes are saved even if nobody is shown" {
+  with_contest(() => {
+    expect not run_command("c").stdout.contains("word 1")
+    expect run_command("c --show ann").stdout.contains("{anns_section}\n\nRuns: 0 made")
+  })
+}
+
+test "a result that was saved without a note is shown without one" {
+  with_third_edition_result(() => {
+    remove_file("c/sum/check.py")
+    Exec.register(checker_program, prints("1 well done"))
+    expect run_command("c --show bo").stdout.contains("  test 1: accepted, 0.1 s\n\nRuns: 0 made")
+  })
+}
+
+test "nothing is judged if nobody matches" {
+  with_contest(() => {
+    who = each("zed", "an", "ANN", "z*", "[[:none:]]")
+    refused = run_command("c --show {who}")
+    expect refused.exit_code == 2 and refused.stdout.is_empty()
+    expect refused.stderr.starts_with("rejudge: no student matches \"{who}\"")
+    expect Exec.calls.is_empty() and read_file("c/.rejudge/results") is none
+  })
+}
+
+test "a name isn't taken for a pattern" {
+  with_contest(() => {
+    write_file("c/sum/submissions/an[n]/1.a", "")
+    shown = run_command("c --show an[n]").stdout
+    expect shown.contains("\nan[n], sum, 1.a: 30") and not shown.contains("\nann, sum")
+  })
+}
+
+test "whatever is printed, it adds no line and no control character to the report" (text: Text) {
+  with_one_test(contest_json => {
+    printed = "x\u{1b}[2J\u{9b}\u{2028}\u{0}{text}\r\nRuns: 0"
+    is_checked = each(false, true)
+    if is_checked { add_checker(contest_json) }
+    Exec.register(checker_program, prints("0 {printed}"))
+    Exec.register("run-bo", prints(printed))
+    lines = run_command("c --show bo").stdout.split('\n').map(line => copy line)
+    expect lines.size == 10 and lines[6].contains("x\u{fffd}[2J\u{fffd}\u{fffd}\u{fffd}")
+    expect not lines.join("").char_list().any(char => char.is_unsafe_to_print())
+  })
+}
