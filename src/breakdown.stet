@@ -1,12 +1,18 @@
 // Shows students where their points went, with a section for each of their submissions.
+import ./judge { Job }
 import ./scoring { Group, format, full_credit }
 import ./sheet { TestResult, marks_of }
 import ./standings { Best, Entry, GradedProblem, Standings }
 
-data Section { problem: read GradedProblem, entry: read Entry }
+// The scores come from `entry`. `results` has its results, and any that `--full` added.
+data Section { problem: read GradedProblem, entry: read Entry, results: List<TestResult> }
 
 // Each section comes after a blank line.
-pub fn sections(now: Standings, students: Set<Text>) -> List<Text> {
+pub fn sections(now: Standings, jobs: [Job], students: Set<Text>) -> List<Text> {
+  extras = Map.of(
+    jobs.filter(job => job.sheet.is_full),
+    job => ((job.sheet.rules.name, job.sheet.submission.digest), job.sheet.extras),
+  )
   var lines = List<Text>()
   for row in now.rows() {
     if not students.has(row.student) { continue }
@@ -16,8 +22,14 @@ pub fn sections(now: Standings, students: Set<Text>) -> List<Text> {
         .sorted_by(entry => entry.submission.file[..])
       counted = find_counted(problem, entries)
       for at, entry in entries {
+        results = if extras.get((problem.rules.name, entry.submission.digest)) is some(found) {
+          sheet.with_extras(entry.results, found)
+        } else {
+          copy entry.results
+        }
+
         lines.push("")
-        lines.append(Section { problem, entry }.lines(counts: at == counted))
+        lines.append(Section { problem, entry, results }.lines(counts: at == counted))
       }
     }
   }
@@ -32,7 +44,7 @@ fn find_counted(problem: GradedProblem, entries: [Entry]) -> Int? {
 
 fn Section.lines(self, counts: Bool) -> List<Text> {
   var lines: List<Text> = [@heading(counts)]
-  if sheet.build_failure(@entry.results) is some(said) {
+  if sheet.build_failure(@results) is some(said) {
     lines.push("  failed to build")
     lines.append(said.map(line => "    {line.naming(@entry.submission.file)}"))
     if @problem.score_of(@entry) == 0 { return lines }
@@ -66,7 +78,7 @@ fn Section.group_line(self, group: Group) -> Text {
 }
 
 fn Section.weakest_test(self, group: Group) -> Size {
-  group.tests.min_by(test => (@entry.results[test].mark().credit(), @test_name(test)))
+  group.tests.min_by(test => (@results[test].mark().credit(), @test_name(test)))
     else panic("a group that lost points has a test")
 }
 
@@ -74,7 +86,7 @@ fn Section.test_name(self, test: Size) -> Str { @problem.rules.tests[test].name 
 
 fn Section.test_lines(self) -> List<Text> {
   @problem.rules.grouped_tests()
-    .map(test => "  test {@test_name(test)}: {describe(@entry.results[test])}")
+    .map(test => "  test {@test_name(test)}: {describe(@results[test])}")
 }
 
 fn describe(found: TestResult) -> Text {

@@ -3,7 +3,7 @@ import ./outcomes { Outcome }
 import ./samples { earned, entry, pass, problem, wrong }
 
 fn show(problems: [GradedProblem], students: [Text] = ["ann"]) -> Text {
-  sections(Standings { problems }, Set.of(students)).join("\n")
+  sections(Standings { problems }, [], Set.of(students)).join("\n")
 }
 
 fn headings(shown: Str) -> List<Text> {

@@ -5,6 +5,9 @@
 // empty, and the doubtful runs are repeated one by one.
 //
 // A submission runs one test at a time, since each result may make the next run unnecessary.
+//
+// Skipped tests that were asked for get rounds of their own, once every score is settled, so that
+// they can't disturb a run that counts.
 import system
 import tasks
 import ./contest { Contest, Rules, RunKey, Submission }
@@ -41,8 +44,14 @@ data Try { test_result: TestResult, is_from_build: Bool = false }
 const tries_alone = 2
 
 // Settles every score. There's one job for each problem and distinct source, so that identical
-// submissions can't end up with different scores.
-pub fn judge(contest: Contest, history: Journal, runners: Int) -> List<Job> {
+// submissions can't end up with different scores. Then it runs the skipped tests of the students
+// who are `in_full`.
+pub fn judge(
+  contest: Contest,
+  history: Journal,
+  runners: Int,
+  in_full: Set<Text> = Set(),
+) -> List<Job> {
   claim if succeeds { are_jobs_of(contest, result) }
   claim if succeeds {
     every job in result { job.sheet.is_settled() }
@@ -70,17 +79,33 @@ pub fn judge(contest: Contest, history: Journal, runners: Int) -> List<Job> {
 
   var jobs = plan(contest, history)
   with Firsts = FirstOutcomes() {
-    while jobs.any(job => job.sheet.next_test() is not none) {
-      invariant are_jobs_of(contest, jobs)
-
-      share_machine(edit jobs, history, runners)
-      for edit job in jobs {
-        if job.sheet.next_test() is some(test) { job.repeat_alone(test, history) }
-      }
+    run_rounds(edit jobs, history, runners)
+    for edit job in jobs {
+      if job.is_for_any(contest, in_full) { job.sheet.ask_for_skipped() }
     }
+
+    run_rounds(edit jobs, history, runners)
   }
 
   jobs
+}
+
+fn run_rounds(edit jobs: [Job], history: Journal, runners: Int) {
+  while jobs.any(job => job.sheet.next_test() is not none) {
+    share_machine(edit jobs, history, runners)
+    for edit job in jobs {
+      if job.sheet.next_test() is some(test) { job.repeat_alone(test, history) }
+    }
+  }
+}
+
+// Whether one of these students submitted this job's source for its problem.
+fn Job.is_for_any(self, contest: Contest, students: Set<Text>) -> Bool {
+  contest.problems.any(problem => {
+    problem.rules.name == @sheet.rules.name and problem.submissions.any(each => {
+      students.has(each.student) and each.digest == @sheet.submission.digest
+    })
+  })
 }
 
 // Every submission has a job, and every job is for a submission, under its problem's rules.
@@ -190,7 +215,7 @@ fn Job.run_until_in_doubt(edit self, history: Journal) {
 }
 
 fn Job.repeat_alone(edit self, test: Size, history: Journal) {
-  proved require @sheet.needs(test)
+  proved require @sheet.may_run(test)
 
   @repeats += 1
   var latest = @try_test(test, is_alone: true)
@@ -199,14 +224,14 @@ fn Job.repeat_alone(edit self, test: Size, history: Journal) {
   }
 
   @record(test, latest.test_result, history)
-  @log("{@sheet.rules.tests[test].name}, alone: {@sheet.results[test].describe()}")
+  @log("{@sheet.rules.tests[test].name}, alone: {@sheet.all_results()[test].describe()}")
   if latest.is_from_build {
     while @sheet.next_test() is some(other) { @record(other, latest.test_result, history) }
   }
 }
 
 fn Job.try_test(edit self, test: Size, is_alone: Bool) -> Try {
-  proved require @sheet.needs(test)
+  proved require @sheet.may_run(test)
   claim result.test_result is :excused(_)
     or result.test_result is :judged(outcome) and outcome.was_alone == is_alone
 
@@ -278,7 +303,7 @@ fn Job.log(self, news: Str) {
 }
 
 pub fn summary(jobs: [Job]) -> Text {
-  skipped = jobs.sum(job => job.sheet.results.count(each => each is :not_run))
+  skipped = jobs.sum(job => job.sheet.all_results().count(each => each is :not_run))
   "Runs: {jobs.sum(job => job.runs)} made, {jobs.sum(job => job.repeats)} of them repeated alone, "
     + "{jobs.sum(job => job.reused)} reused, {skipped} skipped."
 }

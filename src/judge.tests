@@ -154,13 +154,16 @@ data SmallGroup { tens: u8, has_test: [Bool; 4] }
 type SmallGroups = List<SmallGroup> where it.size <= 4
 type Students = List<Student> where it.size <= 5
 
-test "scores match running everything alone" (small: SmallGroups, students: Students) {
-  groups = List.filled_by(small.size, number => Group {
+fn groups_of(small: SmallGroups) -> List<Group> {
+  List.filled_by(small.size, number => Group {
     name: "{number}",
     points: u32(small[number].tens) * 10,
     tests: List.filled_by(4, at => Size(at)).filter(at => small[number].has_test[at]),
   })
+}
 
+test "scores match running everything alone" (small: SmallGroups, students: Students) {
+  groups = groups_of(small)
   expected = students.map(student => model_score(groups, student))
   expect scores(contest_of(groups, students)) == expected
   expect Machine.peak() <= 2
@@ -168,6 +171,50 @@ test "scores match running everything alone" (small: SmallGroups, students: Stud
   // A second rejudge only has to try what the runners failed on.
   expect scores(contest_of(groups, students)) == expected
   expect Machine.seen().all(call => students[call.student].on_test[call.test] is :breaks_runner)
+}
+
+test "skipped tests are run last, for just the students who ask, and change nothing that's scored" (
+  small: SmallGroups,
+  students: Students,
+  asks: [Bool; 5],
+) {
+  groups = groups_of(small)
+  usual = judge(contest_of(groups, students), Journal.open("usual"), 2)
+  usual_calls = Machine.seen()
+  in_full = Set.of(List.filled_by(5, at => Size(at)).filter(at => asks[at]).map(at => "{at}"))
+  full = judge(contest_of(groups, students), Journal.open("full"), 2, in_full)
+  expect full.map(job => job.sheet.results) == usual.map(job => job.sheet.results)
+  expect Machine.seen()[..usual_calls.size] == usual_calls
+
+  extra_calls = Machine.seen()[usual_calls.size..]
+  for at, student in students {
+    for test in 0..4 {
+      is_wanted = asks[at]
+        and student.build is :works | :is_rejected_when_busy
+        and usual[at].sheet.results[test] is :not_run
+        and groups.any(group => group.tests.has(test))
+      expect extra_calls.any(call => call.student == at and call.test == test) == is_wanted
+    }
+  }
+
+  // They're saved like any others.
+  _ = judge(contest_of(groups, students), Journal.open("full"), 2, in_full)
+  expect Machine.seen().all(call => students[call.student].on_test[call.test] is :breaks_runner)
+}
+
+test "in any order of tasks, skipped tests share the runners, and are repeated alone" {
+  student = Student { on_test: [:fails_it, :passes_only_alone, :crashes_when_busy, :breaks_runner] }
+  contest = contest_of(overlapping, List.filled(3, student))
+  _ = scores(contest, runners: 1)
+  jobs =
+    simulate(only: [], () => judge(contest, Journal.open("results"), 3, Set.of(["0", "1", "2"])))
+  for job in jobs {
+    expect job.sheet.all_results().map(each => each.describe())
+      == ["wrong answer", "accepted", "accepted", "excused, since the checker crashed"]
+  }
+
+  expect Machine.peak() == 3
+  expect summary(jobs) == "Runs: 9 made, 9 of them repeated alone, 3 reused, 0 skipped."
 }
 
 type Builds = List<Build> where it.size <= 4

@@ -39,7 +39,8 @@ data Options {
   runners: Positive?,  // use N runners, and not one for every two processors
   publish: Bool,       // compare later rejudges with these standings
   show: Text?,         // show where the points went, for a student's name or a pattern
-}
+  full: Bool,          // also run the shown submissions' skipped tests
+} where show is not none or not full, "--full needs --show"
 
 Options is cli.Cli {
   contest as "CONTEST", runners as "-j --runners N", show as "--show WHO"
@@ -121,7 +122,8 @@ fn rejudge(options: Options) -> u8 {
 
   published = read_standings(state, :published)
   earlier = published else read_standings(state, :provisional)
-  jobs = run_jobs(contest_folder, loaded, state, options.runners else default_runners())
+  in_full = if options.full { copy shown } else { Set<Text>() }
+  jobs = run_jobs(contest_folder, loaded, state, options.runners else default_runners(), in_full)
   now = Standings.of(loaded, jobs)
   if earlier is none and now.is_provisional() { keep(state, now) }
 
@@ -141,7 +143,7 @@ fn rejudge(options: Options) -> u8 {
 
 // Whether these standings have the results of judging the contest that was loaded.
 spec fn were_judged(now: Standings) -> Bool {
-  now.is_settled() and now.has_distinct_names() and any judge.judge(judged, _, _) returned jobs {
+  now.is_settled() and now.has_distinct_names() and any judge.judge(judged, _, _, _) returned jobs {
     now.are_from(judged, jobs) and ContestFolder.load returned (judged)
   }
 }
@@ -191,6 +193,7 @@ fn run_jobs(
   loaded: Contest,
   state: Path,
   runners: Int,
+  in_full: Set<Text>,
 ) -> List<Job> {
   claim if succeeds { judge.are_jobs_of(loaded, result) }
   claim if succeeds {
@@ -198,7 +201,7 @@ fn run_jobs(
   }
 
   claim if succeeds {
-    any judge.judge(judged, _, _) returned jobs {
+    any judge.judge(judged, _, _, _) returned jobs {
       identical(judged, loaded) and identical(jobs, result)
     }
   }
@@ -213,7 +216,7 @@ fn run_jobs(
     margin: loaded.margin,
   }
 
-  jobs = with Runner = local { judge.judge(loaded, history, runners) }
+  jobs = with Runner = local { judge.judge(loaded, history, runners, in_full) }
   io.remove_tree(work, durable: false) catch e { Log.line("rejudge: couldn't clean up: {e}") }
   jobs
 }
@@ -257,7 +260,7 @@ fn remarks(earlier: Standings?, now: Standings, jobs: [Job], shown: Set<Text>) -
     lines.append(now.excuses().map(line => "  {line}"))
   }
 
-  lines.append(breakdown.sections(now, shown))
+  lines.append(breakdown.sections(now, jobs, shown))
   lines.extend(["", judge.summary(jobs)])
   lines
 }

@@ -807,3 +807,86 @@ test "whatever is printed, it adds no line and no control character to the repor
     expect not lines.join("").char_list().any(char => char.is_unsafe_to_print())
   })
 }
+
+test "--full is refused without --show" {
+  with_contest(() => {
+    refused = run_command("c --full")
+    expect refused.exit_code == 2 and refused.stderr.contains("--full needs --show")
+    expect Exec.calls.is_empty()
+  })
+}
+
+test "--full runs the skipped tests of a source that the student shares, and they're reused" {
+  with_contest(() => {
+    write_file("c/sum/submissions/cy/2.a", "")
+    ending = "  test 3: accepted, 0.1 s\n\nRuns:"
+    expect run_command("c --show cy --full").stdout
+      .ends_with("{ending} 4 made, 0 of them repeated alone, 0 reused, 2 skipped.\n")
+    expect run_command("c --show ann").stdout
+      .ends_with("{ending} 0 made, 0 of them repeated alone, 4 reused, 2 skipped.\n")
+  })
+}
+
+test "a runner's failure on a skipped test is excused, and the standings are still published" {
+  with_contest(() => {
+    Exec.register_once("run-bo", prints("no"))
+    Exec.register("run-bo", is_interrupted)
+    judged = run_command("c --show bo --full")
+    expect judged.exit_code == 0 and judged.stdout == """
+      {first_table}
+      bo, sum, 1.b: 0 of 100 (counts)
+        group small: 0 of 30, weakest test 1
+        group all: 0 of 70, weakest test 1
+        test 1: wrong answer, 0.1 s: word 1: got "no", wanted "yes"
+        test 2: excused, since run-bo exited with 130
+        test 3: excused, since run-bo exited with 130
+
+      Runs: 5 made, 2 of them repeated alone, 0 reused, 1 skipped.
+
+      """
+    expect read_file("c/.rejudge/published.json") is not none
+  })
+}
+
+test "a skipped test isn't listed with those that a provisional score rests on" {
+  with_contest(() => {
+    for script in [is_interrupted, is_interrupted, is_interrupted, prints("yes")] {
+      Exec.register_once("run-bo", script)
+    }
+
+    Exec.register("run-bo", is_interrupted)
+    judged = run_command("c --show bo --full")
+    expect judged.exit_code == 1 and judged.stdout.contains("bo's 1.b for sum, on 1: run-bo")
+    expect judged.stdout.contains("30? of 100") and judged.stdout.contains("test 3: excused")
+  })
+}
+
+test "a build that fails for --full alone costs no points" {
+  with_contest(() => {
+    write_file("c/contest.json", settings.replace(`"a": {`, `"a": {"build": ["cc"], `))
+    Exec.register("cc", Script {})
+    expect run_command("c").exit_code == 0
+    published = read_file("c/.rejudge/published.json")
+    for _ in 0..2 {
+      Exec.register_once("cc", Script { code: 1, steps: [:stderr("no\troom")] })
+    }
+
+    judged = run_command("c --show ann --full --publish")
+    expect judged.exit_code == 0 and judged.stdout.starts_with(first_table)
+    expect judged.stdout.contains(
+      "30 of 100 (counts)\n  failed to build\n    no\u{fffd}room\n  group small: 30"
+    )
+    expect read_file("c/.rejudge/published.json") == published
+  })
+}
+
+test "whatever fails on the skipped tests, the scores are the same, and final" {
+  with_contest(() => {
+    expect run_command("c").exit_code == 0
+    first = run_with_faults("c --show * --full") else return
+    if first.exit_code == 0 { expect first.stdout.starts_with(first_table) }
+    expect first.exit_code != 1
+    second = run_command("c")
+    expect second.exit_code == 0 and second.stdout.starts_with(first_table)
+  })
+}

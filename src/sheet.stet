@@ -48,21 +48,44 @@ pub fn build_failure(results: [TestResult]) -> List<CompilerLine>? {
   none
 }
 
+// A submission's results, with those of any skipped tests that were run afterward.
+pub fn with_extras(results: [TestResult], extras: Map<Size, TestResult>) -> List<TestResult> {
+  List.filled_by(results.size, test => {
+    if results[test] is :not_run and extras.get(Size(test)) is some(extra) {
+      extra
+    } else {
+      results[test]
+    }
+  })
+}
+
+// A sheet that `is_full` goes on to its skipped tests. Their results are kept apart, in `extras`,
+// so that no score can rest on them.
 pub type Sheet {
   pub readonly rules: Frozen<Rules>,
   pub readonly margin: Margin,
   pub readonly submission: Submission,
   pub readonly results: List<TestResult>,
+  pub readonly is_full: Bool = false,
+  pub readonly extras: Map<Size, TestResult> = Map(),
 }
   claim @results.size == @rules.tests.size
+  claim if @is_full { @is_settled() }
   // No doubtful run ever counts, unless it had the machine to itself.
-  claim every each in @results {
-    if each is :judged(outcome) {
-      outcome.was_alone or not outcomes.is_doubtful(outcome, @rules.limits, @margin)
-    }
-  }
+  claim every each in @results { each.is_beyond_doubt(@rules, @margin) }
+  claim every _, each in @extras { each.is_beyond_doubt(@rules, @margin) }
   // A sheet never passes to another submission, or to other rules.
   claim every method { @is_for(old @rules, old @margin, old @submission) }
+  // Nothing that's found for a skipped test changes a result that was scored.
+  claim every method {
+    if old @is_full { @is_full and @results == old @results }
+  }
+
+spec fn TestResult.is_beyond_doubt(self, rules: Rules, margin: Margin) -> Bool {
+  if self is :judged(outcome) {
+    outcome.was_alone or not outcomes.is_doubtful(outcome, rules.limits, margin)
+  }
+}
 
 pub spec fn Sheet.is_for(self, rules: Rules, margin: Margin, submission: Submission) -> Bool {
   @rules == rules and @margin == margin and @submission == submission
@@ -75,7 +98,7 @@ pub fn Sheet.new(
   submission: Submission,
   history: Journal,
 ) -> Sheet {
-  claim result.is_for(rules, margin, submission)
+  claim result.is_for(rules, margin, submission) and not result.is_full
   claim every test, each in result.results {
     each is :not_run
       or each is :judged(outcome) and history.earlier.get(rules.key(submission, test)) == outcome
@@ -103,10 +126,37 @@ pub fn Sheet.new(
   Sheet { rules, margin, submission, results }
 }
 
-pub fn Sheet.next_test(self) -> Size? {
-  claim if result is some(test) { @needs(test) } else { @is_settled() }
+pub fn Sheet.ask_for_skipped(edit self) {
+  proved require @is_settled()
 
-  scoring.next_test(@rules.groups, marks_of(@results))
+  @is_full = true
+}
+
+pub fn Sheet.all_results(self) -> List<TestResult> { with_extras(@results, @extras) }
+
+pub fn Sheet.next_test(self) -> Size? {
+  claim if result is some(test) { @may_run(test) } else { @is_settled() }
+
+  if @is_full { @next_skipped() } else { scoring.next_test(@rules.groups, marks_of(@results)) }
+}
+
+fn Sheet.next_skipped(self) -> Size? {
+  known = @all_results()
+  if build_failure(known) is not none { return none }
+  @rules.grouped_tests().first_where(test => known[test] is :not_run)
+}
+
+pub spec fn Sheet.may_run(self, test: Size) -> Bool {
+  @needs(test) or @is_full and @has_skipped(test)
+}
+
+// Whether the test is in a group and has no result, and the submission hasn't failed to build.
+pub spec fn Sheet.has_skipped(self, test: Size) -> Bool {
+  known = @all_results()
+  test < known.size
+    and known[test] is :not_run
+    and @rules.groups.any(group => group.tests.has(test))
+    and not known.any(each => each is :judged(Outcome { verdict: :not_built, .. }))
 }
 
 pub spec fn Sheet.needs(self, test: Size) -> Bool {
@@ -127,10 +177,11 @@ pub fn Sheet.fill_in(edit self, test: Size, offered: TestResult) {
   proved require @accepts(offered)
   claim every other, each in @results {
     is_same = @rules.tests[other].digest == @rules.tests[test].digest
-    each == if is_same { offered } else { (old @results)[other] }
+    each == if is_same and not @is_full { offered } else { (old @results)[other] }
   }
 
   for other in 0..@results.size {
-    if @rules.tests[other].digest == @rules.tests[test].digest { @results[other] = offered }
+    if @rules.tests[other].digest != @rules.tests[test].digest { continue }
+    if @is_full { @extras[other] = offered } else { @results[other] = offered }
   }
 }
