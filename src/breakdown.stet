@@ -1,6 +1,6 @@
 // Shows students where their points went, with a section for each of their submissions.
 import ./judge { Job }
-import ./scoring { Group, format, full_credit }
+import ./scoring { Group, full_credit }
 import ./sheet { TestResult, marks_of }
 import ./standings { Best, Entry, GradedProblem, Standings }
 
@@ -39,10 +39,27 @@ pub fn sections(now: Standings, jobs: [Job], students: Set<Text>) -> List<Text> 
 
 // The first of a student's submissions that gives their score, as the table has it.
 fn find_counted(problem: GradedProblem, entries: [Entry]) -> Int? {
+  claim (result is none) == entries.is_empty()
+  claim if result is some(chosen) {
+    0 <= chosen < entries.size and every at, entry in entries {
+      not is_better(problem, entry, entries[chosen])
+        and (at >= chosen or is_better(problem, entries[chosen], entry))
+    }
+  }
+
   entries.find_max_by(entry => (problem.score_of(entry), not problem.is_provisional(entry)))
 }
 
+spec fn is_better(problem: GradedProblem, a: Entry, b: Entry) -> Bool {
+  problem.earned_by(a) > problem.earned_by(b)
+    or problem.earned_by(a) == problem.earned_by(b)
+      and problem.relies_on_excuse(b)
+      and not problem.relies_on_excuse(a)
+}
+
 fn Section.lines(self, counts: Bool) -> List<Text> {
+  proved require sheet.adds_to(@results, @entry.results)
+
   var lines: List<Text> = [@heading(counts)]
   if sheet.build_failure(@results) is some(said) {
     lines.push("  failed to build")
@@ -55,26 +72,36 @@ fn Section.lines(self, counts: Bool) -> List<Text> {
 
 fn Section.heading(self, counts: Bool) -> Text {
   (rules, submission) = (@problem.rules, @entry.submission)
-  earned = Best {
-    score: @problem.score_of(@entry),
-    is_provisional: @problem.is_provisional(@entry),
-  }
-
   points = rules.groups.sum(group => Int(group.points))
   mark = if counts { " (counts)" } else { "" }
-  "{submission.student}, {rules.name}, {submission.file}: {earned.text()} of {points}{mark}"
+  "{submission.student}, {rules.name}, {submission.file}: {@earned().text()} of {points}{mark}"
 }
 
 fn Section.group_line(self, group: Group) -> Text {
-  marks = marks_of(@entry.results)
-  earned = Best {
-    score: group.score(marks),
-    is_provisional: scoring.is_provisional([group], marks),
-  }
-
+  earned = @earned_in(group)
   line = "  group {group.name}: {earned.text()} of {group.points}"
   if earned.score == Int(group.points) * full_credit { return line }
   "{line}, weakest test {@test_name(@weakest_test(group))}"
+}
+
+fn Section.earned(self) -> Best {
+  // It's the score that the standings go by, and the groups' parts add up to it.
+  claim result.score == @problem.earned_by(@entry)
+  claim result.score == @problem.rules.groups.sum(group => @part_of(group))
+  claim result.is_provisional == @problem.relies_on_excuse(@entry)
+
+  Best { score: @problem.score_of(@entry), is_provisional: @problem.is_provisional(@entry) }
+}
+
+fn Section.earned_in(self, group: Group) -> Best {
+  claim result.score == @part_of(group)
+
+  marks = marks_of(@entry.results)
+  Best { score: group.score(marks), is_provisional: scoring.is_provisional([group], marks) }
+}
+
+spec fn Section.part_of(self, group: Group) -> Int {
+  scoring.earned_by(group, @entry.results.map(each => each.mark()))
 }
 
 fn Section.weakest_test(self, group: Group) -> Size {
@@ -85,6 +112,16 @@ fn Section.weakest_test(self, group: Group) -> Size {
 fn Section.test_name(self, test: Size) -> Str { @problem.rules.tests[test].name }
 
 fn Section.test_lines(self) -> List<Text> {
+  proved require sheet.adds_to(@results, @entry.results)
+
+  // Each result that a group was scored on is shown as it is.
+  claim every group in @problem.rules.groups {
+    every test in group.tests {
+      @entry.results[test] is :not_run
+        or result.has("  test {@test_name(test)}: {describe(@entry.results[test])}")
+    }
+  }
+
   @problem.rules.grouped_tests()
     .map(test => "  test {@test_name(test)}: {describe(@results[test])}")
 }

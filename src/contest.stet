@@ -12,6 +12,14 @@ pub data Contest { margin: Margin, languages: Map<Text, Language>, problems: Lis
     every earlier in 0..later { problems[earlier].rules.name != problem.rules.name }
   }
 
+// Whether one of these students submitted this source for the problem.
+pub fn Contest.has_source_by(self, students: Set<Text>, problem: Str, source: Str) -> Bool {
+  @problems.any(each => {
+    each.rules.name == problem
+      and each.submissions.any(sent => sent.digest == source and students.has(sent.student))
+  })
+}
+
 pub data Problem { rules: Rules, submissions: List<Submission> }
   where are_distinct(submissions.map(each => (each.student, each.file))),
     are_distinct(rules.groups.map(group => group.name))
@@ -30,6 +38,10 @@ pub data Rules is Json {
 
 // The tests that are in some group, in order.
 pub fn Rules.grouped_tests(self) -> List<Size> {
+  claim every test: Size {
+    result.has(test) == @groups.any(group => group.tests.has(test))
+  }
+
   Set.of(@groups.flat_map(group => group.tests)).keys().sorted()
 }
 

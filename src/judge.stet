@@ -36,6 +36,7 @@ pub type Job {
 }
   claim every method {
     @sheet.is_for(old @sheet.rules, old @sheet.margin, old @sheet.submission)
+      and @sheet.is_full == old @sheet.is_full
   }
 
 // What one try at a test gave. A result that comes from the build holds for every test.
@@ -55,6 +56,15 @@ pub fn judge(
   claim if succeeds { are_jobs_of(contest, result) }
   claim if succeeds {
     every job in result { job.sheet.is_settled() }
+  }
+
+  // Exactly the submissions that were asked for go on to their skipped tests, and leave none out.
+  claim if succeeds {
+    every job in result {
+      job.sheet.is_finished()
+        and job.sheet.is_full
+          == contest.has_source_by(in_full, job.sheet.rules.name, job.sheet.submission.digest)
+    }
   }
 
   // All that's saved is what a run gave for that very key. So an excused test never is.
@@ -80,10 +90,9 @@ pub fn judge(
   var jobs = plan(contest, history)
   with Firsts = FirstOutcomes() {
     run_rounds(edit jobs, history, runners)
-    for edit job in jobs {
-      if job.is_for_any(contest, in_full) { job.sheet.ask_for_skipped() }
-    }
-
+    prove are_jobs_of(contest, jobs)
+    ask_for_skipped(edit jobs, contest, in_full)
+    prove are_jobs_of(contest, jobs)
     run_rounds(edit jobs, history, runners)
   }
 
@@ -91,7 +100,14 @@ pub fn judge(
 }
 
 fn run_rounds(edit jobs: [Job], history: Journal, runners: Int) {
+  claim are_same_jobs(jobs, old jobs)
+  claim if succeeds {
+    every job in jobs { job.sheet.is_finished() }
+  }
+
   while jobs.any(job => job.sheet.next_test() is not none) {
+    invariant are_same_jobs(jobs, old jobs)
+
     share_machine(edit jobs, history, runners)
     for edit job in jobs {
       if job.sheet.next_test() is some(test) { job.repeat_alone(test, history) }
@@ -99,13 +115,28 @@ fn run_rounds(edit jobs: [Job], history: Journal, runners: Int) {
   }
 }
 
-// Whether one of these students submitted this job's source for its problem.
-fn Job.is_for_any(self, contest: Contest, students: Set<Text>) -> Bool {
-  contest.problems.any(problem => {
-    problem.rules.name == @sheet.rules.name and problem.submissions.any(each => {
-      students.has(each.student) and each.digest == @sheet.submission.digest
-    })
-  })
+spec fn are_same_jobs(jobs: [Job], earlier: [Job]) -> Bool {
+  jobs.size == earlier.size and every at, job in jobs {
+    was = earlier[at].sheet
+    job.sheet.is_for(was.rules, was.margin, was.submission) and job.sheet.is_full == was.is_full
+  }
+}
+
+fn ask_for_skipped(edit jobs: [Job], contest: Contest, students: Set<Text>) {
+  proved require every job in jobs { job.sheet.is_settled() and not job.sheet.is_full }
+  claim jobs.size == (old jobs).size and every at, job in jobs {
+    was = (old jobs)[at].sheet
+    job.sheet.is_for(was.rules, was.margin, was.submission)
+      and job.sheet.results == was.results
+      and job.sheet.is_full
+        == contest.has_source_by(students, was.rules.name, was.submission.digest)
+  }
+
+  for edit job in jobs {
+    if contest.has_source_by(students, job.sheet.rules.name, job.sheet.submission.digest) {
+      job.sheet.ask_for_skipped()
+    }
+  }
 }
 
 // Every submission has a job, and every job is for a submission, under its problem's rules.
@@ -168,6 +199,7 @@ spec fn has_build_failed(rules: Rules, submission: Submission) -> Bool {
 
 fn plan(contest: Contest, history: Journal) -> List<Job> {
   claim are_jobs_of(contest, result)
+  claim every job in result { not job.sheet.is_full }
 
   var jobs = List<Job>()
   for done, problem in contest.problems {

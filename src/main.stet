@@ -110,6 +110,12 @@ fn rejudge(options: Options) -> u8 {
     publish returned _ or not options.publish and read_standings(_, :published) returned some(_)
   }
 
+  // Nothing is judged unless somebody matches, and skipped tests are only run for those who do.
+  claim before run_jobs(_, _, _, _, in_full) {
+    (options.show is none or folder.resolve_students returned _)
+      and if options.full { folder.resolve_students returned (in_full) } else { in_full.is_empty() }
+  }
+
   contest_folder = ContestFolder(options.contest.path())
   loaded = contest_folder.load()
   shown = if options.show is some(who) { folder.resolve_students(loaded, who) } else { Set<Text>() }
@@ -201,8 +207,8 @@ fn run_jobs(
   }
 
   claim if succeeds {
-    any judge.judge(judged, _, _, _) returned jobs {
-      identical(judged, loaded) and identical(jobs, result)
+    any judge.judge(judged, _, _, asked) returned jobs {
+      identical(judged, loaded) and asked == in_full and identical(jobs, result)
     }
   }
 

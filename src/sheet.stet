@@ -39,6 +39,8 @@ pub fn marks_of(results: [TestResult]) -> List<Mark> { results.map(each => each.
 
 // What the compiler said, if one of these results is a failed build.
 pub fn build_failure(results: [TestResult]) -> List<CompilerLine>? {
+  claim (result is not none) == has_failed_to_build(results)
+
   for each in results {
     if each is :judged(outcome) and outcome.verdict is :not_built {
       return if outcome.note is some(:compiler(lines)) { lines } else { [] }
@@ -48,8 +50,14 @@ pub fn build_failure(results: [TestResult]) -> List<CompilerLine>? {
   none
 }
 
+pub spec fn has_failed_to_build(results: [TestResult]) -> Bool {
+  any each in results { each is :judged(outcome) and outcome.verdict is :not_built }
+}
+
 // A submission's results, with those of any skipped tests that were run afterward.
 pub fn with_extras(results: [TestResult], extras: Map<Size, TestResult>) -> List<TestResult> {
+  claim adds_to(result, results)
+
   List.filled_by(results.size, test => {
     if results[test] is :not_run and extras.get(Size(test)) is some(extra) {
       extra
@@ -57,6 +65,12 @@ pub fn with_extras(results: [TestResult], extras: Map<Size, TestResult>) -> List
       results[test]
     }
   })
+}
+
+// Whether only results that were skipped differ.
+pub spec fn adds_to(known: [TestResult], scored: [TestResult]) -> Bool {
+  known.size == scored.size
+    and every test, each in scored { each is :not_run or known[test] == each }
 }
 
 // A sheet that `is_full` goes on to its skipped tests. Their results are kept apart, in `extras`,
@@ -128,6 +142,7 @@ pub fn Sheet.new(
 
 pub fn Sheet.ask_for_skipped(edit self) {
   proved require @is_settled()
+  claim @is_full and @results == old @results
 
   @is_full = true
 }
@@ -135,7 +150,7 @@ pub fn Sheet.ask_for_skipped(edit self) {
 pub fn Sheet.all_results(self) -> List<TestResult> { with_extras(@results, @extras) }
 
 pub fn Sheet.next_test(self) -> Size? {
-  claim if result is some(test) { @may_run(test) } else { @is_settled() }
+  claim if result is some(test) { @may_run(test) } else { @is_finished() }
 
   if @is_full { @next_skipped() } else { scoring.next_test(@rules.groups, marks_of(@results)) }
 }
@@ -146,17 +161,24 @@ fn Sheet.next_skipped(self) -> Size? {
   @rules.grouped_tests().first_where(test => known[test] is :not_run)
 }
 
+pub spec fn Sheet.is_finished(self) -> Bool {
+  @is_settled()
+    and if @is_full {
+      every test in 0..@results.size { not @has_skipped(test) }
+    }
+}
+
 pub spec fn Sheet.may_run(self, test: Size) -> Bool {
   @needs(test) or @is_full and @has_skipped(test)
 }
 
 // Whether the test is in a group and has no result, and the submission hasn't failed to build.
-pub spec fn Sheet.has_skipped(self, test: Size) -> Bool {
+pub spec fn Sheet.has_skipped(self, test: Int) -> Bool {
   known = @all_results()
-  test < known.size
+  0 <= test < known.size
     and known[test] is :not_run
-    and @rules.groups.any(group => group.tests.has(test))
-    and not known.any(each => each is :judged(Outcome { verdict: :not_built, .. }))
+    and @rules.groups.any(group => group.tests.any(each => each == test))
+    and not has_failed_to_build(known)
 }
 
 pub spec fn Sheet.needs(self, test: Size) -> Bool {
