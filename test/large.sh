@@ -36,3 +36,11 @@ cp c/a/tests/15.in c/a/tests/15.ans
 "$PROGRAM" c -j 4 > out 2> err
 grep -q 's15: 0 (place 91) -> 100 (place 61)' out
 grep -q 'Runs: 125 made' out
+
+# Everyone is shown everything, and the table stays as it was. 2,310 tests were skipped, but problems
+# b and c can each reuse student 15's 34 runs.
+head -101 out > table
+"$PROGRAM" c -j 4 --show '*' --full > out 2> err
+head -101 out | diff table -
+grep -q 'Runs: 2242 made, 0 of them repeated alone, 9758 reused, 0 skipped' out
+[ "$(grep -c '^  test ' out)" = 12000 ]
