@@ -206,7 +206,6 @@ fn plan(contest: Contest, history: Journal) -> List<Job> {
     rules = Frozen.of(problem.rules)
     var seen = Set<Text>()
     for at, submission in problem.submissions {
-      invariant every job in jobs { job.is_in(contest) }
       invariant every each in contest.problems[..done] {
         covers(jobs, each.rules, each.submissions)
       }

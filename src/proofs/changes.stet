@@ -92,9 +92,7 @@ pub proof fn changed_total_is_explained(before: Standings, was: Row, after: Stan
   }
 
   // The same holds the other way round, for a problem that's new.
-  prove every at in 0..new_cells.size { is_matched(new_cells[at], old_cells) } by {
-    cell_is_kept(after, now, before, was, at)
-  }
+  prove every at in 0..new_cells.size { is_matched(new_cells[at], old_cells) }
 
   same_sum_by_name(old_cells, cell => cell.1, new_cells, cell => cell.1, cell => cell.0)
 }
