@@ -37,6 +37,7 @@ pub type Job {
   claim every method {
     @sheet.is_for(old @sheet.rules, old @sheet.margin, old @sheet.submission)
       and @sheet.is_full == old @sheet.is_full
+      and if @sheet.is_full { @sheet.results == old @sheet.results }
   }
 
 // What one try at a test gave. A result that comes from the build holds for every test.
@@ -118,7 +119,9 @@ fn run_rounds(edit jobs: [Job], history: Journal, runners: Int) {
 spec fn are_same_jobs(jobs: [Job], earlier: [Job]) -> Bool {
   jobs.size == earlier.size and every at, job in jobs {
     was = earlier[at].sheet
-    job.sheet.is_for(was.rules, was.margin, was.submission) and job.sheet.is_full == was.is_full
+    job.sheet.is_for(was.rules, was.margin, was.submission)
+      and job.sheet.is_full == was.is_full
+      and if was.is_full { job.sheet.results == was.results }
   }
 }
 
