@@ -881,6 +881,7 @@ test "a build that fails for --full alone costs no points" {
 }
 
 test "whatever fails on the skipped tests, the scores are the same, and final" {
+  set_time_limit(120s)
   with_contest(() => {
     expect run_command("c").exit_code == 0
     first = run_with_faults("c --show * --full") else return
