@@ -23,9 +23,19 @@ README.md gives the accepted limits of rules 3, 4, 7, 8 and 9.
     rejudge, or whether the standings are published.
 13. Whatever a program prints, it can't add lines to the report or send control characters to the
     terminal.
+14. A contest that doesn't use `time_percent` is judged and reported as if there were no such
+    setting.
+15. My language's extra time is only ever time: it never lets me use more memory or print more.
 
 ## Other rules
 - "Close to the time limit" is within 30% on either side, unless the contest says otherwise.
+- The time limit in these rules is the submission's own, with its language's `time_percent`. The
+  language's control program gets that limit too.
+- Changing `time_percent` reruns just the submissions whose limit it changes, and a score that
+  changes is explained as "the limits changed". If `time_ms` changes too, and a submission's limit
+  comes out the same, its results are reused.
+- `time_percent` is written in plain digits, like the other numbers. `150.0`, `"150"` and `null` are
+  refused.
 - Changes are counted from when the standings were last published, and not from the last rejudge, so
   that a coach can fix tests in several goes and still see every change.
 - A student's best submission for each problem counts. Groups aren't combined across submissions.
