@@ -1,7 +1,7 @@
 // A contest as the judging sees it. Files are known by their digests, so that renaming one loses no
 // results, and editing one always does.
 import json { Json }
-import ./outcomes { Limits, Margin }
+import ./outcomes { Limits, Margin, TimePercent }
 import ./scoring { Group }
 
 // A SHA-256 hash, in hex.
@@ -58,8 +58,15 @@ pub data Checker is Json { file: Text, digest: Digest }
 // `digest` covers the input and the answer.
 pub data Test is Json { name: Text, digest: Digest }
 
-// `digest` covers the source and its language's commands. `language` is the file's extension.
-pub data Submission is Json { student: Text, file: Text, language: Text, digest: Digest }
+// `digest` covers the source and its language's commands. `language` is the file's extension, and
+// `time_percent` is that language's.
+pub data Submission is Json {
+  student: Text,
+  file: Text,
+  language: Text,
+  digest: Digest,
+  time_percent: TimePercent = 100,
+}
 
 pub fn Submission.label(self, problem: Str) -> Text { "{@student}'s {@file} for {problem}" }
 
@@ -68,7 +75,12 @@ pub type CommandLine = List<Text> where it.size > 0, "needs a program to run"
 
 // `control` is the source of a program that's known to build and to exit with 0. If it doesn't,
 // the fault is the machine's.
-pub data Language is Json { build: CommandLine?, run: CommandLine, control: Text }
+pub data Language is Json {
+  build: CommandLine?,
+  run: CommandLine,
+  control: Text,
+  time_percent: TimePercent = 100,
+}
 
 // All that an outcome depends on.
 pub data RunKey is Json { submission: Digest, test: Digest, checker: Digest?, limits: Limits }

@@ -189,7 +189,13 @@ fn ContestFolder.load_submissions(
       }
 
       digest = source_digest(io.read(@source(problem, student, file)), extension, language)
-      submissions.push(Submission { student, file, language: extension, digest })
+      submissions.push(Submission {
+        student,
+        file,
+        language: extension,
+        digest,
+        time_percent: language.time_percent,
+      })
     }
   }
 

@@ -206,6 +206,19 @@ test "the margin is 30% unless the contest sets it" {
   expect load().margin == 5
 }
 
+// Gives the contest a second language, which has this `time_percent`.
+fn add_slow_language(percent: Str) {
+  slow = `"slow": {"run": ["slow"], "control": "", "time_percent": PERCENT}, "py"`
+  edit_settings(`"py"`, slow.replace("PERCENT", percent))
+}
+
+test "a submission has its language's time_percent, which is 100 unless the contest sets it" {
+  percent = each(100, 101, 1000)
+  add_slow_language("{percent}")
+  io.save("c/sum/submissions/ann/3.slow", "print(3)")
+  expect load().problems[0].submissions.map(each => each.time_percent) == [100, 100, percent, 100]
+}
+
 type Thing = empty_folder | folder_of_tests | link_to_folder
 
 test "every visible folder in tests/ is warned about, and changes nothing"

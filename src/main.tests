@@ -891,3 +891,31 @@ test "whatever fails on the skipped tests, the scores are the same, and final" {
     expect second.exit_code == 0 and second.stdout.starts_with(first_table)
   })
 }
+
+// Gives Ann's language this `time_percent`.
+fn with_percent(contest_json: Str, percent: Str) -> Text {
+  contest_json.replace(`"a": {`, `"a": {"time_percent": ` + "{percent}, ")
+}
+
+test "any other time_percent is refused, even if nobody submitted in that language" {
+  with_contest(() => {
+    percent = each(
+      "99",
+      "1001",
+      "150.5",
+      "150.0",
+      "0",
+      "-150",
+      `"150"`,
+      "null",
+      "true",
+      "[]",
+      "9".repeat(30),
+    )
+    write_file("c/contest.json", with_percent(settings, percent))
+    if each(false, true) { remove_file("c/sum/submissions/ann/1.a") }
+    refused = run_command("c")
+    expect refused.exit_code == 2 and refused.stdout.is_empty()
+    expect refused.stderr.contains("time_percent") and Exec.calls.is_empty()
+  })
+}

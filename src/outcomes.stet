@@ -7,6 +7,9 @@ pub type Positive = u32 where it > 0
 
 pub data Limits is Json { time_ms: Positive, memory_mb: Positive, output_mb: Positive }
 
+// How much of a problem's time limit a language gets.
+pub type TimePercent = Int where 100 <= it <= 1000
+
 // How far from the time limit a run still counts as close to it, as a percentage of that limit.
 pub type Margin = Int where 0 <= it <= 100
 
