@@ -1,7 +1,7 @@
 // A contest as the judging sees it. Files are known by their digests, so that renaming one loses no
 // results, and editing one always does.
 import json { Json }
-import ./outcomes { Limits, Margin, TimePercent }
+import ./outcomes { BaseLimits, Limits, Margin, TimePercent }
 import ./scoring { Group }
 
 // A SHA-256 hash, in hex.
@@ -27,7 +27,7 @@ pub data Problem { rules: Rules, submissions: List<Submission> }
 // All that decides what a submission scores on a problem.
 pub data Rules is Json {
   name: Text,
-  limits: Limits,
+  limits: BaseLimits,
   checker: Checker?,
   tests: List<Test>,
   groups: List<Group>,
@@ -35,6 +35,10 @@ pub data Rules is Json {
   where every group in groups {
     every test in group.tests { test < tests.size }
   }
+
+pub fn Rules.limits_for(self, submission: Submission) -> Limits {
+  @limits.with_time(submission.time_percent)
+}
 
 // The tests that are in some group, in order.
 pub fn Rules.grouped_tests(self) -> List<Size> {
@@ -90,7 +94,7 @@ pub fn Rules.key(self, submission: Submission, test: Size) -> RunKey {
     submission: submission.digest,
     test: @tests[test].digest,
     checker: @checker?.digest,
-    limits: @limits,
+    limits: @limits_for(submission),
   }
 }
 
@@ -108,5 +112,5 @@ pub proof fn key_covers_everything(
     == (a_submission.digest == b_submission.digest
       and a.tests[a_test].digest == b.tests[b_test].digest
       and a.checker?.digest == b.checker?.digest
-      and a.limits == b.limits)
+      and a.limits_for(a_submission) == b.limits_for(b_submission))
 }

@@ -5,7 +5,7 @@ import io
 import json { Json }
 import sha256
 import ./contest { Checker, Contest, Digest, Language, Problem, Rules, Submission, Test }
-import ./outcomes { Limits, Margin, Positive }
+import ./outcomes { BaseLimits, Margin, Positive }
 import ./scoring { Group, Points }
 
 // A file that can't be read may have changed, so it's given a digest that's new in each rejudge.
@@ -83,7 +83,7 @@ fn ContestFolder.load_rules(self, problem: ProblemSettings) -> Rules {
   }
 
   checker = problem.checker.map(file => @load_checker(name, file))
-  Rules { name, limits: Limits { time_ms, memory_mb, output_mb }, checker, tests, groups }
+  Rules { name, limits: BaseLimits { time_ms, memory_mb, output_mb }, checker, tests, groups }
 }
 
 // Going by both kinds of file means that one without its partner is reported.
@@ -224,7 +224,8 @@ pub fn ContestFolder.checker_digest(self, problem: Str, file: Str) -> Digest {
   if beside.is_empty() { own } else { digest_of(json.encode((own, beside))) }
 }
 
-// The control program is left out, since it has no bearing on what a submission does.
+// The control program is left out, since it has no bearing on what a submission does. So is
+// `time_percent`, since a run's key has the limit that it gives.
 pub fn source_digest(source: [u8], extension: Str, language: Language) -> Digest {
   digest_of(
     json.encode((digest_of(source), copy extension, copy language.build, copy language.run))

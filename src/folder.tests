@@ -51,7 +51,7 @@ test "a contest is read from its folder" {
   Problem { rules, submissions } = load().problems[0]
   expect rules.tests.map(test => test.name) == ["big", "small-1", "small-2"]
   expect rules.groups.map(group => group.tests) == [[1, 2], [2, 0, 1]]
-  expect rules.limits == Limits { time_ms: 1000, memory_mb: 256, output_mb: 64 }
+  expect rules.limits == BaseLimits { time_ms: 1000, memory_mb: 256, output_mb: 64 }
   expect submissions.map(each => "{each.student} {each.file}")
     == ["ann 1.py", "ann 2.py", "j.doe 1.py"]
 }
@@ -126,6 +126,7 @@ test "changing a limit or a language's commands changes the key" {
     ("1000", "999"),
     ("1000", `1000, "memory_mb": 16`),
     ("1000", `1000, "output_mb": 1`),
+    (`"run"`, `"time_percent": 101, "run"`),
     ("python3", "pypy3"),
     (`"run"`, `"build": ["lint"], "run"`),
   )

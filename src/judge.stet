@@ -181,7 +181,7 @@ spec fn was_run(key: RunKey, outcome: Outcome) -> Bool {
 spec fn was_rejected(key: RunKey, outcome: Outcome) -> Bool {
   any Runner.build(rules, submission, is_alone) returned answer {
     key.submission == submission.digest
-      and key.limits == rules.limits
+      and key.limits == rules.limits_for(submission)
       and is_alone == outcome.was_alone
       and answer is :rejected(lines)
       and outcome.note == :compiler(lines)

@@ -2,7 +2,7 @@ import io
 import sim
 import system { FakeDisk }
 import ./contest { Problem, Test }
-import ./outcomes { Limits }
+import ./outcomes { BaseLimits }
 import ./scoring { Group }
 
 // How a submission does on a test. The limit is 1,000 ms.
@@ -114,7 +114,7 @@ fn contest_of(
   Machine.set_up(students)
   rules = Rules {
     name: "sum",
-    limits: Limits { time_ms: 1000, memory_mb: 64, output_mb: 1 },
+    limits: BaseLimits { time_ms: 1000, memory_mb: 64, output_mb: 1 },
     checker: none,
     tests: List.filled_by(4, at => Test { name: "{at}", digest: digests[at] }),
     groups,

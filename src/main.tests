@@ -919,3 +919,105 @@ test "any other time_percent is refused, even if nobody submitted in that langua
     expect refused.stderr.contains("time_percent") and Exec.calls.is_empty()
   })
 }
+
+// Both students answer rightly, after this much processor time. So do their control programs.
+fn answer_after(cpu_ms: Int) {
+  for program in ["run-ann", "run-bo"] {
+    Exec.register(program, Script { ..prints("yes"), resource_usage: (cpu_ms * 1000, 0, none) })
+  }
+}
+
+fn total_of(student: Str, judged: CommandResult) -> Text {
+  row = judged.stdout.lines().first_where(line => line.words().get(1) == student)
+  (row?.words().last()) else panic("the student is in the table")
+}
+
+// Ann's limit is 1,502 ms, and within 30% of it is from 1,052 to 1,952. Bo's is 1,001 ms.
+test "a run is judged, and repeated, by its own language's limit" {
+  with_one_test(contest_json => {
+    write_file("c/contest.json", with_percent(contest_json.replace("1000", "1001"), "150"))
+    (cpu_ms, anns, bos, repeats) = each(
+      (700, "100", "100", 0),
+      (1001, "100", "100", 1),
+      (1051, "100", "0", 1),
+      (1052, "100", "0", 2),
+      (1502, "100", "0", 1),
+      (1503, "0", "0", 1),
+      (1952, "0", "0", 1),
+      (1953, "0", "0", 0),
+    )
+    answer_after(cpu_ms)
+    judged = run_command("c -j 2")
+    expect judged.exit_code == 0
+      and (total_of("ann", judged), total_of("bo", judged)) == (anns, bos)
+    expect judged.stdout.contains("Runs: 2 made, {repeats} of them repeated alone")
+    expect run_command("c").stdout.contains("No score has changed.\n\nRuns: 0 made")
+  })
+}
+
+test "a slower language's run isn't stopped, or taken to have stalled, within its own limit" {
+  with_one_test(contest_json => {
+    write_file("c/contest.json", with_percent(contest_json, "1000"))
+    Exec.register("run-ann", Script { steps: [:sleep(20s), :stdout("yes")] })
+    expect total_of("ann", run_command("c")) == "100"
+  })
+}
+
+test "extra time never lets a run use more memory or print more" {
+  with_one_test(contest_json => {
+    limited = contest_json.replace("1000", `1000, "output_mb": 1`)
+    write_file("c/contest.json", with_percent(limited, each("101", "1000")))
+    (more_memory, more_output, total) = each((0, 0, "100"), (1, 0, "0"), (0, 1, "0"))
+    Exec.register("run-ann", Script {
+      ..prints("yes".pad_end((1 << 20) + more_output)),
+      resource_usage: (0, 0, default_limit_bytes + more_memory),
+    })
+
+    expect total_of("ann", run_command("c")) == total
+  })
+}
+
+test "changing time_percent reruns just that language, and explains the score" {
+  with_one_test(contest_json => {
+    answer_after(1400)
+    expect run_command("c").exit_code == 0
+    write_file("c/contest.json", with_percent(contest_json, "150"))
+    expect run_command("c --publish").stdout == """
+      Place  Student  sum  Total
+          1  ann      100    100
+          2  bo         0      0
+
+      Changed scores:
+        ann: 0 (place 1) -> 100 (place 1)
+          sum, 1.a: 0 -> 100
+            group all: 0 -> 100
+              test 1: too slow -> accepted (the limits changed; took 1400 of 1500 ms on an empty machine)
+
+      Runs: 1 made, 1 of them repeated alone, 1 reused, 0 skipped.
+
+      """
+
+    write_file("c/contest.json", each(copy contest_json, with_percent(contest_json, "100")))
+    expect run_command("c").stdout
+      .contains("test 1: accepted -> too slow (the limits changed)\n\nRuns: 0 made")
+  })
+}
+
+test "a result is reused if its limit comes out the same" {
+  with_one_test(contest_json => {
+    remove_file("c/sum/submissions/bo/1.b")
+    expect run_command("c").exit_code == 0
+    write_file("c/contest.json", with_percent(contest_json.replace("1000", "500"), "200"))
+    expect run_command("c").stdout.contains("Runs: 0 made")
+  })
+}
+
+test "the longest time limit can be ten times as long, and its results are saved" {
+  with_one_test(contest_json => {
+    write_file("c/contest.json", with_percent(contest_json.replace("1000", "4294967295"), "1000"))
+    answer_after(10_000_000_000)
+    judged = run_command("c")
+    expect (total_of("ann", judged), total_of("bo", judged)) == ("100", "0")
+    expect run_command("c").stdout.contains("No score has changed.\n\nRuns: 0 made")
+  })
+}

@@ -21,3 +21,15 @@ test "any run on an empty machine counts" (verdict: Verdict, cpu_ms: Size) {
 }
 
 expect Verdict.answered(1250).describe() == "12.5% credit"
+
+fn time_limit(time_ms: Positive, percent: TimePercent) -> Int {
+  BaseLimits { time_ms, memory_mb: 64, output_mb: 1 }.with_time(percent).time_ms
+}
+
+test time_limit {
+  1001, 100           => 1001
+  1000, 150           => 1500
+  1001, 150           => 1502
+  1, 101              => 2
+  4_294_967_295, 1000 => 42_949_672_950
+}

@@ -165,7 +165,10 @@ fn LocalRunner.build_submission(
   }
 
   rejection = program.build(source)
-  if is_alone and rejection is not none { @check_control(submission.language, rules.limits) }
+  if is_alone and rejection is not none {
+    @check_control(submission.language, rules.limits_for(submission))
+  }
+
   rejection
 }
 
@@ -216,7 +219,7 @@ fn LocalRunner.run_test(
   claim if succeeds {
     any Program.run(ran, _, limits, _) returned finished {
       identical(ran, @program_of(rules, submission))
-        and limits == rules.limits
+        and limits == rules.limits_for(submission)
         and is_verdict_of(finished, limits, result.0)
         and result.1 == finished.cpu_ms
         and (result.0 is :answered(_) or result.2 == note_on_failure(result.0, finished.ending))
@@ -227,14 +230,15 @@ fn LocalRunner.run_test(
   claim if succeeds and result.0.credit() > 0 {
     Program.run.calls.size == 1
       and every Program.run returned finished {
-        finished.ending is :exited(0) and finished.cpu_ms <= rules.limits.time_ms
+        finished.ending is :exited(0) and finished.cpu_ms <= rules.limits_for(submission).time_ms
       }
   }
 
   program = @program_of(rules, submission)
   name = rules.tests[test].name
-  finished = program.run(:file(@folder.input(rules.name, name), :read), rules.limits, @margin)
-  (verdict, note) = if failure_of(finished, rules.limits) is some(failure) {
+  limits = rules.limits_for(submission)
+  finished = program.run(:file(@folder.input(rules.name, name), :read), limits, @margin)
+  (verdict, note) = if failure_of(finished, limits) is some(failure) {
     (failure, note_on_failure(failure, finished.ending))
   } else {
     (credit, remark) = @credit_for(finished.output, rules, name, program.home)
@@ -242,7 +246,7 @@ fn LocalRunner.run_test(
   }
 
   if is_alone and verdict is :crashed | :stalled and finished.ending is not :too_much_memory {
-    @check_control(submission.language, rules.limits)
+    @check_control(submission.language, limits)
   }
 
   @check_unchanged(rules, test)

@@ -214,3 +214,30 @@ test "a file that's edited during the rejudge gives no verdict" {
   expect try_alone(checked, () => Fs.files["/c/checked/{file}"] = copy "edited".bytes)
     == "fault: the {what} changed during the rejudge"
 }
+
+test "only a run and its control program get extra time, and they get nothing else" {
+  Fs.files["/c/contest.json"] = copy settings.replace(`"run"`, `"time_percent": 1000, "run"`).bytes
+  (build_code, run_code, verdict, run_count) =
+    each((0, 0, "accepted", 1), (0, 1, "crashed: exited with 1", 2), (1, 0, "failed to build", 1))
+  Exec.register_once("cc", Script { code: build_code })
+  Exec.register("cc", Script {})
+  Exec.register_once(meter_program, metered(Script { code: run_code }))
+  Exec.register(meter_program, metered(Script {}))
+  Exec.register("/c/checked/check", Script { steps: [:stdout("1")] })
+  expect try_alone(checked) == verdict
+  expect Exec.calls.count(call => call[0] == meter_program) == run_count
+  expect Exec.calls.size == run_count + 2
+
+  for at, call in Exec.calls {
+    if call[0] == meter_program {
+      request = json.decode<meter.Request>(call[2])
+      expect request.memory_bytes == 256 << 20
+      expect request.limits.map(limit => (limit.resource, limit.soft))
+        == [(:file_size, 64 << 20), (:cpu, 14), (:core, 0)]
+    } else {
+      expect Exec.start_settings[at].limits.any(
+        limit => limit.resource is :cpu and limit.soft == 61
+      )
+    }
+  }
+}

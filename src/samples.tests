@@ -1,6 +1,6 @@
 // Builds standings for tests to look at.
 import ./contest { Rules, Submission, Test }
-import ./outcomes { Limits, Outcome, Verdict }
+import ./outcomes { BaseLimits, Outcome, Verdict }
 import ./scoring { Credit, Group }
 import ./sheet { TestResult }
 import ./standings { Entry, GradedProblem }
@@ -22,7 +22,7 @@ pub fn entry(student: Str, results: [TestResult], file: Str = "1.py") -> Entry {
 pub fn problem(name: Str, entries: [Entry]) -> GradedProblem {
   rules = Rules {
     name,
-    limits: Limits { time_ms: 1000, memory_mb: 64, output_mb: 1 },
+    limits: BaseLimits { time_ms: 1000, memory_mb: 64, output_mb: 1 },
     checker: none,
     tests: [
       Test { name: "a", digest: "a" },

@@ -3,7 +3,7 @@ import json { Json }
 import ./contest { Rules, Submission }
 import ./journal { Journal }
 import ./notes { CompilerLine }
-import ./outcomes { Margin, Outcome }
+import ./outcomes { Limits, Margin, Outcome }
 import ./scoring { Mark }
 
 pub type TestResult =
@@ -86,8 +86,12 @@ pub type Sheet {
   claim @results.size == @rules.tests.size
   claim if @is_full { @is_settled() }
   // No doubtful run ever counts, unless it had the machine to itself.
-  claim every each in @results { each.is_beyond_doubt(@rules, @margin) }
-  claim every _, each in @extras { each.is_beyond_doubt(@rules, @margin) }
+  claim every each in @results {
+    each.is_beyond_doubt(@rules.limits_for(@submission), @margin)
+  }
+  claim every _, each in @extras {
+    each.is_beyond_doubt(@rules.limits_for(@submission), @margin)
+  }
   // A sheet never passes to another submission, or to other rules.
   claim every method { @is_for(old @rules, old @margin, old @submission) }
   // Nothing that's found for a skipped test changes a result that was scored.
@@ -95,9 +99,9 @@ pub type Sheet {
     if old @is_full { @is_full and @results == old @results }
   }
 
-spec fn TestResult.is_beyond_doubt(self, rules: Rules, margin: Margin) -> Bool {
+spec fn TestResult.is_beyond_doubt(self, limits: Limits, margin: Margin) -> Bool {
   if self is :judged(outcome) {
-    outcome.was_alone or not outcomes.is_doubtful(outcome, rules.limits, margin)
+    outcome.was_alone or not outcomes.is_doubtful(outcome, limits, margin)
   }
 }
 
@@ -125,8 +129,9 @@ pub fn Sheet.new(
 
   // No valid outcome is passed over.
   claim every test, each in result.results {
+    limits = rules.limits_for(submission)
     if history.earlier.get(rules.key(submission, test)) is some(outcome)
-        and (outcome.was_alone or not outcomes.is_doubtful(outcome, rules.limits, margin)) {
+        and (outcome.was_alone or not outcomes.is_doubtful(outcome, limits, margin)) {
       each == :judged(outcome)
     }
   }
@@ -191,7 +196,8 @@ pub spec fn Sheet.is_settled(self) -> Bool {
 
 // Whether this result may go on the sheet.
 pub fn Sheet.accepts(self, offered: TestResult) -> Bool {
-  if offered is :judged(outcome) { outcome.is_final(@rules.limits, @margin) } else { true }
+  :judged(outcome) = offered else return true
+  outcome.is_final(@rules.limits_for(@submission), @margin)
 }
 
 // Also fills in any other test with the same contents, which then needn't be run.
