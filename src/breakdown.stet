@@ -67,6 +67,10 @@ fn Section.lines(self, counts: Bool) -> List<Text> {
     if @problem.score_of(@entry) == 0 { return lines }
   }
 
+  if @entry.submission.time_percent > 100 {
+    lines.push("  time limit: {@problem.rules.limits_for(@entry.submission).time_ms} ms")
+  }
+
   lines + @problem.rules.groups.map(group => @group_line(group)) + @test_lines()
 }
 

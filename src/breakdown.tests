@@ -97,6 +97,26 @@ test "a failed build only has groups and tests if it still scores" {
     """
 }
 
+test "a language's extra time is shown just before the groups, and left out with them" {
+  var graded = problem("sum", [
+    entry("ann", [not_built, :not_run, :not_run]),
+    entry("ann", [pass, not_built, :not_run], "2.py"),
+  ])
+  for edit each in graded.entries { each.submission.time_percent = 101 }
+  expect show([graded]).starts_with("""
+
+    ann, sum, 1.py: 0 of 100
+      failed to build
+        1.py: no main
+
+    ann, sum, 2.py: 30 of 100 (counts)
+      failed to build
+        2.py: no main
+      time limit: 1010 ms
+      group small: 30 of 30
+    """)
+}
+
 fn describe_slow(cpu_ms: Size, was_alone: Bool) -> Text {
   describe(:judged(Outcome { verdict: :too_slow, cpu_ms, was_alone, note: :remark("stopped") }))
 }

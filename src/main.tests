@@ -1021,3 +1021,28 @@ test "the longest time limit can be ten times as long, and its results are saved
     expect run_command("c").stdout.contains("No score has changed.\n\nRuns: 0 made")
   })
 }
+
+test "only a submission with extra time is shown its time limit" {
+  with_one_test(contest_json => {
+    spelled_out =
+      contest_json.replace("1000", "1001").replace(`"b": {`, `"b": {"time_percent": 100, `)
+    write_file("c/contest.json", with_percent(spelled_out, "150"))
+    expect run_command("c --show *").stdout == """
+      Place  Student  sum  Total
+          1  ann      100    100
+          2  bo         0      0
+
+      ann, sum, 1.a: 100 of 100 (counts)
+        time limit: 1502 ms
+        group all: 100 of 100
+        test 1: accepted, 0.1 s
+
+      bo, sum, 1.b: 0 of 100 (counts)
+        group all: 0 of 100, weakest test 1
+        test 1: wrong answer, 0.1 s: word 1: got "no", wanted "yes"
+
+      Runs: 2 made, 0 of them repeated alone, 0 reused, 0 skipped.
+
+      """
+  })
+}
