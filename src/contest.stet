@@ -22,7 +22,8 @@ pub fn Contest.has_source_by(self, students: Set<Text>, problem: Str, source: St
 
 pub data Problem { rules: Rules, submissions: List<Submission> }
   where are_distinct(submissions.map(each => (each.student, each.file))),
-    are_distinct(rules.groups.map(group => group.name))
+    are_distinct(rules.groups.map(group => group.name)),
+    have_one_percent_per_source(submissions)
 
 // All that decides what a submission scores on a problem.
 pub data Rules is Json {
@@ -37,6 +38,14 @@ pub data Rules is Json {
   }
 
 pub fn Rules.limits_for(self, submission: Submission) -> Limits {
+  // The time is the language's percentage of the problem's, rounded up to a whole millisecond.
+  claim 0 <= result.time_ms * 100 - Int(@limits.time_ms) * submission.time_percent < 100
+
+  // Nobody gets less than the problem's time, and at 100 they get just that.
+  claim result.time_ms >= @limits.time_ms
+  claim (result.time_ms == @limits.time_ms) == (submission.time_percent == 100)
+  claim result.memory_mb == @limits.memory_mb and result.output_mb == @limits.output_mb
+
   @limits.with_time(submission.time_percent)
 }
 
@@ -54,6 +63,18 @@ fn are_distinct<T: Key + Copy>(names: [T]) -> Bool {
   claim result == names.all_distinct(name => name)
 
   Set.of(names).size == names.size
+}
+
+// Identical sources share their results, so they have to share a time limit.
+fn have_one_percent_per_source(submissions: [Submission]) -> Bool {
+  claim result == every a in submissions {
+    every b in submissions {
+      if a.digest == b.digest { a.time_percent == b.time_percent }
+    }
+  }
+
+  percents = Map.of(submissions, each => (each.digest, each.time_percent))
+  submissions.all(each => percents.get(each.digest) == each.time_percent)
 }
 
 // `digest` covers the executable and the files beside it.

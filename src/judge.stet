@@ -142,7 +142,8 @@ fn ask_for_skipped(edit jobs: [Job], contest: Contest, students: Set<Text>) {
   }
 }
 
-// Every submission has a job, and every job is for a submission, under its problem's rules.
+// Every submission has a job, and every job is for a submission, under its problem's rules and
+// with its language's time.
 pub spec fn are_jobs_of(contest: Contest, jobs: [Job]) -> Bool {
   contest.problems.all(problem => covers(jobs, problem.rules, problem.submissions))
     and jobs.all(job => job.is_in(contest))
@@ -161,7 +162,9 @@ pub spec fn Job.is_in(self, contest: Contest) -> Bool {
 }
 
 pub spec fn Job.judges(self, rules: Rules, submission: Submission) -> Bool {
-  @sheet.rules == rules and @sheet.submission.digest == submission.digest
+  @sheet.rules == rules
+    and @sheet.submission.digest == submission.digest
+    and @sheet.submission.time_percent == submission.time_percent
 }
 
 // Whether a runner has given this outcome for this key. A rejected build holds for every test.
@@ -216,7 +219,9 @@ fn plan(contest: Contest, history: Journal) -> List<Job> {
       invariant covers(jobs, rules, problem.submissions[..at])
       invariant every digest in seen {
         any job in jobs {
-          job.sheet.rules == rules and job.sheet.submission.digest == digest
+          job.sheet.rules == rules
+            and job.sheet.submission.digest == digest
+            and problem.submissions.has(job.sheet.submission)
         }
       }
 

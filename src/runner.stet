@@ -194,6 +194,11 @@ fn LocalRunner.run_test(
     every Program.run returned finished { finished.ending is not :too_much_memory }
   }
 
+  // Whatever its language, a run has just its problem's memory and output.
+  claim before Program.run(_, _, limits, _) {
+    limits.memory_mb == rules.limits.memory_mb and limits.output_mb == rules.limits.output_mb
+  }
+
   // The test and its checker are checked once they've been used.
   claim if succeeds {
     LocalRunner.check_unchanged(rules: rules, test: test) returned _
