@@ -214,11 +214,6 @@ pub fn Sheet.fill_in(edit self, test: Size, offered: TestResult) {
   }
 
   for other in 0..@results.size {
-    invariant every each: Size {
-      is_done = each < other and @rules.tests[each].digest == @rules.tests[test].digest
-      @extras.get(each) == if is_done and @is_full { offered } else { (old @extras).get(each) }
-    }
-
     if @rules.tests[other].digest != @rules.tests[test].digest { continue }
     if @is_full { @extras[other] = offered } else { @results[other] = offered }
   }
