@@ -1046,3 +1046,22 @@ test "only a submission with extra time is shown its time limit" {
       """
   })
 }
+
+test "every command is given its source as Main, and the report has the student's own name" {
+  with_one_test(contest_json => {
+    extension = each("java", "C", "c++")
+    file = "{each("Main", "main", "1", "Sum.v2", "my sum")}.{extension}"
+    language = "\"{extension}\"" + `: {"build": ["cc", "{source}"], `
+    write_file("c/contest.json", contest_json.replace(`"a": {`, language))
+    for other in ["ann/1.a", "bo/1.b"] { remove_file("c/sum/submissions/{other}") }
+    write_file("c/sum/submissions/ann/{file}", "")
+
+    // She crashes twice, so that the control program is built and run too.
+    Exec.register("cc", Script {})
+    for _ in 0..2 { Exec.register_once("run-ann", Script { code: 1 }) }
+    expect run_command("c --show ann").stdout.contains("\nann, sum, {file}: 0 of 100")
+    sources = Exec.calls.filter(call => call[0] is "cc" | "run-ann").map(call => call[1])
+    expect sources.map(path => copy (path.cut_last('/').1 else ""))
+      == List.filled(5, "Main.{extension}")
+  })
+}
