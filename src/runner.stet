@@ -65,11 +65,14 @@ fn LocalRunner.program_of(self, rules: Rules, submission: Submission) -> Program
   @program("{rules.name}-{submission.digest}", submission.language)
 }
 
+// Some compilers care what a source is called, and javac wants it named after its public class.
+fn Program.source_name(self) -> Text { "Main.{@extension}" }
+
 // The paths of its source and of what's built. They're absolute, since the programs start in other
 // folders.
 fn Program.paths(self) -> (Text, Text) {
   home = io.real_path(@home)
-  ("{home}/main.{@extension}", "{home}/program")
+  ("{home}/{@source_name()}", "{home}/program")
 }
 
 fn Program.command(self, template: CommandLine) -> CommandLine {
@@ -95,7 +98,7 @@ fn Program.build(self, source: [u8]) -> List<CompilerLine>? {
   }
 
   make_empty_folder(@home)
-  io.save("{@home}/main.{@extension}", source, durable: false)
+  io.save("{@home}/{@source_name()}", source, durable: false)
   template = @language.build else return none
   (path, _) = @paths()
   compiled = process.run(@command(template), Setup { ..tool_setup(@home), keeps_errors: true })

@@ -112,7 +112,7 @@ test "a run is given its test and its limits, and a checker the paths in order" 
   expect try_alone(checked) == "accepted"
 
   [compiler, [_, _, sent], checker] = copy Exec.calls else panic("three programs are started")
-  home = compiler[1].trim_suffix("/main.c")
+  home = compiler[1].trim_suffix("/Main.c")
   request = json.decode<meter.Request>(sent)
   expect request.command == ["box", "{home}/program"] and request.memory_bytes == 256 << 20
   expect request.limits.map(limit => (limit.resource, limit.soft))
