@@ -34,7 +34,7 @@ expect_totals() {
   shift
   code=0
   "$PROGRAM" c "$@" < /dev/null > out 2> err || code=$?
-  totals=$(awk '$1 ~ /^[0-9]+$/ { print $2 "=" $NF }' out | sort | xargs)
+  totals=$(awk '!NF { exit } NR > 1 { print $2 "=" $NF }' out | sort | xargs)
   case $wanted in *\?*) wanted_code=1 ;; *) wanted_code=0 ;; esac
   [ "$totals" = "$wanted" ] && [ $code = $wanted_code ] \
     || fail "expected $wanted, but got $totals and exit code $code"
