@@ -119,6 +119,11 @@ fn Program.run(self, take input: exec.Stdio, limits: Limits, margin: Margin) -> 
       and setup.cpu_ms >= limits.time_ms
   }
 
+  // Nothing else that's limited keeps it from using that memory.
+  claim before process.run(_, setup) {
+    every limit in setup.resources { limit.1 >= Int(limits.memory_mb) * 1024 * 1024 }
+  }
+
   claim if succeeds {
     any process.run returned finished { finished == result }
   }

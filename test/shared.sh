@@ -26,3 +26,33 @@ expect_totals 'ann=100 bo=0 cy=0 dee=0' --show '*'
 expect_text 'Runs: 4 made, 2 of them repeated alone, 0 reused, 0 skipped.'
 expect_text 'too much output'
 expect_text 'used too much memory'
+
+# Each kind of memory, under each kind of limits. A student's name has the kind, the bytes that are
+# set aside, and the MB that a process and its child both touch. Python itself takes about 10 MB.
+shaped='
+import mmap, os, tempfile
+handle = {
+    "memfd": lambda: open(os.memfd_create("memory"), "r+b"),
+    "shm": lambda: tempfile.TemporaryFile(dir="/dev/shm"),
+    "file": lambda: open("memory", "w+b"),
+}[kind]()
+handle.truncate(size)
+memory = mmap.mmap(handle.fileno(), size)
+is_parent = os.fork()
+for at in range(0, touched << 20, 4096): memory[at] = 1
+if is_parent and os.wait()[1] == 0: print(3)'
+
+for limits in 48:1:48 48:47:48 48:60:60; do
+  set -- $(echo $limits | tr : ' ')
+  contest "$python" "\"memory_mb\": $1, \"output_mb\": $2,"
+  add_test 1 '' 3
+  most=$(($3 << 20))
+  for kind in memfd shm file; do
+    for shape in $((24 << 20)):24:100 $most:1:100 $((most + 1)):1:0 $most:48:0; do
+      set -- $(echo $shape | tr : ' ')
+      submit $kind-$1-$2/1.py "kind, size, touched = '$kind', $1, $2 $shaped"
+      echo $kind-$1-$2=$3
+    done
+  done | sort > expected
+  expect_totals "$(xargs < expected)"
+done
