@@ -1,10 +1,12 @@
 # Notes
 
 ## Open questions
-None.
+- Are these two limits of rule 16 acceptable? Memory that one process maps twice counts twice, since
+  that's how Linux keeps the peak that rule 8 needs. And a piece with a fixed name that a run leaves
+  in /dev/shm is still there for the next run, since only a sandbox could give each its own.
 
 ## Rules that must always hold
-README.md gives the accepted limits of rules 3, 4, 7, 8 and 9.
+README.md gives the accepted limits of rules 3, 4, 7, 8, 9 and 16.
 1. Skipping a test never changes my score: I get what running every test would have given me.
 2. An old result is reused only if my submission, the test and the limits are unchanged.
 3. A runner's own failure never costs me points.
@@ -26,6 +28,7 @@ README.md gives the accepted limits of rules 3, 4, 7, 8 and 9.
 14. A contest that doesn't use `time_percent` is judged and reported as if there were no such
     setting.
 15. My language's extra time is only ever time: it never lets me use more memory or print more.
+16. Shared memory that fits in my memory limit never costs me points.
 
 ## Other rules
 - "Close to the time limit" is within 30% on either side, unless the contest says otherwise.
@@ -59,8 +62,8 @@ README.md gives the accepted limits of rules 3, 4, 7, 8 and 9.
 - Upgrading a compiler isn't noticed. Remove .rejudge/results to run everything again.
 - A submission runs one test at a time, each in an empty folder.
 - A checker's credit is rounded to four decimal places. Nothing else is rounded.
-- A run that takes exactly the time limit or the memory limit passes. Writing a file that's larger
-  than the output limit shows as a crash.
+- A run that takes exactly the time limit or the memory limit passes. So does one whose file is
+  exactly as large as it may be.
 - Using too much memory shows as a crash, even if the run was also too slow or was killed from
   outside. It isn't excused even if the limit is too low for the language's control program.
 - A run is stopped at the first whole second of processor time past the limit plus its margin. One

@@ -131,13 +131,15 @@ fn Program.run(self, take input: exec.Stdio, limits: Limits, margin: Margin) -> 
   scratch: Path = "{@home}/scratch"
   make_empty_folder(scratch)
   max_output_bytes = Int(limits.output_mb) * megabyte
+  memory_bytes = Int(limits.memory_mb) * megabyte
   finished = process.run(@command(@language.run), Setup {
     folder: scratch,
     input,
     cpu_ms: limits.cutoff_ms(margin),
     max_output_bytes,
-    memory_bytes: Int(limits.memory_mb) * megabyte,
-    resources: [(:file_size, max_output_bytes)],
+    memory_bytes,
+    // Linux applies this to most kinds of shared memory too.
+    resources: [(:file_size, max(memory_bytes, max_output_bytes))],
   })
 
   io.remove_tree(scratch, durable: false)

@@ -116,7 +116,7 @@ test "a run is given its test and its limits, and a checker the paths in order" 
   request = json.decode<meter.Request>(sent)
   expect request.command == ["box", "{home}/program"] and request.memory_bytes == 256 << 20
   expect request.limits.map(limit => (limit.resource, limit.soft))
-    == [(:file_size, 64 << 20), (:cpu, 2), (:core, 0)]
+    == [(:file_size, 256 << 20), (:cpu, 2), (:core, 0)]
   expect Exec.start_settings[1].input is :file(path, :read)
     and path.display() == "/c/checked/tests/1.in"
   expect checker[1..] == ["/c/checked/tests/1.in", "/c/checked/tests/1.ans", "{home}/output"]
@@ -233,7 +233,7 @@ test "only a run and its control program get extra time, and they get nothing el
       request = json.decode<meter.Request>(call[2])
       expect request.memory_bytes == 256 << 20
       expect request.limits.map(limit => (limit.resource, limit.soft))
-        == [(:file_size, 64 << 20), (:cpu, 14), (:core, 0)]
+        == [(:file_size, 256 << 20), (:cpu, 14), (:core, 0)]
     } else {
       expect Exec.start_settings[at].limits.any(
         limit => limit.resource is :cpu and limit.soft == 61
