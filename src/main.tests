@@ -143,7 +143,7 @@ test "no suspension changes a verdict" {
     remove_file("c/sum/submissions/bo/1.b")
     Exec.register_once("run-ann", Script { code: 1 })
     Exec.register("run-ann", Script { steps: [:sleep(delay), :stdout("yes")] })
-    Exec.register("run-ann", Script {}, ["/here/c/.rejudge/work/control/Main.a"])
+    Exec.register("run-ann", Script {}, ["/here/c/.rejudge/work/control/build/Main.a"])
     rejudging = start_command("c")
     while Exec.calls.size < 4 { wait(10ms) }
     wait(start)

@@ -53,8 +53,14 @@ pub LocalRunner is Runner {
   }
 }
 
-// A source file, and whatever is built from it, in a folder of their own.
+// A source file, and whatever is built from it. Nothing starts in `home` itself, so a file that a
+// compiler, a run or a checker writes can't take the place of another's.
 data Program { home: Path, extension: Text, language: Language }
+
+fn Program.build_folder(self) -> Path { "{@home}/build" }
+
+// A submission has one run or check at a time, and each finds this folder empty.
+fn Program.scratch(self) -> Path { "{@home}/scratch" }
 
 fn LocalRunner.program(self, name: Str, extension: Str) -> Program {
   language = @languages.get(extension) else panic("a submission's language was checked on loading")
@@ -71,8 +77,8 @@ fn Program.source_name(self) -> Text { "Main.{@extension}" }
 // The paths of its source and of what's built. They're absolute, since the programs start in other
 // folders.
 fn Program.paths(self) -> (Text, Text) {
-  home = io.real_path(@home)
-  ("{home}/{@source_name()}", "{home}/program")
+  built = io.real_path(@build_folder())
+  ("{built}/{@source_name()}", "{built}/program")
 }
 
 fn Program.command(self, template: CommandLine) -> CommandLine {
@@ -97,11 +103,12 @@ fn Program.build(self, source: [u8]) -> List<CompilerLine>? {
         or any process.run returned compiled { compiled.ending is :exited(0) })
   }
 
-  make_empty_folder(@home)
-  io.save("{@home}/{@source_name()}", source, durable: false)
+  built = @build_folder()
+  make_empty_folder(built)
+  io.save("{built}/{@source_name()}", source, durable: false)
   template = @language.build else return none
   (path, _) = @paths()
-  compiled = process.run(@command(template), Setup { ..tool_setup(@home), keeps_errors: true })
+  compiled = process.run(@command(template), Setup { ..tool_setup(built), keeps_errors: true })
   if compiled.is_success() {
     none
   } else {
@@ -128,7 +135,7 @@ fn Program.run(self, take input: exec.Stdio, limits: Limits, margin: Margin) -> 
     any process.run returned finished { finished == result }
   }
 
-  scratch: Path = "{@home}/scratch"
+  scratch = @scratch()
   make_empty_folder(scratch)
   max_output_bytes = Int(limits.output_mb) * megabyte
   memory_bytes = Int(limits.memory_mb) * megabyte
@@ -256,7 +263,7 @@ fn LocalRunner.run_test(
   (verdict, note) = if failure_of(finished, limits) is some(failure) {
     (failure, note_on_failure(failure, finished.ending))
   } else {
-    (credit, remark) = @credit_for(finished.output, rules, name, program.home)
+    (credit, remark) = @credit_for(finished.output, rules, name, program)
     (Verdict.answered(credit), remark)
   }
 
@@ -308,7 +315,7 @@ fn LocalRunner.credit_for(
   output: [u8],
   rules: Rules,
   test: Str,
-  home: Path,
+  program: Program,
 ) -> (Credit, Note?) {
   claim if succeeds and rules.checker is none {
     any io.read returned expected {
@@ -332,7 +339,9 @@ fn LocalRunner.credit_for(
     return (0, notes.of_difference(output, wanted))
   }
 
-  saved: Path = "{home}/output"
+  scratch = program.scratch()
+  make_empty_folder(scratch)
+  saved: Path = "{program.home}/output"
   io.save(saved, output, durable: false)
   paths: List<Path> = [
     @folder.checker(rules.name, checker.file),
@@ -340,7 +349,8 @@ fn LocalRunner.credit_for(
     answer,
     saved,
   ]
-  finished = process.run(paths.map(path => io.real_path(path)), tool_setup(home))
+  finished = process.run(paths.map(path => io.real_path(path)), tool_setup(scratch))
+  io.remove_tree(scratch, durable: false)
   io.remove(saved, durable: false)
   if not finished.is_success() {
     fail Fault { reason: "the checker {finished.ending.describe()}" }

@@ -112,9 +112,9 @@ test "a run is given its test and its limits, and a checker the paths in order" 
   expect try_alone(checked) == "accepted"
 
   [compiler, [_, _, sent], checker] = copy Exec.calls else panic("three programs are started")
-  home = compiler[1].trim_suffix("/Main.c")
+  home = compiler[1].trim_suffix("/build/Main.c")
   request = json.decode<meter.Request>(sent)
-  expect request.command == ["box", "{home}/program"] and request.memory_bytes == 256 << 20
+  expect request.command == ["box", "{home}/build/program"] and request.memory_bytes == 256 << 20
   expect request.limits.map(limit => (limit.resource, limit.soft))
     == [(:file_size, 256 << 20), (:cpu, 2), (:core, 0)]
   expect Exec.start_settings[1].input is :file(path, :read)
