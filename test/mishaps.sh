@@ -1,0 +1,63 @@
+#!/bin/sh
+# Disturbs a file just while a real compiler, submission or checker is using it.
+set -eu
+. "$(dirname "$0")/helpers"
+
+# Runs a command, with the mishap around it if its turn has come. It's given the stage, and a file.
+cat > staged <<'END'
+#!/bin/sh
+top=${0%/*} stage=$1 file=$2
+shift 2
+sum=$top/c/sum
+echo >> "$top/c/$stage-starts"
+. "$top/c/mishap"
+case $stage-$(wc -l < "$top/c/$stage-starts") in
+  $turn) harm; "$@"; code=$?; mend; exit $code ;;
+  *) exec "$@" ;;
+esac
+END
+chmod +x staged
+
+# Ann is right. With this margin every run is repeated, so her second is the first that counts.
+# It's given any more settings for the problem.
+set_up() {
+  staged="\"$PWD/staged\""
+  contest '"sh": {"build": ['"$staged"', "build", "{source}", "cp", "{source}", "{program}"],
+    "run": ['"$staged"', "run", "{program}", "sh", "{program}"], "control": "true"}' \
+    "${1:-}" '"margin_percent": 100,'
+  add_test 1 8 8
+  submit ann/1.sh 'cat > kept; cat kept'
+  printf '#!/bin/sh\nexec "%s" check "$3" sh "%s" "$@"\n' "$PWD/staged" "$PWD/c/sum/compare" > c/sum/check
+  echo 'if cmp -s "$2" "$3" && [ ! -e "${0%/*}/strict" ]; then echo 1; else echo 0; fi' > c/sum/compare
+  chmod +x c/sum/check
+}
+
+checked='"checker": "check",'
+
+# It's given the turns, as a pattern such as run-2, and what happens before and after each.
+mishap() {
+  echo "$*"
+  printf 'turn="%s"\nharm() { %s; }\nmend() { %s; }\n' "$1" "$2" "${3:-:}" > c/mishap
+}
+
+# She gets her final score at once, and that's what was saved.
+expect_no_harm() {
+  expect_totals ann=100
+  expect_totals ann=100
+  expect_text 'No score has changed.'
+  expect_text 'Runs: 0 made'
+}
+
+set_up
+mishap run-2 ': > "$sum/tests/1.in"' 'echo 8 > "$sum/tests/1.in"'
+expect_no_harm
+
+set_up "$checked"
+mishap check-2 ': > "$sum/tests/1.ans"' 'echo 8 > "$sum/tests/1.ans"'
+expect_no_harm
+
+# The input is emptied during her first run, and is only written again during her second.
+set_up
+mishap 'run-[12]' '[ -e "$top/c/gone" ] || : > "$sum/tests/1.in"' \
+  'mkdir "$top/c/gone" 2> /dev/null || echo 8 > "$sum/tests/1.in"'
+expect_no_harm
