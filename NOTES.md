@@ -6,7 +6,7 @@
   in /dev/shm is still there for the next run, since only a sandbox could give each its own.
 
 ## Rules that must always hold
-README.md gives the accepted limits of rules 3, 4, 7, 8, 9 and 16.
+README.md gives the accepted limits of rules 3, 4, 7, 8, 9, 16 and 17.
 1. Skipping a test never changes my score: I get what running every test would have given me.
 2. An old result is reused only if my submission, the test and the limits are unchanged.
 3. A runner's own failure never costs me points.
@@ -29,6 +29,7 @@ README.md gives the accepted limits of rules 3, 4, 7, 8, 9 and 16.
     setting.
 15. My language's extra time is only ever time: it never lets me use more memory or print more.
 16. Shared memory that fits in my memory limit never costs me points.
+17. A result is only reused if it came from running this very submission on this very test.
 
 ## Other rules
 - "Close to the time limit" is within 30% on either side, unless the contest says otherwise.
@@ -60,6 +61,8 @@ README.md gives the accepted limits of rules 3, 4, 7, 8, 9 and 16.
   problems have the same source, test, checker and limits, the first result counts for both. In
   that one rejudge, so does a failed build.
 - Upgrading a compiler isn't noticed. Remove .rejudge/results to run everything again.
+- Setting a test file's permissions, or making a hard link to it, counts as changing it while it's
+  in use.
 - A submission runs one test at a time, each in an empty folder.
 - A checker's credit is rounded to four decimal places. Nothing else is rounded.
 - A run that takes exactly the time limit or the memory limit passes. So does one whose file is

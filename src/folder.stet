@@ -7,6 +7,7 @@ import sha256
 import ./contest { Checker, Contest, Digest, Language, Problem, Rules, Submission, Test }
 import ./outcomes { BaseLimits, Margin, Positive }
 import ./scoring { Group, Points }
+import ./stamps { Stamps }
 
 // A file that can't be read may have changed, so it's given a digest that's new in each rejudge.
 pub type ContestFolder { pub readonly root: Path, unread_digest: Digest }
@@ -222,6 +223,18 @@ pub fn ContestFolder.checker_digest(self, problem: Str, file: Str) -> Digest {
   }
 
   if beside.is_empty() { own } else { digest_of(json.encode((own, beside))) }
+}
+
+pub fn ContestFolder.test_stamps(self, problem: Str, test: Str) -> Stamps {
+  Stamps.of([@input(problem, test), @answer(problem, test)])
+}
+
+// The folder's own stamp is the only sign of a file that comes and goes.
+pub fn ContestFolder.checker_stamps(self, problem: Str, file: Str) -> Stamps {
+  folder: Path = "{@root}/{problem}"
+  var paths = visible_names(folder).map(name => @entry(problem, name))
+  paths.retain(path => kind_of(path) is :file)
+  Stamps.of(paths + [folder, @checker(problem, file)])
 }
 
 // The control program is left out, since it has no bearing on what a submission does. So is

@@ -27,6 +27,9 @@ const tool_output_bytes = 64 * megabyte
 // With less than this free, a build or a run may have failed for lack of room.
 const spare_disk_bytes = 64 * megabyte
 
+const test_changed = "the test changed during the rejudge"
+const checker_changed = "the checker changed during the rejudge"
+
 pub LocalRunner is Runner {
   fn build(self, rules: Rules, submission: Submission, is_alone: Bool) -> Runner.build {
     claim (result is :built) == LocalRunner.build_submission returned none
@@ -222,17 +225,14 @@ fn LocalRunner.run_test(
   }
 
   claim if succeeds {
-    after LocalRunner.credit_for returned _ { LocalRunner.check_unchanged returned _ }
+    after process.run returned _ { LocalRunner.check_unchanged returned _ }
   }
 
   // Any credit is for the run's own output, on this test, and so is its note.
   claim if succeeds and result.0 is :answered(credit) {
     note = result.2
     any Program.run returned finished {
-      LocalRunner.credit_for(self, finished.output, rules, rules.tests[test].name, _) returned (
-        credit,
-        note,
-      )
+      LocalRunner.credit_for(self, finished.output, rules, test, _) returned (credit, note)
     }
   }
 
@@ -259,19 +259,21 @@ fn LocalRunner.run_test(
   program = @program_of(rules, submission)
   name = rules.tests[test].name
   limits = rules.limits_for(submission)
+  test_files = @folder.test_stamps(rules.name, name)
   finished = program.run(:file(@folder.input(rules.name, name), :read), limits, @margin)
   (verdict, note) = if failure_of(finished, limits) is some(failure) {
+    if is_alone and failure is :crashed | :stalled and finished.ending is not :too_much_memory {
+      @check_control(submission.language, limits)
+    }
+
+    @check_unchanged(rules, test)
     (failure, note_on_failure(failure, finished.ending))
   } else {
-    (credit, remark) = @credit_for(finished.output, rules, name, program)
+    (credit, remark) = @credit_for(finished.output, rules, test, program)
     (Verdict.answered(credit), remark)
   }
 
-  if is_alone and verdict is :crashed | :stalled and finished.ending is not :too_much_memory {
-    @check_control(submission.language, limits)
-  }
-
-  @check_unchanged(rules, test)
+  if not test_files.are_untouched() { fail Fault { reason: test_changed } }
   (verdict, finished.cpu_ms, note)
 }
 
@@ -314,7 +316,7 @@ fn LocalRunner.credit_for(
   self,
   output: [u8],
   rules: Rules,
-  test: Str,
+  test: Size,
   program: Program,
 ) -> (Credit, Note?) {
   claim if succeeds and rules.checker is none {
@@ -332,21 +334,44 @@ fn LocalRunner.credit_for(
     }
   }
 
-  answer = @folder.answer(rules.name, test)
   checker = rules.checker else {
-    wanted = io.read(answer)
+    wanted = io.read(@folder.answer(rules.name, rules.tests[test].name))
+    @check_unchanged(rules, test)
     if has_same_words(output, wanted) { return (full_credit, none) }
     return (0, notes.of_difference(output, wanted))
   }
 
+  first = @check(output, rules, checker, test, program)
+  if not first.is_in_doubt { return (first.credit, first.note) }
+
+  // If it happens again and makes no difference, it's taken for the checker's own doing.
+  second = @check(output, rules, checker, test, program)
+  if second.is_in_doubt and second.credit != first.credit { fail Fault { reason: checker_changed } }
+  (second.credit, second.note)
+}
+
+// A check is in doubt if something happened meanwhile that may or may not have misled it. A file
+// that comes and goes beside the checker looks just like a temporary one that doesn't count.
+data Check { credit: Credit, note: Note?, is_in_doubt: Bool }
+
+fn LocalRunner.check(
+  self,
+  output: [u8],
+  rules: Rules,
+  checker: Checker,
+  test: Size,
+  program: Program,
+) -> Check {
+  name = rules.tests[test].name
+  checker_files = @folder.checker_stamps(rules.name, checker.file)
   scratch = program.scratch()
   make_empty_folder(scratch)
   saved: Path = "{program.home}/output"
   io.save(saved, output, durable: false)
   paths: List<Path> = [
     @folder.checker(rules.name, checker.file),
-    @folder.input(rules.name, test),
-    answer,
+    @folder.input(rules.name, name),
+    @folder.answer(rules.name, name),
     saved,
   ]
   finished = process.run(paths.map(path => io.real_path(path)), tool_setup(scratch))
@@ -358,7 +383,10 @@ fn LocalRunner.credit_for(
 
   credit = parse_credit(finished.output)
     else fail Fault { reason: "the checker didn't print a number from 0 to 1" }
-  (credit, notes.of_checker(finished.output))
+  @check_unchanged(rules, test)
+  if not checker_files.are_intact() { fail Fault { reason: checker_changed } }
+  is_in_doubt = not checker_files.are_untouched()
+  Check { credit, note: notes.of_checker(finished.output), is_in_doubt }
 }
 
 fn has_same_words(output: [u8], answer: [u8]) -> Bool {
@@ -412,6 +440,8 @@ fn LocalRunner.is_short_of_room(self) -> Bool {
 }
 
 // The coach may still be editing, and an outcome mustn't be saved under the old contents' digest.
+// This only says what the files hold now. That they held it all along is shown by stamps, which
+// have to be taken before the files are used, and compared after this.
 fn LocalRunner.check_unchanged(self, rules: Rules, test: Size) {
   claim if succeeds {
     used = rules.tests[test]
@@ -423,11 +453,11 @@ fn LocalRunner.check_unchanged(self, rules: Rules, test: Size) {
   }
 
   if @folder.test_digest(rules.name, rules.tests[test].name) != rules.tests[test].digest {
-    fail Fault { reason: "the test changed during the rejudge" }
+    fail Fault { reason: test_changed }
   }
 
   if rules.checker is some(checker)
       and @folder.checker_digest(rules.name, checker.file) != checker.digest {
-    fail Fault { reason: "the checker changed during the rejudge" }
+    fail Fault { reason: checker_changed }
   }
 }

@@ -61,3 +61,43 @@ set_up
 mishap 'run-[12]' '[ -e "$top/c/gone" ] || : > "$sum/tests/1.in"' \
   'mkdir "$top/c/gone" 2> /dev/null || echo 8 > "$sum/tests/1.in"'
 expect_no_harm
+
+# These leave the file's size and time as they were.
+set_up
+mishap run-2 'cp -p "$sum/tests/1.in" "$top/c/copy"; echo 7 > "$sum/tests/1.in"' \
+  'cp -p "$top/c/copy" "$sum/tests/1.in"'
+expect_no_harm
+
+set_up "$checked"
+mishap check-2 'cp -p "$sum/compare" "$top/c/copy"; echo "echo 0" > "$sum/compare"' \
+  'cp -p "$top/c/copy" "$sum/compare"'
+expect_no_harm
+
+set_up "$checked"
+mishap check-2 ': > "$sum/strict"' 'rm "$sum/strict"'
+expect_no_harm
+
+# If it never stops, her score is provisional, and nothing is saved.
+set_up
+mishap 'run-*' ': > "$sum/tests/1.in"' 'echo 8 > "$sum/tests/1.in"'
+expect_totals 'ann=100?'
+expect_text 'on 1: the test changed during the rejudge'
+[ ! -s c/.rejudge/results ]
+
+set_up "$checked"
+mishap 'check-*' 'mv "$sum/compare" "$top/c"; echo "echo 0" > "$sum/compare"' 'mv "$top/c/compare" "$sum"'
+expect_totals 'ann=100?'
+expect_text 'on 1: the checker changed during the rejudge'
+[ ! -s c/.rejudge/results ]
+
+# What a contest's own commands do every time isn't a mishap, so Bo's 0 is final too.
+habit() {
+  set_up "$checked"
+  submit bo/1.sh 'echo 7'
+  mishap "$@"
+  expect_totals 'ann=100 bo=0' -j 2
+}
+
+habit 'check-*' 'chmod +x "$sum/compare"'
+habit 'check-*' ': > "$sum/.$$"; mkdir "$sum/$$"' 'rm -r "$sum/.$$" "$sum/$$"'
+habit 'run-*' ': > "$sum/tests/.$$"'

@@ -1,0 +1,65 @@
+// Tells whether files were disturbed while a program was using them. Their contents can't show
+// that, since a file that was half written may be whole again by the time that it's read.
+import file_details
+import system { FileTime }
+
+// Any program can put `modified` back, as `cp -p` does. None can put back `changed`, but that also
+// moves when a file is renamed or has its permissions set.
+data Stamp {
+  is_folder: Bool,
+  identity: (Int, Int),
+  size: Int,
+  mode: Int,
+  modified: FileTime,
+  changed: FileTime,
+}
+
+// Some files and folders, as they once were.
+pub type Stamps { taken: List<(Path, Stamp?)> }
+
+pub fn Stamps.of(paths: [Path]) -> Stamps {
+  Stamps { taken: paths.map(path => (path, stamp_of(path))) }
+}
+
+// Whether nothing at all has happened to them since.
+pub fn Stamps.are_untouched(self) -> Bool {
+  @taken.all(((path, was)) => was is not none and stamp_of(path) == was)
+}
+
+// Whether none has been written, removed, replaced or moved. That lets pass what a contest's own
+// commands often do, which is to add to a folder, or to run `chmod +x` on a file.
+pub fn Stamps.are_intact(self) -> Bool {
+  var has_file_changed = false, has_folder_changed = false
+  for (path, earlier) in @taken {
+    (some(was), some(now)) = (earlier, stamp_of(path)) else return false
+    if now == was { continue }
+    if not now.is_still(was) { return false }
+    if was.is_folder { has_folder_changed = true } else { has_file_changed = true }
+  }
+
+  // Both change when a file is taken away and put back.
+  not (has_file_changed and has_folder_changed)
+}
+
+// Given that the stamps differ, whether it's only by a folder's entries or a file's permissions.
+fn Stamp.is_still(self, was: Stamp) -> Bool {
+  if @identity != was.identity or (@mode & was.mode) != was.mode { return false }
+  if was.is_folder {
+    // A folder that's moved keeps its time. So can one whose entries change within a clock's tick.
+    @modified != was.modified or @changed == was.changed
+  } else {
+    @modified == was.modified and @size == was.size
+  }
+}
+
+fn stamp_of(path: Path) -> Stamp? {
+  found = try file_details.metadata(path, follow: true)
+  Stamp {
+    is_folder: found.kind is :folder,
+    identity: (found.device, found.inode),
+    size: found.size,
+    mode: found.mode,
+    modified: found.modified,
+    changed: found.changed,
+  }
+}
