@@ -90,6 +90,21 @@ expect_totals 'ann=100?'
 expect_text 'on 1: the checker changed during the rejudge'
 [ ! -s c/.rejudge/results ]
 
+# The rejudge's own files are lost, during her last test or before another.
+set_up
+mishap run-2 'rm -r "$top/c/.rejudge/work"'
+expect_no_harm
+
+set_up
+add_test 2 7 7
+mishap run-2 'rm -r "$top/c/.rejudge/work"'
+expect_no_harm
+
+set_up
+mishap run-2 'rm -r "$top/c/.rejudge"'
+expect_totals ann=100
+expect_totals ann=100
+
 # What a contest's own commands do every time isn't a mishap, so Bo's 0 is final too.
 habit() {
   set_up "$checked"
