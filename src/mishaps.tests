@@ -186,3 +186,51 @@ test "whatever a run or a check meets for a while, no wrong result counts or is 
     expect second.exit_code == 0 and second.stdout.starts_with(right_table)
   })
 }
+
+type Loss = removed | disturbed(Way)
+
+// With the wider margin, every run is repeated alone.
+test "whatever happens once to a working file or folder, the scores are right, and final" (
+  pick: u8,
+  loss: Loss,
+  start: Tens,
+  is_repeated: Bool,
+) {
+  with_contest(leave_alone, () => {
+    if is_repeated { repeat_every_run() }
+    first = rejudge_during(start, () => {
+      work: Path = "c/.rejudge/work"
+      paths = (io.walk(work, _ => true) catch _ { return }).map(entry => entry.path) + [work]
+      path = paths[pick % paths.size]
+      {
+        match loss {
+          :removed => io.remove_tree(path, durable: false)
+          :disturbed(way) => disturb(path, way, () => sleep(40ms))
+        }
+      } catch _ {}  // It was a folder, or the rejudge got there first.
+    })
+
+    expect first.exit_code == 0 and first.stdout.starts_with(right_table)
+    expect run_command("c").stdout.contains("No score has changed.\n\nRuns: 0 made")
+  })
+}
+
+fn repeat_every_run() {
+  write_file(
+    "c/contest.json",
+    settings.replace(`"languages"`, `"margin_percent": 100, "languages"`),
+  )
+}
+
+test "removing all of .rejudge may stop a rejudge, but costs no points" (
+  start: Tens,
+  is_repeated: Bool,
+) {
+  with_contest(leave_alone, () => {
+    if is_repeated { repeat_every_run() }
+    first = rejudge_during(start, () => io.remove_tree("c/.rejudge", durable: false) catch _ {})
+    expect first.exit_code is 0 | 2
+    expect first.stdout.starts_with(right_table) or first.exit_code == 2 and first.stdout.is_empty()
+    expect run_command("c").stdout.starts_with(right_table)
+  })
+}
