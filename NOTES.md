@@ -4,9 +4,11 @@
 - Are these two limits of rule 16 acceptable? Memory that one process maps twice counts twice, since
   that's how Linux keeps the peak that rule 8 needs. And a piece with a fixed name that a run leaves
   in /dev/shm is still there for the next run, since only a sandbox could give each its own.
+- A run that changes its own source or program can't be told from one whose files were lost. So it
+  gets a `?`, as `exit 130` does, even if it's wrong. Is that acceptable?
 
 ## Rules that must always hold
-README.md gives the accepted limits of rules 3, 4, 7, 8, 9, 16 and 17.
+README.md gives the accepted limits of rules 3, 4, 7, 8, 9, 16, 17 and 18.
 1. Skipping a test never changes my score: I get what running every test would have given me.
 2. An old result is reused only if my submission, the test and the limits are unchanged.
 3. A runner's own failure never costs me points.
@@ -30,6 +32,7 @@ README.md gives the accepted limits of rules 3, 4, 7, 8, 9, 16 and 17.
 15. My language's extra time is only ever time: it never lets me use more memory or print more.
 16. Shared memory that fits in my memory limit never costs me points.
 17. A result is only reused if it came from running this very submission on this very test.
+18. Nothing that happens to the rejudge's own working files costs me points.
 
 ## Other rules
 - "Close to the time limit" is within 30% on either side, unless the contest says otherwise.
@@ -63,6 +66,8 @@ README.md gives the accepted limits of rules 3, 4, 7, 8, 9, 16 and 17.
 - Upgrading a compiler isn't noticed. Remove .rejudge/results to run everything again.
 - Setting a test file's permissions, or making a hard link to it, counts as changing it while it's
   in use.
+- A submission whose files were lost, and that then fails to build, is excused.
+- Making a build or a check once more, when the signs are unclear, doesn't count as a repeat.
 - A submission runs one test at a time, each in an empty folder.
 - A checker's credit is rounded to four decimal places. Nothing else is rounded.
 - A run that takes exactly the time limit or the memory limit passes. So does one whose file is

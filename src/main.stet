@@ -5,6 +5,7 @@ import printf
 import system
 import unix
 import ./breakdown
+import ./builds { Builds, BuiltFiles }
 import ./changes
 import ./contest { Contest }
 import ./folder { ContestFolder, Mistake }
@@ -222,7 +223,10 @@ fn run_jobs(
     margin: loaded.margin,
   }
 
-  jobs = with Runner = local { judge.judge(loaded, history, runners, in_full) }
+  jobs = with Builds = BuiltFiles() {
+    with Runner = local { judge.judge(loaded, history, runners, in_full) }
+  }
+
   io.remove_tree(work, durable: false) catch e { Log.line("rejudge: couldn't clean up: {e}") }
   jobs
 }

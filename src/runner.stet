@@ -2,6 +2,7 @@
 import exec
 import io
 import unix
+import ./builds { Builds }
 import ./contest { Checker, CommandLine, Contest, Language, Rules, Submission }
 import ./folder { ContestFolder }
 import ./judge { Runner }
@@ -9,6 +10,7 @@ import ./notes { CompilerLine, Note }
 import ./outcomes { Limits, Margin, Verdict }
 import ./process { Ending, Fault, Finished, Setup }
 import ./scoring { Credit, full_credit }
+import ./stamps { Stamps }
 
 pub data LocalRunner {
   folder: ContestFolder,
@@ -29,6 +31,7 @@ const spare_disk_bytes = 64 * megabyte
 
 const test_changed = "the test changed during the rejudge"
 const checker_changed = "the checker changed during the rejudge"
+const files_lost = "its files in .rejudge/work were lost or changed"
 
 pub LocalRunner is Runner {
   fn build(self, rules: Rules, submission: Submission, is_alone: Bool) -> Runner.build {
@@ -56,18 +59,27 @@ pub LocalRunner is Runner {
   }
 }
 
-// A source file, and whatever is built from it. Nothing starts in `home` itself, so a file that a
+// A source file, and whatever is built from it. Nothing starts in its home, so a file that a
 // compiler, a run or a checker writes can't take the place of another's.
-data Program { home: Path, extension: Text, language: Language }
+data Program { work: Path, name: Text, extension: Text, language: Language }
 
-fn Program.build_folder(self) -> Path { "{@home}/build" }
+fn Program.home(self) -> Path { "{@work}/{@name}" }
+
+fn Program.build_folder(self) -> Path { "{@home()}/build" }
 
 // A submission has one run or check at a time, and each finds this folder empty.
-fn Program.scratch(self) -> Path { "{@home}/scratch" }
+fn Program.scratch(self) -> Path { "{@home()}/scratch" }
+
+// Empties one of its folders. Returns the stamps of that one and of those that it's in.
+fn Program.clear(self, folder: Path) -> Stamps {
+  io.remove_tree(folder, durable: false)
+  io.make_folders(folder, durable: false)
+  Stamps.of(["{@work}/..", @work, @home(), folder])
+}
 
 fn LocalRunner.program(self, name: Str, extension: Str) -> Program {
   language = @languages.get(extension) else panic("a submission's language was checked on loading")
-  Program { home: "{@work}/{name}", extension, language }
+  Program { work: @work, name, extension, language }
 }
 
 fn LocalRunner.program_of(self, rules: Rules, submission: Submission) -> Program {
@@ -106,21 +118,43 @@ fn Program.build(self, source: [u8]) -> List<CompilerLine>? {
         or any process.run returned compiled { compiled.ending is :exited(0) })
   }
 
-  built = @build_folder()
-  make_empty_folder(built)
-  io.save("{built}/{@source_name()}", source, durable: false)
-  template = @language.build else return none
-  (path, _) = @paths()
-  compiled = process.run(@command(template), Setup { ..tool_setup(built), keeps_errors: true })
-  if compiled.is_success() {
-    none
-  } else {
-    notes.compiler_lines(compiled.errors, compiled.output, path)
-  }
+  // If it happens again, it's taken for the compiler's own doing.
+  first = @compile(source)
+  latest = if first.is_in_doubt { @compile(source) } else { first }
+  if latest.rejection is none { Builds.record(@name, latest.files) }
+  latest.rejection
 }
 
+// A build is in doubt if its source was disturbed, or if it worked and yet left nothing. Either may
+// be a loss, but some compilers move or rewrite their source.
+data Build { rejection: List<CompilerLine>?, files: Stamps, is_in_doubt: Bool = false }
+
+fn Program.compile(self, source: [u8]) -> Build {
+  built = @build_folder()
+  folders = @clear(built)
+  saved: Path = "{built}/{@source_name()}"
+  io.save(saved, source, durable: false)
+  given = Stamps.of([built, saved])
+  home = Stamps.of([@home()])  // Only this shows a move of a folder that's also written in.
+  template = @language.build else return Build { rejection: none, files: given }
+  (path, _) = @paths()
+  compiled = process.run(@command(template), Setup { ..tool_setup(built), keeps_errors: true })
+  files = Stamps.of_tree(built)
+  if not folders.are_intact() { fail Fault { reason: files_lost } }
+  is_disturbed = not (given.are_intact() and home.are_untouched())
+  if not compiled.is_success() {
+    lines = notes.compiler_lines(compiled.errors, compiled.output, path)
+    return Build { rejection: lines, files, is_in_doubt: is_disturbed }
+  }
+
+  lacks_program = template.any(word => word.contains(`{program}`)) and io.list_names(built).size < 2
+  Build { rejection: none, files, is_in_doubt: is_disturbed or lacks_program }
+}
+
+data Run { finished: Finished, has_lost_folder: Bool }
+
 // Each run starts in an empty folder, so that it can't depend on which tests ran before it.
-fn Program.run(self, take input: exec.Stdio, limits: Limits, margin: Margin) -> Finished {
+fn Program.run(self, take input: exec.Stdio, limits: Limits, margin: Margin) -> Run {
   // There's one run, which is allowed all of the problem's memory and no more.
   claim process.run.calls.size <= 1
   claim before process.run(_, setup) {
@@ -135,11 +169,11 @@ fn Program.run(self, take input: exec.Stdio, limits: Limits, margin: Margin) -> 
   }
 
   claim if succeeds {
-    any process.run returned finished { finished == result }
+    any process.run returned finished { finished == result.finished }
   }
 
   scratch = @scratch()
-  make_empty_folder(scratch)
+  folders = @clear(scratch)
   max_output_bytes = Int(limits.output_mb) * megabyte
   memory_bytes = Int(limits.memory_mb) * megabyte
   finished = process.run(@command(@language.run), Setup {
@@ -152,13 +186,9 @@ fn Program.run(self, take input: exec.Stdio, limits: Limits, margin: Margin) -> 
     resources: [(:file_size, max(memory_bytes, max_output_bytes))],
   })
 
+  has_lost_folder = not folders.are_intact()
   io.remove_tree(scratch, durable: false)
-  finished
-}
-
-fn make_empty_folder(path: Path) {
-  io.remove_tree(path, durable: false)
-  io.make_folders(path, durable: false)
+  Run { finished, has_lost_folder }
 }
 
 fn LocalRunner.build_submission(
@@ -178,18 +208,33 @@ fn LocalRunner.build_submission(
     }
   }
 
+  rejection = @build_source(rules, submission)
+  if is_alone and rejection is not none {
+    @check_control(submission.language, rules.limits_for(submission))
+  }
+
+  rejection
+}
+
+fn LocalRunner.build_source(self, rules: Rules, submission: Submission) -> List<CompilerLine>? {
   program = @program_of(rules, submission)
   source = io.read(@folder.source(rules.name, submission.student, submission.file))
   if folder.source_digest(source, submission.language, program.language) != submission.digest {
     fail Fault { reason: "the submission changed during the rejudge" }
   }
 
-  rejection = program.build(source)
-  if is_alone and rejection is not none {
-    @check_control(submission.language, rules.limits_for(submission))
+  program.build(source)
+}
+
+// The files of a submission that has been built. If they've been lost since, it's built again.
+fn LocalRunner.built_files(self, rules: Rules, submission: Submission) -> Stamps {
+  name = @program_of(rules, submission).name
+  if Builds.files_of(name) is some(files) and files.are_intact() { return files }
+  if @build_source(rules, submission) is not none {
+    fail Fault { reason: "{files_lost}, and it didn't build again" }
   }
 
-  rejection
+  Builds.files_of(name) else panic("a build that works is recorded")
 }
 
 fn LocalRunner.run_test(
@@ -201,17 +246,17 @@ fn LocalRunner.run_test(
 ) -> (Verdict, Size, Note?) {
   claim if succeeds and is_alone and result.0 is :crashed | :stalled {
     (LocalRunner.check_control returned _)
-      or any Program.run returned finished { finished.ending is :too_much_memory }
+      or any Program.run returned run { run.finished.ending is :too_much_memory }
   }
 
   // A run that used too much memory earns nothing, and the control program can't excuse it.
   claim if succeeds and result.0 is not :crashed {
     Program.run.calls.size > 0
-      and every Program.run returned finished { finished.ending is not :too_much_memory }
+      and every Program.run returned run { run.finished.ending is not :too_much_memory }
   }
 
   claim before LocalRunner.check_control(_, _, _) {
-    every Program.run returned finished { finished.ending is not :too_much_memory }
+    every Program.run returned run { run.finished.ending is not :too_much_memory }
   }
 
   // Whatever its language, a run has just its problem's memory and output.
@@ -231,36 +276,39 @@ fn LocalRunner.run_test(
   // Any credit is for the run's own output, on this test, and so is its note.
   claim if succeeds and result.0 is :answered(credit) {
     note = result.2
-    any Program.run returned finished {
-      LocalRunner.credit_for(self, finished.output, rules, test, _) returned (credit, note)
+    any Program.run returned run {
+      LocalRunner.credit_for(self, run.finished.output, rules, test, _) returned (credit, note)
     }
   }
 
   // The verdict, the time and the note are those of the submission's own run, and not the control
   // program's.
   claim if succeeds {
-    any Program.run(ran, _, limits, _) returned finished {
+    any Program.run(ran, _, limits, _) returned run {
       identical(ran, @program_of(rules, submission))
         and limits == rules.limits_for(submission)
-        and is_verdict_of(finished, limits, result.0)
-        and result.1 == finished.cpu_ms
-        and (result.0 is :answered(_) or result.2 == note_on_failure(result.0, finished.ending))
+        and is_verdict_of(run.finished, limits, result.0)
+        and result.1 == run.finished.cpu_ms
+        and (result.0 is :answered(_) or result.2 == note_on_failure(result.0, run.finished.ending))
     }
   }
 
   // A run only earns credit if it exited with 0 within the time limit.
   claim if succeeds and result.0.credit() > 0 {
     Program.run.calls.size == 1
-      and every Program.run returned finished {
-        finished.ending is :exited(0) and finished.cpu_ms <= rules.limits_for(submission).time_ms
+      and every Program.run returned run {
+        run.finished.ending is :exited(0)
+          and run.finished.cpu_ms <= rules.limits_for(submission).time_ms
       }
   }
 
   program = @program_of(rules, submission)
   name = rules.tests[test].name
   limits = rules.limits_for(submission)
+  built_files = @built_files(rules, submission)
   test_files = @folder.test_stamps(rules.name, name)
-  finished = program.run(:file(@folder.input(rules.name, name), :read), limits, @margin)
+  Run { finished, has_lost_folder } =
+    program.run(:file(@folder.input(rules.name, name), :read), limits, @margin)
   (verdict, note) = if failure_of(finished, limits) is some(failure) {
     if is_alone and failure is :crashed | :stalled and finished.ending is not :too_much_memory {
       @check_control(submission.language, limits)
@@ -274,6 +322,12 @@ fn LocalRunner.run_test(
   }
 
   if not test_files.are_untouched() { fail Fault { reason: test_changed } }
+
+  // A run may remove its own folder, which only matters if it could have cost points.
+  if not built_files.are_intact() or has_lost_folder and verdict.credit() < full_credit {
+    fail Fault { reason: files_lost }
+  }
+
   (verdict, finished.cpu_ms, note)
 }
 
@@ -351,7 +405,8 @@ fn LocalRunner.credit_for(
 }
 
 // A check is in doubt if something happened meanwhile that may or may not have misled it. A file
-// that comes and goes beside the checker looks just like a temporary one that doesn't count.
+// that comes and goes beside the checker looks just like a temporary one that doesn't count, and
+// some checkers edit or remove the output that they're given.
 data Check { credit: Credit, note: Note?, is_in_doubt: Bool }
 
 fn LocalRunner.check(
@@ -365,9 +420,10 @@ fn LocalRunner.check(
   name = rules.tests[test].name
   checker_files = @folder.checker_stamps(rules.name, checker.file)
   scratch = program.scratch()
-  make_empty_folder(scratch)
-  saved: Path = "{program.home}/output"
+  folders = program.clear(scratch)
+  saved: Path = "{program.home()}/output"
   io.save(saved, output, durable: false)
+  given = Stamps.of([program.home(), saved])
   paths: List<Path> = [
     @folder.checker(rules.name, checker.file),
     @folder.input(rules.name, name),
@@ -375,6 +431,7 @@ fn LocalRunner.check(
     saved,
   ]
   finished = process.run(paths.map(path => io.real_path(path)), tool_setup(scratch))
+  has_kept_files = folders.are_intact() and given.are_intact()
   io.remove_tree(scratch, durable: false)
   io.remove(saved, durable: false)
   if not finished.is_success() {
@@ -385,7 +442,7 @@ fn LocalRunner.check(
     else fail Fault { reason: "the checker didn't print a number from 0 to 1" }
   @check_unchanged(rules, test)
   if not checker_files.are_intact() { fail Fault { reason: checker_changed } }
-  is_in_doubt = not checker_files.are_untouched()
+  is_in_doubt = not (has_kept_files and checker_files.are_untouched())
   Check { credit, note: notes.of_checker(finished.output), is_in_doubt }
 }
 
@@ -415,7 +472,7 @@ fn parse_credit(printed: [u8]) -> Credit? {
 fn LocalRunner.check_control(self, extension: Str, limits: Limits) {
   claim if succeeds {
     Program.build returned none
-      and any Program.run returned finished { finished.ending is :exited(0) }
+      and any Program.run returned run { run.finished.ending is :exited(0) }
   }
 
   // The control program is tiny, and so can fit where the submission didn't.
@@ -426,7 +483,7 @@ fn LocalRunner.check_control(self, extension: Str, limits: Limits) {
     fail Fault { reason: "the control program for {extension} doesn't build" }
   }
 
-  finished = control.run(:discard, limits, @margin)
+  finished = control.run(:discard, limits, @margin).finished
   if not finished.is_success() {
     fail Fault { reason: "the control program for {extension} {finished.ending.describe()}" }
   }

@@ -1,13 +1,14 @@
 import exec { FakeExec, FakeStreams, Script, Scripts }
 import json
 import system { Disks, FakeDisk }
+import ./builds { BuiltFiles }
 import ./meter
 import ./process { End }
 
 const settings = `
   {
     "languages": {
-      "c": {"build": ["cc", "{source}", "-o{program}"], "run": ["box", "{program}"], "control": ""}
+      "c": {"build": ["cc", "{source}"], "run": ["box", "{program}"], "control": ""}
     },
     "problems": [
       {"name": "plain", "time_ms": 1000, "groups": [{"name": "", "points": 1, "tests": ["1"]}]},
@@ -32,6 +33,7 @@ fn disk_with_contest() -> FakeDisk {
 
 with Fs, Disk, Disks, FileInfo, FileControl = disk_with_contest()
 with Exec, Scripts = FakeExec.new(), Net = FakeStreams.new()
+with Builds = BuiltFiles()
 
 const plain = 0
 const checked = 1
@@ -120,6 +122,16 @@ test "a run is given its test and its limits, and a checker the paths in order" 
   expect Exec.start_settings[1].input is :file(path, :read)
     and path.display() == "/c/checked/tests/1.in"
   expect checker[1..] == ["/c/checked/tests/1.in", "/c/checked/tests/1.ans", "{home}/output"]
+}
+
+test "a build that's meant to write a program, and leaves nothing, is made just once more" {
+  Fs.files["/c/contest.json"] =
+    copy settings.replace(`"{source}"`, `"{source}", "-o{program}"`).bytes
+  Exec.register("cc", Script {})
+  Exec.register(meter_program, metered(right_answer))
+  expect try_alone(plain) == "accepted"
+  expect Exec.calls.map(call => call[0]) == ["cc", "cc", meter_program]
+  expect Exec.calls[1][2] == "-o" + Exec.calls[1][1].replace("Main.c", "program")
 }
 
 test "a failed build is the student's only if the control program builds" {

@@ -74,6 +74,12 @@ mishap check-2 'cp -p "$sum/compare" "$top/c/copy"; echo "echo 0" > "$sum/compar
 expect_no_harm
 
 set_up "$checked"
+chmod +x c/sum/compare
+mishap check-2 'cp -p "$sum/compare" "$top/c/copy"; echo "echo 0" > "$sum/compare"' \
+  'cp -p "$top/c/copy" "$sum/compare"'
+expect_no_harm
+
+set_up "$checked"
 mishap check-2 ': > "$sum/strict"' 'rm "$sum/strict"'
 expect_no_harm
 
@@ -105,6 +111,36 @@ mishap run-2 'rm -r "$top/c/.rejudge"'
 expect_totals ann=100
 expect_totals ann=100
 
+# $file is the source in a build, the program in a run, and the output in a check.
+for turn in build-1 run-1 run-2 check-2; do
+  for loss in 'rm "$file"' ': > "$file"' 'rm -r "$PWD"' 'rm -r "$top/c/.rejudge/work"'; do
+    set_up "$checked"
+    mishap $turn "$loss"
+    expect_no_harm
+  done
+
+  for lost in '"$file"' '"${file%/*}"' '"$top/c/.rejudge/work"' '"$top/c/.rejudge"'; do
+    set_up "$checked"
+    mishap $turn "mv $lost \"\$top/c/away\"" "mv \"\$top/c/away\" $lost"
+    expect_no_harm
+  done
+done
+
+set_up
+mishap build-1 : 'rm program'
+expect_no_harm
+
+# Her first build fails for some other reason, so the second is the one that counts.
+set_up
+mishap 'build-[12]' '[ -e "$top/c/failed" ] || { : > "$top/c/failed"; exit 1; }; rm "$file"'
+expect_no_harm
+
+set_up
+mishap 'run-*' ': > "$file"'
+expect_totals 'ann=100?'
+expect_text 'on 1: its files in .rejudge/work were lost or changed'
+[ ! -s c/.rejudge/results ]
+
 # What a contest's own commands do every time isn't a mishap, so Bo's 0 is final too.
 habit() {
   set_up "$checked"
@@ -116,3 +152,14 @@ habit() {
 habit 'check-*' 'chmod +x "$sum/compare"'
 habit 'check-*' ': > "$sum/.$$"; mkdir "$sum/$$"' 'rm -r "$sum/.$$" "$sum/$$"'
 habit 'run-*' ': > "$sum/tests/.$$"'
+habit 'build-*' 'sed -i s/x/x/ "$file"'
+habit 'build-*' : 'rm "$file"'
+habit 'build-*' : 'ln -s /dev/null link; ln -s nowhere dangling'
+habit 'run-*' 'chmod +x "$file"'
+habit 'run-*' ': > "$file.$$"'
+habit 'check-*' 'sort -o "$file" "$file"'
+habit 'check-*' : 'rm -r "$file" "$PWD"'
+
+set_up
+mishap 'run-*' : 'rm -r "$PWD"'
+expect_no_harm
