@@ -54,12 +54,9 @@ README.md gives the accepted limits of rules 3, 4, 7, 8, 9, 16, 17 and 18.
 - Students, problems, files, groups and tests are compared with the earlier ones by name. Results
   are reused by contents, so undoing an edit runs nothing. Nor does renaming a file, unless it's
   one that's beside a checker.
-- Results that were saved when the memory limit counted space set aside are never reused. Nor are
-  the stalls and crashes of releases that didn't check the disk for room, or any release's failed
-  builds. A score that changes because of that is explained as "it was run again".
-- Results from releases that ignored the files beside a checker are only kept while their problem
-  has the same test and checker, with no such file. If running them again changes a score, the
-  reason that's given is "the checker changed".
+- No result that an earlier release saved is reused, but its published and kept standings are still
+  compared with. A score that changes for that alone is explained as "it was run again". If that
+  release ignored the files beside a checker, and there are some, it's "the checker changed".
 - Identical submissions to a problem share their results, and so do its identical tests. If two
   problems have the same source, test, checker and limits, the first result counts for both. In
   that one rejudge, so does a failed build.

@@ -4,41 +4,30 @@ import codec
 import io
 import json { Json }
 import sha256
-import ./contest { Problem, RunKey }
+import ./contest { RunKey }
 import ./outcomes { Margin, Outcome }
 
 // Raise this when runs are judged differently, and say in `is_trusted` which outcomes still stand.
-const current_edition = 4
+const current_edition = 5
 
 pub data Record { key: RunKey, outcome: Outcome, edition: Int = 1 }
 Record is Json { is_saved = true }
 
-// In edition 1, the memory limit counted space that was only set aside. In edition 2, a submission
-// could be blamed for a busy machine, a suspended rejudge or a nearly full disk. In any edition, a
-// failed build may have been the machine's doing.
+// Until edition 5, any outcome may have come from a file that was half written, overwritten or
+// lost. In any edition, a failed build may have been the machine's doing.
 fn Record.is_trusted(self) -> Bool {
-  if @outcome.verdict is :not_built { return false }
-  @edition == current_edition
-    or @edition == 3
-    or @edition == 2 and @outcome.verdict is not :stalled | :crashed
-}
+  claim if result { @edition > 4 }
 
-// Until edition 4, a checker's digest left out the files beside it, so it only fits a checker that
-// has none. Other such records have to go, or they would fit again if those files were removed.
-fn Record.is_outdated(self, problems: [Problem]) -> Bool {
-  @edition < 4 and @key.checker is not none and not problems.any(problem => {
-    problem.rules.checker?.digest == @key.checker
-      and problem.rules.tests.any(test => test.digest == @key.test)
-  })
+  @edition == current_edition and @outcome.verdict is not :not_built
 }
 
 // `earlier` has the trusted outcomes that the file held when it was opened.
 pub type Journal { file: io.File, pub readonly earlier: Map<RunKey, Outcome> }
   claim every _, outcome in @earlier { outcome.verdict is not :not_built }
 
-// The caller has to keep other processes away from the file. Lines that are damaged, or outdated
-// for these problems, are dropped, which is safe because their runs are simply repeated.
-pub fn Journal.open(path: Path, problems: [Problem] = []) -> Journal {
+// The caller has to keep other processes away from the file. Lines that are damaged are dropped,
+// which is safe because their runs are simply repeated.
+pub fn Journal.open(path: Path) -> Journal {
   // Every earlier outcome comes from a line of the file, and has that line's key.
   claim if succeeds {
     every key, outcome in result.earlier {
@@ -51,21 +40,17 @@ pub fn Journal.open(path: Path, problems: [Problem] = []) -> Journal {
   }
 
   contents = io.read(path) catch io.Error { reason: :missing, .. } { List<u8>() }
-  intact = contents.split('\n').filter_map(line => decode_line(line))
-  records = intact.filter(record => not record.is_outdated(problems))
+  records = contents.split('\n').filter_map(line => decode_line(line))
 
   // Without this step, the proof takes a long search.
   prove every record in records {
     any line in contents.parts('\n') { decode_line(line) == record }
   }
 
-  is_damaged = intact.size < contents.count(byte => byte == '\n')
+  is_damaged = records.size < contents.count(byte => byte == '\n')
     or contents.last() is some(end) and end != '\n'
   if is_damaged {
     Log.line("rejudge: some saved results were damaged, and have been dropped")
-  }
-
-  if is_damaged or records.size < intact.size {
     io.save_with(path, add => for record in records { add(encode_line(record)) })
   }
 

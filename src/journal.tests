@@ -40,19 +40,19 @@ test "a wider margin brings an old run into doubt, and its retiming replaces it"
   expect Journal.open("results").reusable(key, 40) == retimed
 }
 
-test "a saved outcome is reused unless it may have been the machine's doing" {
-  (verdict, editions): (Verdict, List<Int>) = each(
-    (:answered(10_000), [2, 3, 4]),
-    (:answered(0), [2, 3, 4]),
-    (:too_slow, [2, 3, 4]),
-    (:too_much_output, [2, 3, 4]),
-    (:stalled, [3, 4]),
-    (:crashed, [3, 4]),
-    (:not_built, []),
+test "a saved outcome is reused unless it's another release's, or a failed build" {
+  verdict: Verdict = each(
+    :answered(10_000),
+    :answered(0),
+    :too_slow,
+    :too_much_output,
+    :stalled,
+    :crashed,
+    :not_built,
   )
-  edition = each(1..=5)
+  edition = each(1..=6)
   io.save("results", encode_line(Record { key, outcome: Outcome { ..crashed, verdict }, edition }))
-  expect Journal.open("results").earlier.has(key) == editions.has(edition)
+  expect Journal.open("results").earlier.has(key) == (edition == 5 and verdict is not :not_built)
 }
 
 test "a line that was cut short doesn't spoil the next one" {

@@ -213,7 +213,7 @@ fn run_jobs(
     }
   }
 
-  history = Journal.open("{state}/results", loaded.problems)
+  history = Journal.open("{state}/results")
   work: Path = "{state}/work"
   io.make_folders(work, durable: false)
   local = LocalRunner {

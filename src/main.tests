@@ -519,15 +519,15 @@ fn with_third_edition_result(scene: fn()) {
   })
 }
 
-test "the third edition's results stand if the checker has no file beside it" {
+test "the third edition's results are run again once, even if the checker is alone" {
   with_third_edition_result(() => {
     remove_file("c/sum/check.py")
     for file in [".check.sh.swp", "docs/statement.pdf"] { write_file("c/sum/{file}", "") }
-    for _ in 0..2 { expect run_command("c").stdout.contains("Runs: 0 made") }
+    for made in [1, 0] { expect run_command("c").stdout.contains("Runs: {made} made") }
   })
 }
 
-test "otherwise they're run again once, and don't come back when that file is removed" {
+test "nor do they come back when a file beside the checker is removed" {
   with_third_edition_result(() => {
     for made in [1, 0] {
       judged = run_command("c")
@@ -769,11 +769,12 @@ test "notes are saved even if nobody is shown" {
   })
 }
 
-test "a result that was saved without a note is shown without one" {
+test "a result that was saved without a note gets one when it's run again" {
   with_third_edition_result(() => {
     remove_file("c/sum/check.py")
     Exec.register(checker_program, prints("1 well done"))
-    expect run_command("c --show bo").stdout.contains("  test 1: accepted, 0.1 s\n\nRuns: 0 made")
+    expect run_command("c --show bo").stdout
+      .contains("  test 1: accepted, 0.1 s: well done\n\nRuns: 1 made")
   })
 }
 
