@@ -113,9 +113,12 @@ fn tool_setup(folder: Path) -> Setup {
 // Returns what the compiler said if it rejected the source, or none if it accepted it.
 fn Program.build(self, source: [u8]) -> List<CompilerLine>? {
   claim if succeeds {
-    (result is none)
-      == (@language.build is none
-        or any process.run returned compiled { compiled.ending is :exited(0) })
+    last Program.compile(self, source) returned latest and latest.rejection == result
+  }
+
+  // Files are only recorded if they come from the build that counts, and it worked.
+  claim before Builds.record(name, _) {
+    name == @name and last Program.compile returned latest and latest.rejection is none
   }
 
   // If it happens again, it's taken for the compiler's own doing.
@@ -130,6 +133,12 @@ fn Program.build(self, source: [u8]) -> List<CompilerLine>? {
 data Build { rejection: List<CompilerLine>?, files: Stamps, is_in_doubt: Bool = false }
 
 fn Program.compile(self, source: [u8]) -> Build {
+  claim if succeeds {
+    (result.rejection is none)
+      == (@language.build is none
+        or any process.run returned compiled { compiled.ending is :exited(0) })
+  }
+
   built = @build_folder()
   folders = @clear(built)
   saved: Path = "{built}/{@source_name()}"
@@ -271,6 +280,25 @@ fn LocalRunner.run_test(
 
   claim if succeeds {
     after process.run returned _ { LocalRunner.check_unchanged returned _ }
+  }
+
+  // The test's files and the program's are stamped before the run, and compared after all that.
+  claim before Program.run {
+    ContestFolder.test_stamps(_, rules.name, rules.tests[test].name) returned _
+      and LocalRunner.built_files(_, rules, submission) returned _
+  }
+
+  claim ContestFolder.test_stamps.calls.size <= 1 and LocalRunner.built_files.calls.size <= 1
+  claim if succeeds {
+    every ContestFolder.test_stamps returned stamps {
+      after LocalRunner.check_unchanged returned _ { Stamps.are_untouched(stamps) returned true }
+    }
+  }
+
+  claim if succeeds {
+    every LocalRunner.built_files returned stamps {
+      after Program.run returned _ { Stamps.are_intact(stamps) returned true }
+    }
   }
 
   // Any credit is for the run's own output, on this test, and so is its note.
@@ -417,6 +445,17 @@ fn LocalRunner.check(
   test: Size,
   program: Program,
 ) -> Check {
+  // The checker's files are stamped before it starts, and compared after their digest has been.
+  claim before process.run {
+    ContestFolder.checker_stamps(_, rules.name, checker.file) returned _
+  }
+
+  claim if succeeds {
+    every ContestFolder.checker_stamps returned stamps {
+      after LocalRunner.check_unchanged returned _ { Stamps.are_intact(stamps) returned true }
+    }
+  }
+
   name = rules.tests[test].name
   checker_files = @folder.checker_stamps(rules.name, checker.file)
   scratch = program.scratch()
