@@ -218,6 +218,7 @@ fn run_jobs(
   io.make_folders(work, durable: false)
   local = LocalRunner {
     folder: contest_folder,
+    state,
     work,
     languages: loaded.languages,
     margin: loaded.margin,

@@ -12,8 +12,10 @@ import ./process { Ending, Fault, Finished, Setup }
 import ./scoring { Credit, full_credit }
 import ./stamps { Stamps }
 
+// `work` is a folder in `state`.
 pub data LocalRunner {
   folder: ContestFolder,
+  state: Path,
   work: Path,
   languages: Map<Text, Language>,
   margin: Margin,
@@ -61,7 +63,7 @@ pub LocalRunner is Runner {
 
 // A source file, and whatever is built from it. Nothing starts in its home, so a file that a
 // compiler, a run or a checker writes can't take the place of another's.
-data Program { work: Path, name: Text, extension: Text, language: Language }
+data Program { state: Path, work: Path, name: Text, extension: Text, language: Language }
 
 fn Program.home(self) -> Path { "{@work}/{@name}" }
 
@@ -74,12 +76,12 @@ fn Program.scratch(self) -> Path { "{@home()}/scratch" }
 fn Program.clear(self, folder: Path) -> Stamps {
   io.remove_tree(folder, durable: false)
   io.make_folders(folder, durable: false)
-  Stamps.of(["{@work}/..", @work, @home(), folder])
+  Stamps.of([@state, @work, @home(), folder])
 }
 
 fn LocalRunner.program(self, name: Str, extension: Str) -> Program {
   language = @languages.get(extension) else panic("a submission's language was checked on loading")
-  Program { work: @work, name, extension, language }
+  Program { state: @state, work: @work, name, extension, language }
 }
 
 fn LocalRunner.program_of(self, rules: Rules, submission: Submission) -> Program {

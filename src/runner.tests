@@ -56,7 +56,7 @@ fn try_alone(problem: Size, after_loading: fn() = do_nothing) -> Text {
   Contest { margin, languages, problems } = contest_folder.load()
   after_loading()
   (rules, submission) = (problems[problem].rules, problems[problem].submissions[0])
-  runner = LocalRunner { folder: contest_folder, work: "/c/work", languages, margin }
+  runner = LocalRunner { folder: contest_folder, state: "/c", work: "/c/work", languages, margin }
   {
     if runner.build_submission(rules, submission, is_alone: true) is some(lines) {
       return "failed to build" + lines.map(line => "\n{line.naming("1.c")}").join("")
