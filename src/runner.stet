@@ -409,6 +409,12 @@ fn LocalRunner.credit_for(
     }
   }
 
+  claim if succeeds and rules.checker is none {
+    after io.read returned _ {
+      LocalRunner.check_unchanged(rules: rules, test: test) returned _
+    }
+  }
+
   // A checker that didn't exit with 0 gives no credit, not even none.
   claim if succeeds and rules.checker is not none {
     any process.run returned checked {
