@@ -1,61 +1,44 @@
 # Notes
 
-## Open questions
-- Are these two limits of rule 16 acceptable? Memory that one process maps twice counts twice, since
-  that's how Linux keeps the peak that rule 8 needs. And a piece with a fixed name that a run leaves
-  in /dev/shm is still there for the next run, since only a sandbox could give each its own.
-- A run that changes its own source or program can't be told from one whose files were lost. So it
-  gets a `?`, as `exit 130` does, even if it's wrong. Is that acceptable?
-
 ## Rules that must always hold
-README.md gives the accepted limits of rules 3, 4, 7, 8, 9, 16, 17 and 18.
+README.md gives the accepted limits of these rules.
 1. Skipping a test never changes my score: I get what running every test would have given me.
-2. An old result is reused only if my submission, the test and the limits are unchanged.
-3. A runner's own failure never costs me points.
+2. An old result is reused only if it came from running this very submission on this very test, with
+   the same limits, the same checker and the same files beside it.
+3. A runner's own failure never costs me points, and nor does anything that happens to the rejudge's
+   working files.
 4. If my run was close to the time limit, the one that counts had the machine to itself.
 5. No test is run unless its result could still change a score, or `--full` asks for it.
 6. If my score differs from the standings being compared with, the report says why, even when those
    were provisional.
 7. If my submission stays within the memory limit, it never loses points for memory, whatever
-   threads it starts or space it sets aside.
+   threads it starts, space it sets aside or memory it shares.
 8. A run that really uses more than the memory limit never earns points.
-9. No result is reused after the checker, or a file beside it, has changed.
-10. A failed build never costs me points in a later rejudge in which it would have built.
-11. What I'm shown is what I was scored on: each verdict and note comes from the run that counted,
+9. A failed build never costs me points in a later rejudge in which it would have built.
+10. What I'm shown is what I was scored on: each verdict and note comes from the run that counted,
     and my groups add up to my score.
-12. Neither `--show` nor `--full` changes anyone's score, a `?`, the exit code of a finished
+11. Neither `--show` nor `--full` changes anyone's score, a `?`, the exit code of a finished
     rejudge, or whether the standings are published.
-13. Whatever a program prints, it can't add lines to the report or send control characters to the
+12. Whatever a program prints, it can't add lines to the report or send control characters to the
     terminal.
-14. A contest that doesn't use `time_percent` is judged and reported as if there were no such
-    setting.
-15. My language's extra time is only ever time: it never lets me use more memory or print more.
-16. Shared memory that fits in my memory limit never costs me points.
-17. A result is only reused if it came from running this very submission on this very test.
-18. Nothing that happens to the rejudge's own working files costs me points.
+13. My language's extra time is only ever time: it never lets me use more memory or print more.
 
 ## Other rules
-- "Close to the time limit" is within 30% on either side, unless the contest says otherwise.
-- The time limit in these rules is the submission's own, with its language's `time_percent`. The
-  language's control program gets that limit too.
+- A language's control program gets the submission's own time limit, with its `time_percent`.
 - Changing `time_percent` reruns just the submissions whose limit it changes, and a score that
   changes is explained as "the limits changed". If `time_ms` changes too, and a submission's limit
   comes out the same, its results are reused.
 - `time_percent` is written in plain digits, like the other numbers. `150.0`, `"150"` and `null` are
   refused.
-- Changes are counted from when the standings were last published, and not from the last rejudge, so
-  that a coach can fix tests in several goes and still see every change.
-- A student's best submission for each problem counts. Groups aren't combined across submissions.
-- Students with equal totals share a place. A student who submitted nothing isn't listed.
-- Provisional standings are never published, even with `--publish`. A provisional score that
-  becomes final at the same points hasn't changed.
-- The first provisional standings are kept before they're printed, and if they can't be, the rejudge
-  stops. Publishing removes them, so removing published.json starts the comparison afresh.
+- Groups aren't combined across a student's submissions.
+- A provisional score that becomes final at the same points hasn't changed.
+- If the first provisional standings can't be kept, the rejudge stops. Publishing removes them, so
+  removing published.json starts the comparison afresh.
 - Students, problems, files, groups and tests are compared with the earlier ones by name. Results
   are reused by contents, so undoing an edit runs nothing. Nor does renaming a file, unless it's
   one that's beside a checker.
-- No result that an earlier release saved is reused, but its published and kept standings are still
-  compared with. A score that changes for that alone is explained as "it was run again". If that
+- Standings that any release published or kept are still compared with, even if its results are too
+  old to reuse. A score that changes for that alone is explained as "it was run again". If that
   release ignored the files beside a checker, and there are some, it's "the checker changed".
 - Identical submissions to a problem share their results, and so do its identical tests. If two
   problems have the same source, test, checker and limits, the first result counts for both. In
