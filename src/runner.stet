@@ -11,6 +11,7 @@ import ./outcomes { Limits, Margin, Verdict }
 import ./process { Ending, Fault, Finished, Setup }
 import ./scoring { Credit, full_credit }
 import ./stamps { Stamps }
+import ./workspace { Workspace, files_lost }
 
 // `work` is a folder in `state`.
 pub data LocalRunner {
@@ -33,7 +34,6 @@ const spare_disk_bytes = 64 * megabyte
 
 const test_changed = "the test changed during the rejudge"
 const checker_changed = "the checker changed during the rejudge"
-const files_lost = "its files in .rejudge/work were lost or changed"
 
 pub LocalRunner is Runner {
   fn build(self, rules: Rules, submission: Submission, is_alone: Bool) -> Runner.build {
@@ -61,27 +61,12 @@ pub LocalRunner is Runner {
   }
 }
 
-// A source file, and whatever is built from it. Nothing starts in its home, so a file that a
-// compiler, a run or a checker writes can't take the place of another's.
-data Program { state: Path, work: Path, name: Text, extension: Text, language: Language }
-
-fn Program.home(self) -> Path { "{@work}/{@name}" }
-
-fn Program.build_folder(self) -> Path { "{@home()}/build" }
-
-// A submission has one run or check at a time, and each finds this folder empty.
-fn Program.scratch(self) -> Path { "{@home()}/scratch" }
-
-// Empties one of its folders. Returns the stamps of that one and of those that it's in.
-fn Program.clear(self, folder: Path) -> Stamps {
-  io.remove_tree(folder, durable: false)
-  io.make_folders(folder, durable: false)
-  Stamps.of([@state, @work, @home(), folder])
-}
+// A source file, and whatever is built from it.
+data Program { workspace: Workspace, extension: Text, language: Language }
 
 fn LocalRunner.program(self, name: Str, extension: Str) -> Program {
   language = @languages.get(extension) else panic("a submission's language was checked on loading")
-  Program { state: @state, work: @work, name, extension, language }
+  Program { workspace: Workspace { state: @state, work: @work, name }, extension, language }
 }
 
 fn LocalRunner.program_of(self, rules: Rules, submission: Submission) -> Program {
@@ -94,7 +79,7 @@ fn Program.source_name(self) -> Text { "Main.{@extension}" }
 // The paths of its source and of what's built. They're absolute, since the programs start in other
 // folders.
 fn Program.paths(self) -> (Text, Text) {
-  built = io.real_path(@build_folder())
+  built = io.real_path(@workspace.build_folder())
   ("{built}/{@source_name()}", "{built}/program")
 }
 
@@ -120,13 +105,13 @@ fn Program.build(self, source: [u8]) -> List<CompilerLine>? {
 
   // Files are only recorded if they come from the build that counts, and it worked.
   claim before Builds.record(name, _) {
-    name == @name and last Program.compile returned latest and latest.rejection is none
+    name == @workspace.name and last Program.compile returned latest and latest.rejection is none
   }
 
   // If it happens again, it's taken for the compiler's own doing.
   first = @compile(source)
   latest = if first.is_in_doubt { @compile(source) } else { first }
-  if latest.rejection is none { Builds.record(@name, latest.files) }
+  if latest.rejection is none { Builds.record(@workspace.name, latest.files) }
   latest.rejection
 }
 
@@ -141,24 +126,20 @@ fn Program.compile(self, source: [u8]) -> Build {
         or any process.run returned compiled { compiled.ending is :exited(0) })
   }
 
-  built = @build_folder()
-  folders = @clear(built)
-  saved: Path = "{built}/{@source_name()}"
-  io.save(saved, source, durable: false)
-  given = Stamps.of([built, saved])
-  home = Stamps.of([@home()])  // Only this shows a move of a folder that's also written in.
-  template = @language.build else return Build { rejection: none, files: given }
+  site = @workspace.prepare_build(@source_name(), source)
+  template = @language.build else return Build { rejection: none, files: site.source_stamps }
   (path, _) = @paths()
-  compiled = process.run(@command(template), Setup { ..tool_setup(built), keeps_errors: true })
-  files = Stamps.of_tree(built)
-  if not folders.are_intact() { fail Fault { reason: files_lost } }
-  is_disturbed = not (given.are_intact() and home.are_untouched())
+  compiled =
+    process.run(@command(template), Setup { ..tool_setup(site.folder.path), keeps_errors: true })
+  files = Stamps.of_tree(site.folder.path)
+  if site.folder.was_lost() { fail Fault { reason: files_lost } }
+  is_disturbed = site.was_source_disturbed()
   if not compiled.is_success() {
     lines = notes.compiler_lines(compiled.errors, compiled.output, path)
     return Build { rejection: lines, files, is_in_doubt: is_disturbed }
   }
 
-  lacks_program = template.any(word => word.contains(`{program}`)) and io.list_names(built).size < 2
+  lacks_program = template.any(word => word.contains(`{program}`)) and not site.has_gained_files()
   Build { rejection: none, files, is_in_doubt: is_disturbed or lacks_program }
 }
 
@@ -183,12 +164,11 @@ fn Program.run(self, take input: exec.Stdio, limits: Limits, margin: Margin) -> 
     any process.run returned finished { finished == result.finished }
   }
 
-  scratch = @scratch()
-  folders = @clear(scratch)
+  scratch = @workspace.prepare_run()
   max_output_bytes = Int(limits.output_mb) * megabyte
   memory_bytes = Int(limits.memory_mb) * megabyte
   finished = process.run(@command(@language.run), Setup {
-    folder: scratch,
+    folder: scratch.path,
     input,
     cpu_ms: limits.cutoff_ms(margin),
     max_output_bytes,
@@ -197,8 +177,8 @@ fn Program.run(self, take input: exec.Stdio, limits: Limits, margin: Margin) -> 
     resources: [(:file_size, max(memory_bytes, max_output_bytes))],
   })
 
-  has_lost_folder = not folders.are_intact()
-  io.remove_tree(scratch, durable: false)
+  has_lost_folder = scratch.was_lost()
+  scratch.remove()
   Run { finished, has_lost_folder }
 }
 
@@ -239,7 +219,7 @@ fn LocalRunner.build_source(self, rules: Rules, submission: Submission) -> List<
 
 // The files of a submission that has been built. If they've been lost since, it's built again.
 fn LocalRunner.built_files(self, rules: Rules, submission: Submission) -> Stamps {
-  name = @program_of(rules, submission).name
+  name = @program_of(rules, submission).workspace.name
   if Builds.files_of(name) is some(files) and files.are_intact() { return files }
   if @build_source(rules, submission) is not none {
     fail Fault { reason: "{files_lost}, and it didn't build again" }
@@ -466,21 +446,16 @@ fn LocalRunner.check(
 
   name = rules.tests[test].name
   checker_files = @folder.checker_stamps(rules.name, checker.file)
-  scratch = program.scratch()
-  folders = program.clear(scratch)
-  saved: Path = "{program.home()}/output"
-  io.save(saved, output, durable: false)
-  given = Stamps.of([program.home(), saved])
+  site = program.workspace.prepare_check(output)
   paths: List<Path> = [
     @folder.checker(rules.name, checker.file),
     @folder.input(rules.name, name),
     @folder.answer(rules.name, name),
-    saved,
+    site.output,
   ]
-  finished = process.run(paths.map(path => io.real_path(path)), tool_setup(scratch))
-  has_kept_files = folders.are_intact() and given.are_intact()
-  io.remove_tree(scratch, durable: false)
-  io.remove(saved, durable: false)
+  finished = process.run(paths.map(path => io.real_path(path)), tool_setup(site.folder.path))
+  is_disturbed = site.was_disturbed()
+  site.remove()
   if not finished.is_success() {
     fail Fault { reason: "the checker {finished.ending.describe()}" }
   }
@@ -489,7 +464,7 @@ fn LocalRunner.check(
     else fail Fault { reason: "the checker didn't print a number from 0 to 1" }
   @check_unchanged(rules, test)
   if not checker_files.are_intact() { fail Fault { reason: checker_changed } }
-  is_in_doubt = not (has_kept_files and checker_files.are_untouched())
+  is_in_doubt = is_disturbed or not checker_files.are_untouched()
   Check { credit, note: notes.of_checker(finished.output), is_in_doubt }
 }
 

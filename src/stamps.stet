@@ -1,5 +1,9 @@
 // Tells whether files were disturbed while a program was using them. Their contents can't show
 // that, since a file that was half written may be whole again by the time that it's read.
+//
+// There are two tests. What no command has a reason to touch, such as a test's input, has to be
+// *untouched*. What a contest's commands may fairly add to or make executable, such as the folder
+// that a compiler writes in, only has to be *intact*.
 import file_details
 import io
 import system { FileTime }
@@ -34,8 +38,8 @@ pub fn Stamps.are_untouched(self) -> Bool {
   @taken.all(((path, was)) => was is not none and stamp_of(path, @follows_links) == was)
 }
 
-// Whether none has been written, removed, replaced or moved. That lets pass what a contest's own
-// commands often do, which is to add to a folder, or to run `chmod +x` on a file.
+// Whether none has been written, removed, replaced or moved. A folder may have other entries, and a
+// file may have had `chmod +x`.
 pub fn Stamps.are_intact(self) -> Bool {
   var has_file_changed = false, has_folder_changed = false
   for (path, earlier) in @taken {
