@@ -29,6 +29,22 @@ pub data Setup {
   resources: List<(unix.Resource, Int)>,
 }
 
+pub const megabyte = 1 << 20
+
+// For compilers and checkers, so that one that runs away can't hold up the rejudge.
+const tool_cpu_ms = 60_000
+const tool_memory_bytes = 4096 * megabyte
+const tool_output_bytes = 64 * megabyte
+
+pub fn tool_setup(folder: Path) -> Setup {
+  Setup {
+    folder,
+    cpu_ms: tool_cpu_ms,
+    max_output_bytes: tool_output_bytes,
+    resources: [(:heap, tool_memory_bytes)],
+  }
+}
+
 // An exec.ResourceLimit that can be sent to a meter.
 pub data ResourceLimit is Json { resource: unix.Resource, soft: Int, hard: Int }
 

@@ -8,7 +8,8 @@ import ./folder { ContestFolder }
 import ./judge { Runner }
 import ./notes { CompilerLine, Note }
 import ./outcomes { Limits, Margin, Verdict }
-import ./process { Ending, Fault, Finished, Setup }
+import ./process { Ending, Fault, Finished, megabyte, tool_setup }
+import ./program { Program, Run }
 import ./scoring { Credit, full_credit }
 import ./stamps { Stamps }
 import ./workspace { Workspace, files_lost }
@@ -22,13 +23,6 @@ pub data LocalRunner {
   margin: Margin,
 }
 
-const megabyte = 1 << 20
-
-// For compilers and checkers, so that one that runs away can't hold up the rejudge.
-const tool_cpu_ms = 60_000
-const tool_memory_bytes = 4096 * megabyte
-const tool_output_bytes = 64 * megabyte
-
 // With less than this free, a build or a run may have failed for lack of room.
 const spare_disk_bytes = 64 * megabyte
 
@@ -37,13 +31,13 @@ const checker_changed = "the checker changed during the rejudge"
 
 pub LocalRunner is Runner {
   fn build(self, rules: Rules, submission: Submission, is_alone: Bool) -> Runner.build {
-    claim (result is :built) == LocalRunner.build_submission returned none
-    claim result is :built | :rejected(_) or LocalRunner.build_submission failed _
+    claim (result is :built) == LocalRunner.build_or_reject returned none
+    claim result is :built | :rejected(_) or LocalRunner.build_or_reject failed _
     claim if result is :rejected(lines) {
-      LocalRunner.build_submission(self, rules, submission, is_alone) returned some(lines)
+      LocalRunner.build_or_reject(self, rules, submission, is_alone) returned some(lines)
     }
 
-    rejection = @build_submission(rules, submission, is_alone) catch e { return :failed("{e}") }
+    rejection = @build_or_reject(rules, submission, is_alone) catch e { return :failed("{e}") }
     if rejection is some(lines) { :rejected(lines) } else { :built }
   }
 
@@ -61,128 +55,27 @@ pub LocalRunner is Runner {
   }
 }
 
-// A source file, and whatever is built from it.
-data Program { workspace: Workspace, extension: Text, language: Language }
+fn LocalRunner.language(self, extension: Str) -> read Language {
+  from self
+
+  @languages.get(extension) else panic("a submission's language was checked on loading")
+}
 
 fn LocalRunner.program(self, name: Str, extension: Str) -> Program {
-  language = @languages.get(extension) else panic("a submission's language was checked on loading")
-  Program { workspace: Workspace { state: @state, work: @work, name }, extension, language }
+  Program {
+    workspace: Workspace { state: @state, work: @work, name },
+    extension,
+    language: @language(extension),
+  }
 }
 
 fn LocalRunner.program_of(self, rules: Rules, submission: Submission) -> Program {
   @program("{rules.name}-{submission.digest}", submission.language)
 }
 
-// Some compilers care what a source is called, and javac wants it named after its public class.
-fn Program.source_name(self) -> Text { "Main.{@extension}" }
-
-// The paths of its source and of what's built. They're absolute, since the programs start in other
-// folders.
-fn Program.paths(self) -> (Text, Text) {
-  built = io.real_path(@workspace.build_folder())
-  ("{built}/{@source_name()}", "{built}/program")
-}
-
-fn Program.command(self, template: CommandLine) -> CommandLine {
-  (source, program) = @paths()
-  template.map(word => word.replace(`{source}`, source).replace(`{program}`, program))
-}
-
-fn tool_setup(folder: Path) -> Setup {
-  Setup {
-    folder,
-    cpu_ms: tool_cpu_ms,
-    max_output_bytes: tool_output_bytes,
-    resources: [(:heap, tool_memory_bytes)],
-  }
-}
-
-// Returns what the compiler said if it rejected the source, or none if it accepted it.
-fn Program.build(self, source: [u8]) -> List<CompilerLine>? {
-  claim if succeeds {
-    last Program.compile(self, source) returned latest and latest.rejection == result
-  }
-
-  // Files are only recorded if they come from the build that counts, and it worked.
-  claim before Builds.record(name, _) {
-    name == @workspace.name and last Program.compile returned latest and latest.rejection is none
-  }
-
-  // If it happens again, it's taken for the compiler's own doing.
-  first = @compile(source)
-  latest = if first.is_in_doubt { @compile(source) } else { first }
-  if latest.rejection is none { Builds.record(@workspace.name, latest.files) }
-  latest.rejection
-}
-
-// A build is in doubt if its source was disturbed, or if it worked and yet left nothing. Either may
-// be a loss, but some compilers move or rewrite their source.
-data Build { rejection: List<CompilerLine>?, files: Stamps, is_in_doubt: Bool = false }
-
-fn Program.compile(self, source: [u8]) -> Build {
-  claim if succeeds {
-    (result.rejection is none)
-      == (@language.build is none
-        or any process.run returned compiled { compiled.ending is :exited(0) })
-  }
-
-  site = @workspace.prepare_build(@source_name(), source)
-  template = @language.build else return Build { rejection: none, files: site.source_stamps }
-  (path, _) = @paths()
-  compiled =
-    process.run(@command(template), Setup { ..tool_setup(site.folder.path), keeps_errors: true })
-  files = Stamps.of_tree(site.folder.path)
-  if site.folder.was_lost() { fail Fault { reason: files_lost } }
-  is_disturbed = site.was_source_disturbed()
-  if not compiled.is_success() {
-    lines = notes.compiler_lines(compiled.errors, compiled.output, path)
-    return Build { rejection: lines, files, is_in_doubt: is_disturbed }
-  }
-
-  lacks_program = template.any(word => word.contains(`{program}`)) and not site.has_gained_files()
-  Build { rejection: none, files, is_in_doubt: is_disturbed or lacks_program }
-}
-
-data Run { finished: Finished, has_lost_folder: Bool }
-
-// Each run starts in an empty folder, so that it can't depend on which tests ran before it.
-fn Program.run(self, take input: exec.Stdio, limits: Limits, margin: Margin) -> Run {
-  // There's one run, which is allowed all of the problem's memory and no more.
-  claim process.run.calls.size <= 1
-  claim before process.run(_, setup) {
-    setup.memory_bytes == Int(limits.memory_mb) * 1024 * 1024
-      and setup.max_output_bytes == Int(limits.output_mb) * 1024 * 1024
-      and setup.cpu_ms >= limits.time_ms
-  }
-
-  // Nothing else that's limited keeps it from using that memory.
-  claim before process.run(_, setup) {
-    every limit in setup.resources { limit.1 >= Int(limits.memory_mb) * 1024 * 1024 }
-  }
-
-  claim if succeeds {
-    any process.run returned finished { finished == result.finished }
-  }
-
-  scratch = @workspace.prepare_run()
-  max_output_bytes = Int(limits.output_mb) * megabyte
-  memory_bytes = Int(limits.memory_mb) * megabyte
-  finished = process.run(@command(@language.run), Setup {
-    folder: scratch.path,
-    input,
-    cpu_ms: limits.cutoff_ms(margin),
-    max_output_bytes,
-    memory_bytes,
-    // Linux applies this to most kinds of shared memory too.
-    resources: [(:file_size, max(memory_bytes, max_output_bytes))],
-  })
-
-  has_lost_folder = scratch.was_lost()
-  scratch.remove()
-  Run { finished, has_lost_folder }
-}
-
-fn LocalRunner.build_submission(
+// Returns what the compiler said if it rejected the submission, or none if there's a program to
+// run.
+fn LocalRunner.build_or_reject(
   self,
   rules: Rules,
   submission: Submission,
@@ -199,7 +92,7 @@ fn LocalRunner.build_submission(
     }
   }
 
-  rejection = @build_source(rules, submission)
+  rejection = @program_of(rules, submission).build(@read_source(rules, submission))
   if is_alone and rejection is not none {
     @check_control(submission.language, rules.limits_for(submission))
   }
@@ -207,21 +100,22 @@ fn LocalRunner.build_submission(
   rejection
 }
 
-fn LocalRunner.build_source(self, rules: Rules, submission: Submission) -> List<CompilerLine>? {
-  program = @program_of(rules, submission)
+fn LocalRunner.read_source(self, rules: Rules, submission: Submission) -> List<u8> {
   source = io.read(@folder.source(rules.name, submission.student, submission.file))
-  if folder.source_digest(source, submission.language, program.language) != submission.digest {
+  extension = submission.language
+  if folder.source_digest(source, extension, @language(extension)) != submission.digest {
     fail Fault { reason: "the submission changed during the rejudge" }
   }
 
-  program.build(source)
+  source
 }
 
 // The files of a submission that has been built. If they've been lost since, it's built again.
 fn LocalRunner.built_files(self, rules: Rules, submission: Submission) -> Stamps {
-  name = @program_of(rules, submission).workspace.name
+  program = @program_of(rules, submission)
+  name = program.workspace.name
   if Builds.files_of(name) is some(files) and files.are_intact() { return files }
-  if @build_source(rules, submission) is not none {
+  if program.build(@read_source(rules, submission)) is not none {
     fail Fault { reason: "{files_lost}, and it didn't build again" }
   }
 

@@ -58,7 +58,7 @@ fn try_alone(problem: Size, after_loading: fn() = do_nothing) -> Text {
   (rules, submission) = (problems[problem].rules, problems[problem].submissions[0])
   runner = LocalRunner { folder: contest_folder, state: "/c", work: "/c/work", languages, margin }
   {
-    if runner.build_submission(rules, submission, is_alone: true) is some(lines) {
+    if runner.build_or_reject(rules, submission, is_alone: true) is some(lines) {
       return "failed to build" + lines.map(line => "\n{line.naming("1.c")}").join("")
     }
 
