@@ -1,8 +1,10 @@
-// The real runner, which builds and runs submissions as child processes.
+// The real runner. It has a submission built, run and checked, and decides whether what went wrong
+// is the student's doing, which gets a verdict, or its own, which is a Fault.
 import exec
 import io
 import unix
 import ./builds { Builds }
+import ./checking
 import ./contest { Checker, CommandLine, Contest, Language, Rules, Submission }
 import ./folder { ContestFolder }
 import ./judge { Runner }
@@ -12,6 +14,7 @@ import ./process { Ending, Fault, Finished, megabyte, tool_setup }
 import ./program { Program, Run }
 import ./scoring { Credit, full_credit }
 import ./stamps { Stamps }
+import ./watch
 import ./workspace { Workspace, files_lost }
 
 // `work` is a folder in `state`.
@@ -25,9 +28,6 @@ pub data LocalRunner {
 
 // With less than this free, a build or a run may have failed for lack of room.
 const spare_disk_bytes = 64 * megabyte
-
-const test_changed = "the test changed during the rejudge"
-const checker_changed = "the checker changed during the rejudge"
 
 pub LocalRunner is Runner {
   fn build(self, rules: Rules, submission: Submission, is_alone: Bool) -> Runner.build {
@@ -150,12 +150,10 @@ fn LocalRunner.run_test(
   }
 
   // The test and its checker are checked once they've been used.
-  claim if succeeds {
-    LocalRunner.check_unchanged(rules: rules, test: test) returned _
-  }
+  claim if succeeds { watch.confirm_digests(rules: rules, test: test) returned _ }
 
   claim if succeeds {
-    after process.run returned _ { LocalRunner.check_unchanged returned _ }
+    after process.run returned _ { watch.confirm_digests returned _ }
   }
 
   // The test's files and the program's are stamped before the run, and compared after all that.
@@ -167,7 +165,7 @@ fn LocalRunner.run_test(
   claim ContestFolder.test_stamps.calls.size <= 1 and LocalRunner.built_files.calls.size <= 1
   claim if succeeds {
     every ContestFolder.test_stamps returned stamps {
-      after LocalRunner.check_unchanged returned _ { Stamps.are_untouched(stamps) returned true }
+      after watch.confirm_digests returned _ { Stamps.are_untouched(stamps) returned true }
     }
   }
 
@@ -181,7 +179,7 @@ fn LocalRunner.run_test(
   claim if succeeds and result.0 is :answered(credit) {
     note = result.2
     any Program.run returned run {
-      LocalRunner.credit_for(self, run.finished.output, rules, test, _) returned (credit, note)
+      checking.credit_for(@folder, run.finished.output, rules, test, _) returned (credit, note)
     }
   }
 
@@ -210,7 +208,7 @@ fn LocalRunner.run_test(
   name = rules.tests[test].name
   limits = rules.limits_for(submission)
   built_files = @built_files(rules, submission)
-  test_files = @folder.test_stamps(rules.name, name)
+  test_stamps = @folder.test_stamps(rules.name, name)
   Run { finished, has_lost_folder } =
     program.run(:file(@folder.input(rules.name, name), :read), limits, @margin)
   (verdict, note) = if failure_of(finished, limits) is some(failure) {
@@ -218,14 +216,14 @@ fn LocalRunner.run_test(
       @check_control(submission.language, limits)
     }
 
-    @check_unchanged(rules, test)
+    watch.confirm_digests(@folder, rules, test)
     (failure, note_on_failure(failure, finished.ending))
   } else {
-    (credit, remark) = @credit_for(finished.output, rules, test, program)
+    (credit, remark) = checking.credit_for(@folder, finished.output, rules, test, program.workspace)
     (Verdict.answered(credit), remark)
   }
 
-  if not test_files.are_untouched() { fail Fault { reason: test_changed } }
+  watch.confirm_test_stamps(test_stamps)
 
   // A run may remove its own folder, which only matters if it could have cost points.
   if not built_files.are_intact() or has_lost_folder and verdict.credit() < full_credit {
@@ -270,118 +268,6 @@ fn note_on_failure(verdict: Verdict, ending: Ending) -> Note? {
   }
 }
 
-fn LocalRunner.credit_for(
-  self,
-  output: [u8],
-  rules: Rules,
-  test: Size,
-  program: Program,
-) -> (Credit, Note?) {
-  claim if succeeds and rules.checker is none {
-    any io.read returned expected {
-      result.0 == if output.word_list() == expected.word_list() { full_credit } else { 0 }
-    }
-  }
-
-  claim if succeeds and rules.checker is none {
-    after io.read returned _ {
-      LocalRunner.check_unchanged(rules: rules, test: test) returned _
-    }
-  }
-
-  // A checker that didn't exit with 0 gives no credit, not even none.
-  claim if succeeds and rules.checker is not none {
-    any process.run returned checked {
-      checked.ending is :exited(0)
-        and parse_credit(checked.output) == result.0
-        and notes.of_checker(checked.output) == result.1
-    }
-  }
-
-  checker = rules.checker else {
-    wanted = io.read(@folder.answer(rules.name, rules.tests[test].name))
-    @check_unchanged(rules, test)
-    if has_same_words(output, wanted) { return (full_credit, none) }
-    return (0, notes.of_difference(output, wanted))
-  }
-
-  first = @check(output, rules, checker, test, program)
-  if not first.is_in_doubt { return (first.credit, first.note) }
-
-  // If it happens again and makes no difference, it's taken for the checker's own doing.
-  second = @check(output, rules, checker, test, program)
-  if second.is_in_doubt and second.credit != first.credit { fail Fault { reason: checker_changed } }
-  (second.credit, second.note)
-}
-
-// A check is in doubt if something happened meanwhile that may or may not have misled it. A file
-// that comes and goes beside the checker looks just like a temporary one that doesn't count, and
-// some checkers edit or remove the output that they're given.
-data Check { credit: Credit, note: Note?, is_in_doubt: Bool }
-
-fn LocalRunner.check(
-  self,
-  output: [u8],
-  rules: Rules,
-  checker: Checker,
-  test: Size,
-  program: Program,
-) -> Check {
-  // The checker's files are stamped before it starts, and compared after their digest has been.
-  claim before process.run {
-    ContestFolder.checker_stamps(_, rules.name, checker.file) returned _
-  }
-
-  claim if succeeds {
-    every ContestFolder.checker_stamps returned stamps {
-      after LocalRunner.check_unchanged returned _ { Stamps.are_intact(stamps) returned true }
-    }
-  }
-
-  name = rules.tests[test].name
-  checker_files = @folder.checker_stamps(rules.name, checker.file)
-  site = program.workspace.prepare_check(output)
-  paths: List<Path> = [
-    @folder.checker(rules.name, checker.file),
-    @folder.input(rules.name, name),
-    @folder.answer(rules.name, name),
-    site.output,
-  ]
-  finished = process.run(paths.map(path => io.real_path(path)), tool_setup(site.folder.path))
-  is_disturbed = site.was_disturbed()
-  site.remove()
-  if not finished.is_success() {
-    fail Fault { reason: "the checker {finished.ending.describe()}" }
-  }
-
-  credit = parse_credit(finished.output)
-    else fail Fault { reason: "the checker didn't print a number from 0 to 1" }
-  @check_unchanged(rules, test)
-  if not checker_files.are_intact() { fail Fault { reason: checker_changed } }
-  is_in_doubt = is_disturbed or not checker_files.are_untouched()
-  Check { credit, note: notes.of_checker(finished.output), is_in_doubt }
-}
-
-fn has_same_words(output: [u8], answer: [u8]) -> Bool {
-  claim result == (output.word_list() == answer.word_list())
-
-  var expected = answer.words()
-  for word in output.words() {
-    invariant (output.word_list() == answer.word_list())
-      == (_rest.remaining() == expected.remaining())
-
-    if expected.next() != word { return false }
-  }
-
-  expected.next() is none
-}
-
-fn parse_credit(printed: [u8]) -> Credit? {
-  share = try (try printed.words().first()).to_float()
-  if not (0.0 <= share <= 1.0) { return none }
-  (share * F64(full_credit)).round().to_int(0, full_credit)
-}
-
 // A broken compiler or interpreter fails just as a bad submission does. So before the student is
 // blamed, a program that's known to be good has to work. This only runs on an empty machine, so
 // one folder is enough.
@@ -410,27 +296,4 @@ fn LocalRunner.is_short_of_room(self) -> Bool {
   :ok(space) = FileInfo.disk_space(@work)
     else fail Fault { reason: "the disk's free space couldn't be read" }
   space.total > 0 and space.available < spare_disk_bytes
-}
-
-// The coach may still be editing, and an outcome mustn't be saved under the old contents' digest.
-// This only says what the files hold now. That they held it all along is shown by stamps, which
-// have to be taken before the files are used, and compared after this.
-fn LocalRunner.check_unchanged(self, rules: Rules, test: Size) {
-  claim if succeeds {
-    used = rules.tests[test]
-    ContestFolder.test_digest(_, rules.name, used.name) returned (used.digest)
-  }
-
-  claim if succeeds and rules.checker is some(checker) {
-    ContestFolder.checker_digest(_, rules.name, checker.file) returned (checker.digest)
-  }
-
-  if @folder.test_digest(rules.name, rules.tests[test].name) != rules.tests[test].digest {
-    fail Fault { reason: test_changed }
-  }
-
-  if rules.checker is some(checker)
-      and @folder.checker_digest(rules.name, checker.file) != checker.digest {
-    fail Fault { reason: checker_changed }
-  }
 }
