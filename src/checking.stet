@@ -9,16 +9,18 @@ import ./stamps { Stamps }
 import ./watch { checker_changed }
 import ./workspace { Workspace }
 
-pub fn credit_for(
+pub data Assessment { credit: Credit, note: Note? }
+
+pub fn assess(
   contest_folder: ContestFolder,
   output: [u8],
   rules: Rules,
   test: Size,
   workspace: Workspace,
-) -> (Credit, Note?) {
+) -> Assessment {
   claim if succeeds and rules.checker is none {
     any io.read returned expected {
-      result.0 == if output.word_list() == expected.word_list() { full_credit } else { 0 }
+      result.credit == if output.word_list() == expected.word_list() { full_credit } else { 0 }
     }
   }
 
@@ -30,31 +32,34 @@ pub fn credit_for(
   claim if succeeds and rules.checker is not none {
     any process.run returned checked {
       checked.ending is :exited(0)
-        and parse_credit(checked.output) == result.0
-        and notes.of_checker(checked.output) == result.1
+        and parse_credit(checked.output) == result.credit
+        and notes.of_checker(checked.output) == result.note
     }
   }
 
   checker = rules.checker else {
     wanted = io.read(contest_folder.answer(rules.name, rules.tests[test].name))
     watch.confirm_digests(contest_folder, rules, test)
-    if has_same_words(output, wanted) { return (full_credit, none) }
-    return (0, notes.of_difference(output, wanted))
+    if has_same_words(output, wanted) { return Assessment { credit: full_credit, note: none } }
+    return Assessment { credit: 0, note: notes.of_difference(output, wanted) }
   }
 
   first = check_once(contest_folder, output, rules, checker, test, workspace)
-  if not first.is_unclear { return (first.credit, first.note) }
+  if not first.is_unclear { return first.assessment }
 
   // If it happens again and makes no difference, it's taken for the checker's own doing.
   second = check_once(contest_folder, output, rules, checker, test, workspace)
-  if second.is_unclear and second.credit != first.credit { fail Fault { reason: checker_changed } }
-  (second.credit, second.note)
+  if second.is_unclear and second.assessment.credit != first.assessment.credit {
+    fail Fault { reason: checker_changed }
+  }
+
+  second.assessment
 }
 
 // A check is unclear if something happened meanwhile that may or may not have misled it. A file
 // that comes and goes beside the checker looks just like a temporary one that doesn't count, and
 // some checkers edit or remove the output that they're given.
-data Check { credit: Credit, note: Note?, is_unclear: Bool }
+data Check { assessment: Assessment, is_unclear: Bool }
 
 fn check_once(
   contest_folder: ContestFolder,
@@ -95,8 +100,10 @@ fn check_once(
     else fail Fault { reason: "the checker didn't print a number from 0 to 1" }
   watch.confirm_digests(contest_folder, rules, test)
   watch.confirm_checker_stamps(checker_stamps)
-  is_unclear = is_disturbed or not checker_stamps.are_untouched()
-  Check { credit, note: notes.of_checker(finished.output), is_unclear }
+  Check {
+    assessment: Assessment { credit, note: notes.of_checker(finished.output) },
+    is_unclear: is_disturbed or not checker_stamps.are_untouched(),
+  }
 }
 
 fn has_same_words(output: [u8], answer: [u8]) -> Bool {

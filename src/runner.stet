@@ -1,18 +1,16 @@
 // The real runner. It has a submission built, run and checked, and decides whether what went wrong
 // is the student's doing, which gets a verdict, or its own, which is a Fault.
-import exec
 import io
-import unix
 import ./builds { Builds }
-import ./checking
-import ./contest { Checker, CommandLine, Contest, Language, Rules, Submission }
+import ./checking { Assessment }
+import ./contest { Language, Rules, Submission }
 import ./folder { ContestFolder }
 import ./judge { Runner }
 import ./notes { CompilerLine, Note }
 import ./outcomes { Limits, Margin, Verdict }
-import ./process { Ending, Fault, Finished, megabyte, tool_setup }
+import ./process { Ending, Fault, Finished, megabyte }
 import ./program { Program, Run }
-import ./scoring { Credit, full_credit }
+import ./scoring { full_credit }
 import ./stamps { Stamps }
 import ./watch
 import ./workspace { Workspace, files_lost }
@@ -44,14 +42,15 @@ pub LocalRunner is Runner {
   fn run(self, rules: Rules, submission: Submission, test: Size, is_alone: Bool) -> Runner.run {
     claim result is :ran(_, _, _) or LocalRunner.run_test failed _
     claim if result is :ran(verdict, cpu_ms, note) {
-      LocalRunner.run_test(self, rules, submission, test, is_alone) returned (verdict, cpu_ms, note)
+      LocalRunner.run_test(self, rules, submission, test, is_alone) returned TestRun {
+        verdict,
+        cpu_ms,
+        note,
+      }
     }
 
-    (verdict, cpu_ms, note) = @run_test(rules, submission, test, is_alone) catch e {
-      return :failed("{e}")
-    }
-
-    :ran(verdict, cpu_ms, note)
+    ran = @run_test(rules, submission, test, is_alone) catch e { return :failed("{e}") }
+    :ran(ran.verdict, ran.cpu_ms, ran.note)
   }
 }
 
@@ -122,20 +121,23 @@ fn LocalRunner.built_files(self, rules: Rules, submission: Submission) -> Stamps
   Builds.files_of(name) else panic("a build that works is recorded")
 }
 
+data TestRun { verdict: Verdict, cpu_ms: Size, note: Note? }
+
 fn LocalRunner.run_test(
   self,
   rules: Rules,
   submission: Submission,
   test: Size,
   is_alone: Bool,
-) -> (Verdict, Size, Note?) {
-  claim if succeeds and is_alone and result.0 is :crashed | :stalled {
+) -> TestRun {
+  // A crash or a stall only counts if the control program works, or the run used too much memory.
+  claim if succeeds and is_alone and result.verdict is :crashed | :stalled {
     (LocalRunner.check_control returned _)
       or any Program.run returned run { run.finished.ending is :too_much_memory }
   }
 
   // A run that used too much memory earns nothing, and the control program can't excuse it.
-  claim if succeeds and result.0 is not :crashed {
+  claim if succeeds and result.verdict is not :crashed {
     Program.run.calls.size > 0
       and every Program.run returned run { run.finished.ending is not :too_much_memory }
   }
@@ -176,10 +178,13 @@ fn LocalRunner.run_test(
   }
 
   // Any credit is for the run's own output, on this test, and so is its note.
-  claim if succeeds and result.0 is :answered(credit) {
-    note = result.2
+  claim if succeeds and result.verdict is :answered(credit) {
+    note = result.note
     any Program.run returned run {
-      checking.credit_for(@folder, run.finished.output, rules, test, _) returned (credit, note)
+      checking.assess(@folder, run.finished.output, rules, test, _) returned Assessment {
+        credit,
+        note,
+      }
     }
   }
 
@@ -189,14 +194,15 @@ fn LocalRunner.run_test(
     any Program.run(ran, _, limits, _) returned run {
       identical(ran, @program_of(rules, submission))
         and limits == rules.limits_for(submission)
-        and is_verdict_of(run.finished, limits, result.0)
-        and result.1 == run.finished.cpu_ms
-        and (result.0 is :answered(_) or result.2 == note_on_failure(result.0, run.finished.ending))
+        and is_verdict_of(run.finished, limits, result.verdict)
+        and result.cpu_ms == run.finished.cpu_ms
+        and (result.verdict is :answered(_)
+          or result.note == note_on_failure(result.verdict, run.finished.ending))
     }
   }
 
   // A run only earns credit if it exited with 0 within the time limit.
-  claim if succeeds and result.0.credit() > 0 {
+  claim if succeeds and result.verdict.credit() > 0 {
     Program.run.calls.size == 1
       and every Program.run returned run {
         run.finished.ending is :exited(0)
@@ -219,18 +225,19 @@ fn LocalRunner.run_test(
     watch.confirm_digests(@folder, rules, test)
     (failure, note_on_failure(failure, finished.ending))
   } else {
-    (credit, remark) = checking.credit_for(@folder, finished.output, rules, test, program.workspace)
-    (Verdict.answered(credit), remark)
+    assessment = checking.assess(@folder, finished.output, rules, test, program.workspace)
+    (Verdict.answered(assessment.credit), assessment.note)
   }
 
   watch.confirm_test_stamps(test_stamps)
 
-  // A run may remove its own folder, which only matters if it could have cost points.
+  // A run may add files beside its source. It may also remove its own folder, which only matters if
+  // it could have cost points.
   if not built_files.are_intact() or has_lost_folder and verdict.credit() < full_credit {
     fail Fault { reason: files_lost }
   }
 
-  (verdict, finished.cpu_ms, note)
+  TestRun { verdict, cpu_ms: finished.cpu_ms, note }
 }
 
 // What has to be true of a run for it to get each verdict. Only one that ended well is answered.

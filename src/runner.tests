@@ -53,7 +53,7 @@ fn do_nothing() {}
 // Builds and runs the problem's submission on an empty machine, and says how that went.
 fn try_alone(problem: Size, after_loading: fn() = do_nothing) -> Text {
   contest_folder = ContestFolder("/c")
-  Contest { margin, languages, problems } = contest_folder.load()
+  contest.Contest { margin, languages, problems } = contest_folder.load()
   after_loading()
   (rules, submission) = (problems[problem].rules, problems[problem].submissions[0])
   runner = LocalRunner { folder: contest_folder, state: "/c", work: "/c/work", languages, margin }
@@ -62,7 +62,7 @@ fn try_alone(problem: Size, after_loading: fn() = do_nothing) -> Text {
       return "failed to build" + lines.map(line => "\n{line.naming("1.c")}").join("")
     }
 
-    (verdict, _, note) = runner.run_test(rules, submission, 0, is_alone: true)
+    TestRun { verdict, note, .. } = runner.run_test(rules, submission, 0, is_alone: true)
     verdict.describe() + if note is some(:remark(text)) { ": {text}" } else { "" }
   } catch e {
     "fault: {e}"
