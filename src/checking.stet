@@ -89,19 +89,19 @@ fn check_once(
     contest_folder.answer(rules.name, name),
     site.output,
   ]
-  finished = process.run(paths.map(path => io.real_path(path)), tool_setup(site.folder.path))
+  execution = process.run(paths.map(path => io.real_path(path)), tool_setup(site.folder.path))
   is_disturbed = site.was_disturbed()
   site.remove()
-  if not finished.is_success() {
-    fail Fault { reason: "the checker {finished.ending.describe()}" }
+  if not execution.is_success() {
+    fail Fault { reason: "the checker {execution.ending.describe()}" }
   }
 
-  credit = parse_credit(finished.output)
+  credit = parse_credit(execution.output)
     else fail Fault { reason: "the checker didn't print a number from 0 to 1" }
   watch.confirm_digests(contest_folder, rules, test)
   watch.confirm_checker_stamps(checker_stamps)
   Check {
-    assessment: Assessment { credit, note: notes.of_checker(finished.output) },
+    assessment: Assessment { credit, note: notes.of_checker(execution.output) },
     is_unclear: is_disturbed or not checker_stamps.are_untouched(),
   }
 }

@@ -10,7 +10,7 @@ import json { Json }
 import tasks
 import unix
 import ./contest { CommandLine }
-import ./process { End, Ending, Fault, ResourceLimit }
+import ./process { Measurement, Ending, Fault, ResourceLimit }
 import ./procfs { Live, SeenTimes }
 
 // This is followed by a Request.
@@ -19,7 +19,7 @@ pub const flag = "--meter"
 pub data Request is Json { command: CommandLine, limits: List<ResourceLimit>, memory_bytes: Size }
 
 // This is the last line of the meter's standard error. Its input and output are the program's.
-pub type Report = ended(End) | failed(reason: Text)
+pub type Report = ended(Measurement) | failed(reason: Text)
 
 pub Report is Json
 
@@ -44,7 +44,7 @@ pub fn serve(request: Request) -> u8 {
   claim before io.print_error(line) {
     any report: Report {
       json.spells(line, report) and match report {
-        :ended(end) => run returned end
+        :ended(measured) => run returned measured
         :failed(_) => run failed _
       }
     }
@@ -55,7 +55,7 @@ pub fn serve(request: Request) -> u8 {
   0
 }
 
-fn run(request: Request) -> End {
+fn run(request: Request) -> Measurement {
   // A run is marked exactly when some reading of its memory was over the limit.
   claim if succeeds {
     (result.ending is :too_much_memory) == was_read_above(request.memory_bytes)
@@ -95,7 +95,7 @@ fn run(request: Request) -> End {
   ending = usage.add_ended(child, request.command[0])
   exec.stop_adopted(:kill, 0s) catch _ {}  // The rejudge's tree deals with any that won't go.
   usage.add_ended_orphans()
-  usage.end(ending, request.memory_bytes)
+  usage.measurement(ending, request.memory_bytes)
 }
 
 // Whether Linux has given a larger figure than this for a process, or for several together.
@@ -157,11 +157,11 @@ fn Usage.add_ended_orphans(edit self) {
   }
 }
 
-fn Usage.end(self, ending: Ending, memory_bytes: Int) -> End {
+fn Usage.measurement(self, ending: Ending, memory_bytes: Int) -> Measurement {
   claim if @peak_bytes > memory_bytes { result.ending is :too_much_memory }
   claim if @peak_bytes <= memory_bytes { result.ending == ending }
 
-  End {
+  Measurement {
     ending: if @peak_bytes > memory_bytes { :too_much_memory } else { ending },
     cpu_micros: max(@cpu_micros, 1000 * @seen.total_ms()),
   }

@@ -52,11 +52,14 @@ pub fn ResourceLimit.for_exec(self) -> exec.ResourceLimit {
   exec.ResourceLimit { resource: @resource, soft: @soft, hard: @hard }
 }
 
+// Why a program is no longer running.
 pub type Ending = exited(Int) | killed(Int) | overdue | too_much_output | too_much_memory
 
-pub data End { ending: Ending, cpu_micros: Int }
+// What Linux or a meter can tell of a program that has gone.
+pub data Measurement { ending: Ending, cpu_micros: Int }
 
-pub data Finished { ending: Ending, cpu_ms: Size, output: List<u8>, errors: List<u8> = [] }
+// All that came of running a program, with what it printed.
+pub data Execution { ending: Ending, cpu_ms: Size, output: List<u8>, errors: List<u8> = [] }
 
 // SIGHUP, SIGINT, SIGKILL and SIGTERM come from a person, or from a system that's short of memory.
 const outside_signals = [1, 2, 9, 15]
@@ -66,7 +69,7 @@ const limit_signals = [24, 25]
 
 const short_wait = 100ms
 
-pub fn Finished.is_success(self) -> Bool { @ending is :exited(0) }
+pub fn Execution.is_success(self) -> Bool { @ending is :exited(0) }
 
 pub fn Ending.describe(self) -> Text {
   match self {
@@ -90,19 +93,20 @@ pub fn Ending.was_stopped(self) -> Bool {
   self is not :exited(_) | :killed(_) or @is_from_outside() or @is_by(limit_signals)
 }
 
-pub fn run(command: CommandLine, setup: Setup) -> Finished {
+pub fn run(command: CommandLine, setup: Setup) -> Execution {
   // Only a meter can say that a run used too much memory, and what it says is passed on.
   claim if succeeds {
     (result.ending is :too_much_memory)
-      == any read_report returned end { end.ending is :too_much_memory }
+      == any read_report returned measured { measured.ending is :too_much_memory }
   }
 
   // Unless it was cut short, a metered run has its meter's ending, and no less time than it says.
   claim if succeeds
       and setup.memory_bytes is not none
       and result.ending is :exited(_) | :killed(_) {
-    any read_report returned end {
-      end.ending == result.ending and end.cpu_micros <= result.cpu_ms * 1000 < end.cpu_micros + 1000
+    any read_report returned measured {
+      measured.ending == result.ending
+        and measured.cpu_micros <= result.cpu_ms * 1000 < measured.cpu_micros + 1000
     }
   }
 
@@ -146,7 +150,7 @@ pub fn run(command: CommandLine, setup: Setup) -> Finished {
       fail Fault { reason: "the machine is overloaded" }
     }
 
-    return Finished {
+    return Execution {
       ending,
       cpu_ms: usage.running_ms,
       output: watched.output,
@@ -154,10 +158,10 @@ pub fn run(command: CommandLine, setup: Setup) -> Finished {
     }
   }
 
-  End { ending, cpu_micros } = if is_metered {
+  Measurement { ending, cpu_micros } = if is_metered {
     read_report(child, command[0])
   } else {
-    End { cpu_micros: resource_usage(child, command[0]).0, ending: reap(child, command[0]) }
+    Measurement { cpu_micros: resource_usage(child, command[0]).0, ending: reap(child, command[0]) }
   }
 
   cpu_ms = Size(cpu_micros.ceil_div(1000))
@@ -167,7 +171,7 @@ pub fn run(command: CommandLine, setup: Setup) -> Finished {
     fail Fault { reason: "{command[0]} {ending.describe()}" }
   }
 
-  Finished { ending, cpu_ms, output: watched.output, errors: watched.errors }
+  Execution { ending, cpu_ms, output: watched.output, errors: watched.errors }
 }
 
 fn start(command: CommandLine, setup: Setup, cpu_seconds: Int) -> exec.Child {
@@ -218,7 +222,7 @@ pub fn reap(child: exec.Child, name: Str) -> Ending {
 }
 
 // Returns how a meter's program ended.
-fn read_report(child: exec.Child, name: Str) -> End {
+fn read_report(child: exec.Child, name: Str) -> Measurement {
   claim if succeeds { json.decode<meter.Report> returned :ended(result) }
 
   var text = List<u8>()
@@ -232,7 +236,7 @@ fn read_report(child: exec.Child, name: Str) -> End {
   }
 
   match report {
-    :ended(end) => end
+    :ended(measured) => measured
     :failed(reason) => fail Fault { reason }
   }
 }

@@ -4,7 +4,7 @@ import system { FakeDisk }
 with Exec, Scripts = FakeExec.new(), Net = FakeStreams.new()
 with Fs, Disk, FileInfo, FileControl = FakeDisk.new()
 
-fn run_script(script: Script) -> Finished {
+fn run_script(script: Script) -> Execution {
   Exec.register("solve", script)
   run(["solve"], Setup { folder: ".", cpu_ms: 1300, max_output_bytes: 5, resources: [] })
 }
@@ -20,7 +20,7 @@ fn set_usage(running_ms: Int, queued_ms: Int) {
 
 test "a run has its output, exit code and processor time" {
   script = Script { steps: [:stdout("12345")], code: 3, resource_usage: (200_000, 50_001, none) }
-  expect run_script(script) == Finished { ending: :exited(3), cpu_ms: 251, output: "12345".bytes }
+  expect run_script(script) == Execution { ending: :exited(3), cpu_ms: 251, output: "12345".bytes }
 }
 
 test "a program that writes too much is stopped" {
@@ -30,7 +30,7 @@ test "a program that writes too much is stopped" {
 test "a program that sleeps is overdue" {
   set_usage(running_ms: 20, queued_ms: 5)
   expect run_script(Script { steps: [:sleep(1h)] })
-    == Finished { ending: :overdue, cpu_ms: 20, output: [] }
+    == Execution { ending: :overdue, cpu_ms: 20, output: [] }
 }
 
 test "a program that can't get a processor isn't to blame" {
@@ -77,7 +77,7 @@ test "a program isn't to blame, whichever of its threads can't get a processor" 
 test "threads that only held each other up a little don't excuse a stall" {
   set_thread_usage(_ => (100, 600))
   expect run_script(Script { steps: [:sleep(1h)] })
-    == Finished { ending: :overdue, cpu_ms: 400, output: [] }
+    == Execution { ending: :overdue, cpu_ms: 400, output: [] }
 }
 
 // Process 70 has one thread left, which has only just started. The rest of its time was spent by
@@ -100,8 +100,8 @@ test "a program that's ready to run is only to blame if its threads and children
   )
   set_ended_usage(state, threads_ms, children_ms)
   found = {
-    finished = run_script(Script { steps: [:sleep(1h)] })
-    "{finished.ending} after {finished.cpu_ms} ms"
+    execution = run_script(Script { steps: [:sleep(1h)] })
+    "{execution.ending} after {execution.cpu_ms} ms"
   } catch e {
     "{e}"
   }
@@ -124,5 +124,5 @@ test "errors are kept on request, and too many of them don't stop a program" {
   (keeps_errors, errors) = each((true, "abcde"), (false, ""))
   setup = Setup { folder: ".", cpu_ms: 1300, max_output_bytes: 5, keeps_errors, resources: [] }
   expect run(["cc"], setup)
-    == Finished { ending: :exited(0), cpu_ms: 0, output: "12".bytes, errors: errors.bytes }
+    == Execution { ending: :exited(0), cpu_ms: 0, output: "12".bytes, errors: errors.bytes }
 }

@@ -5,7 +5,7 @@ import ./builds { Builds }
 import ./contest { CommandLine, Language }
 import ./notes { CompilerLine }
 import ./outcomes { Limits, Margin }
-import ./process { Fault, Finished, Setup, megabyte, tool_setup }
+import ./process { Fault, Execution, Setup, megabyte, tool_setup }
 import ./stamps { Stamps }
 import ./workspace { Workspace, files_lost }
 
@@ -75,7 +75,7 @@ fn Program.compile_once(self, source: [u8]) -> Build {
   Build { rejection: none, files, is_unclear: is_disturbed or lacks_program }
 }
 
-pub data Run { finished: Finished, has_lost_folder: Bool }
+pub data Run { execution: Execution, has_lost_folder: Bool }
 
 // Each run starts in an empty folder, so that it can't depend on which tests ran before it.
 pub fn Program.run(self, take input: exec.Stdio, limits: Limits, margin: Margin) -> Run {
@@ -93,13 +93,13 @@ pub fn Program.run(self, take input: exec.Stdio, limits: Limits, margin: Margin)
   }
 
   claim if succeeds {
-    any process.run returned finished { finished == result.finished }
+    any process.run returned execution { execution == result.execution }
   }
 
   scratch = @workspace.prepare_run()
   max_output_bytes = Int(limits.output_mb) * megabyte
   memory_bytes = Int(limits.memory_mb) * megabyte
-  finished = process.run(@command(@language.run), Setup {
+  execution = process.run(@command(@language.run), Setup {
     folder: scratch.path,
     input,
     cpu_ms: limits.cutoff_ms(margin),
@@ -111,5 +111,5 @@ pub fn Program.run(self, take input: exec.Stdio, limits: Limits, margin: Margin)
 
   has_lost_folder = scratch.was_lost()
   scratch.remove()
-  Run { finished, has_lost_folder }
+  Run { execution, has_lost_folder }
 }

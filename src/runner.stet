@@ -8,7 +8,7 @@ import ./folder { ContestFolder }
 import ./judge { Runner }
 import ./notes { CompilerLine, Note }
 import ./outcomes { Limits, Margin, Verdict }
-import ./process { Ending, Fault, Finished, megabyte }
+import ./process { Ending, Fault, Execution, megabyte }
 import ./program { Program, Run }
 import ./scoring { full_credit }
 import ./stamps { Stamps }
@@ -133,17 +133,17 @@ fn LocalRunner.run_test(
   // A crash or a stall only counts if the control program works, or the run used too much memory.
   claim if succeeds and is_alone and result.verdict is :crashed | :stalled {
     (LocalRunner.check_control returned _)
-      or any Program.run returned run { run.finished.ending is :too_much_memory }
+      or any Program.run returned run { run.execution.ending is :too_much_memory }
   }
 
   // A run that used too much memory earns nothing, and the control program can't excuse it.
   claim if succeeds and result.verdict is not :crashed {
     Program.run.calls.size > 0
-      and every Program.run returned run { run.finished.ending is not :too_much_memory }
+      and every Program.run returned run { run.execution.ending is not :too_much_memory }
   }
 
   claim before LocalRunner.check_control(_, _, _) {
-    every Program.run returned run { run.finished.ending is not :too_much_memory }
+    every Program.run returned run { run.execution.ending is not :too_much_memory }
   }
 
   // Whatever its language, a run has just its problem's memory and output.
@@ -181,7 +181,7 @@ fn LocalRunner.run_test(
   claim if succeeds and result.verdict is :answered(credit) {
     note = result.note
     any Program.run returned run {
-      checking.assess(@folder, run.finished.output, rules, test, _) returned Assessment {
+      checking.assess(@folder, run.execution.output, rules, test, _) returned Assessment {
         credit,
         note,
       }
@@ -194,10 +194,10 @@ fn LocalRunner.run_test(
     any Program.run(ran, _, limits, _) returned run {
       identical(ran, @program_of(rules, submission))
         and limits == rules.limits_for(submission)
-        and is_verdict_of(run.finished, limits, result.verdict)
-        and result.cpu_ms == run.finished.cpu_ms
+        and is_verdict_of(run.execution, limits, result.verdict)
+        and result.cpu_ms == run.execution.cpu_ms
         and (result.verdict is :answered(_)
-          or result.note == note_on_failure(result.verdict, run.finished.ending))
+          or result.note == note_on_failure(result.verdict, run.execution.ending))
     }
   }
 
@@ -205,8 +205,8 @@ fn LocalRunner.run_test(
   claim if succeeds and result.verdict.credit() > 0 {
     Program.run.calls.size == 1
       and every Program.run returned run {
-        run.finished.ending is :exited(0)
-          and run.finished.cpu_ms <= rules.limits_for(submission).time_ms
+        run.execution.ending is :exited(0)
+          and run.execution.cpu_ms <= rules.limits_for(submission).time_ms
       }
   }
 
@@ -215,17 +215,17 @@ fn LocalRunner.run_test(
   limits = rules.limits_for(submission)
   built_files = @built_files(rules, submission)
   test_stamps = @folder.test_stamps(rules.name, name)
-  Run { finished, has_lost_folder } =
+  Run { execution, has_lost_folder } =
     program.run(:file(@folder.input(rules.name, name), :read), limits, @margin)
-  (verdict, note) = if failure_of(finished, limits) is some(failure) {
-    if is_alone and failure is :crashed | :stalled and finished.ending is not :too_much_memory {
+  (verdict, note) = if failure_of(execution, limits) is some(failure) {
+    if is_alone and failure is :crashed | :stalled and execution.ending is not :too_much_memory {
       @check_control(submission.language, limits)
     }
 
     watch.confirm_digests(@folder, rules, test)
-    (failure, note_on_failure(failure, finished.ending))
+    (failure, note_on_failure(failure, execution.ending))
   } else {
-    assessment = checking.assess(@folder, finished.output, rules, test, program.workspace)
+    assessment = checking.assess(@folder, execution.output, rules, test, program.workspace)
     (Verdict.answered(assessment.credit), assessment.note)
   }
 
@@ -237,13 +237,13 @@ fn LocalRunner.run_test(
     fail Fault { reason: files_lost }
   }
 
-  TestRun { verdict, cpu_ms: finished.cpu_ms, note }
+  TestRun { verdict, cpu_ms: execution.cpu_ms, note }
 }
 
 // What has to be true of a run for it to get each verdict. Only one that ended well is answered.
-spec fn is_verdict_of(finished: Finished, limits: Limits, verdict: Verdict) -> Bool {
-  ending = finished.ending
-  is_in_time = finished.cpu_ms <= limits.time_ms
+spec fn is_verdict_of(execution: Execution, limits: Limits, verdict: Verdict) -> Bool {
+  ending = execution.ending
+  is_in_time = execution.cpu_ms <= limits.time_ms
   match verdict {
     :answered(_) => is_in_time and ending is :exited(0)
     :too_slow => not is_in_time and ending is not :too_much_memory
@@ -256,10 +256,10 @@ spec fn is_verdict_of(finished: Finished, limits: Limits, verdict: Verdict) -> B
 }
 
 // Returns none if the program ended well, and its output has to be checked.
-fn failure_of(finished: Finished, limits: Limits) -> Verdict? {
-  match finished.ending {
+fn failure_of(execution: Execution, limits: Limits) -> Verdict? {
+  match execution.ending {
     :too_much_memory => :crashed
-    _ if finished.cpu_ms > limits.time_ms => :too_slow
+    _ if execution.cpu_ms > limits.time_ms => :too_slow
     :exited(0) => none
     :exited(_) | :killed(_) => :crashed
     :overdue => :stalled
@@ -281,7 +281,7 @@ fn note_on_failure(verdict: Verdict, ending: Ending) -> Note? {
 fn LocalRunner.check_control(self, extension: Str, limits: Limits) {
   claim if succeeds {
     Program.build returned none
-      and any Program.run returned run { run.finished.ending is :exited(0) }
+      and any Program.run returned run { run.execution.ending is :exited(0) }
   }
 
   // The control program is tiny, and so can fit where the submission didn't.
@@ -292,9 +292,9 @@ fn LocalRunner.check_control(self, extension: Str, limits: Limits) {
     fail Fault { reason: "the control program for {extension} doesn't build" }
   }
 
-  finished = control.run(:discard, limits, @margin).finished
-  if not finished.is_success() {
-    fail Fault { reason: "the control program for {extension} {finished.ending.describe()}" }
+  execution = control.run(:discard, limits, @margin).execution
+  if not execution.is_success() {
+    fail Fault { reason: "the control program for {extension} {execution.ending.describe()}" }
   }
 }
 

@@ -3,7 +3,7 @@ import json
 import system { Disks, FakeDisk }
 import ./builds { BuiltFiles }
 import ./meter
-import ./process { End }
+import ./process { Measurement }
 
 const settings = `
   {
@@ -44,8 +44,8 @@ const meter_program = "/proc/self/exe"
 // A meter whose program follows this script. main.tests runs the real one.
 fn metered(script: Script) -> Script {
   (user_micros, system_micros, _) = script.resource_usage
-  end = End { ending: :exited(script.code), cpu_micros: user_micros + system_micros }
-  Script { steps: script.steps + [:stderr(json.encode(meter.Report.ended(end)))] }
+  measured = Measurement { ending: :exited(script.code), cpu_micros: user_micros + system_micros }
+  Script { steps: script.steps + [:stderr(json.encode(meter.Report.ended(measured)))] }
 }
 
 fn do_nothing() {}
@@ -100,7 +100,7 @@ test "a crash says how it ended, and a slow run whether it was stopped" {
     (:exited(3), 1900, "too slow"),
     (:killed(11), 1900, "too slow"),
   )
-  report = meter.Report.ended(End { ending, cpu_micros: cpu_ms * 1000 })
+  report = meter.Report.ended(Measurement { ending, cpu_micros: cpu_ms * 1000 })
   Exec.register("cc", Script {})
   Exec.register_once(meter_program, Script { steps: [:stderr(json.encode(report))] })
   Exec.register(meter_program, metered(Script {}))
