@@ -10,7 +10,7 @@ import json { Json }
 import tasks
 import unix
 import ./contest { CommandLine }
-import ./process { Measurement, Ending, Fault, ResourceLimit }
+import ./process { Ending, Fault, Measurement, ResourceLimit }
 import ./procfs { Live, SeenTimes }
 
 // This is followed by a Request.

@@ -16,16 +16,19 @@ pub Fault is Shown {
   fn text(self) -> Text { @reason }
 }
 
+pub type Mode =
+  // The child is a meter, which starts the program and keeps it to this much memory.
+  | metered(memory_bytes: Size)
+  // The child is the program itself. Its standard error can be kept, up to its output's limit.
+  | direct(keeps_errors: Bool)
+
 pub data Setup {
+  mode: Mode,
   folder: Path,
   input: exec.Stdio = :discard,
   // The program is stopped within a second after it has used this much processor time.
   cpu_ms: Int,
   max_output_bytes: Int,
-  // Whether to keep its standard error too, up to that size. A meter's is its report.
-  keeps_errors: Bool = false,
-  // The most that it may really use, which a meter sees to.
-  memory_bytes: Size? = none,
   resources: List<(unix.Resource, Int)>,
 }
 
@@ -36,8 +39,9 @@ const tool_cpu_ms = 60_000
 const tool_memory_bytes = 4096 * megabyte
 const tool_output_bytes = 64 * megabyte
 
-pub fn tool_setup(folder: Path) -> Setup {
+pub fn tool_setup(folder: Path, keeps_errors: Bool = false) -> Setup {
   Setup {
+    mode: :direct(keeps_errors),
     folder,
     cpu_ms: tool_cpu_ms,
     max_output_bytes: tool_output_bytes,
@@ -101,9 +105,7 @@ pub fn run(command: CommandLine, setup: Setup) -> Execution {
   }
 
   // Unless it was cut short, a metered run has its meter's ending, and no less time than it says.
-  claim if succeeds
-      and setup.memory_bytes is not none
-      and result.ending is :exited(_) | :killed(_) {
+  claim if succeeds and setup.mode is :metered(_) and result.ending is :exited(_) | :killed(_) {
     any read_report returned measured {
       measured.ending == result.ending
         and measured.cpu_micros <= result.cpu_ms * 1000 < measured.cpu_micros + 1000
@@ -111,7 +113,7 @@ pub fn run(command: CommandLine, setup: Setup) -> Execution {
   }
 
   claim before meter.Request.command_line(request) {
-    request.memory_bytes == setup.memory_bytes and request.command == command
+    setup.mode == :metered(request.memory_bytes) and request.command == command
   }
 
   // It starts one child, and doesn't return until that is known to have gone.
@@ -126,75 +128,66 @@ pub fn run(command: CommandLine, setup: Setup) -> Execution {
     result.ending is not :killed(1 | 2 | 9 | 15) | :exited(129 | 130 | 137 | 143)
   }
 
-  cpu_seconds = setup.cpu_ms / 1000 + 1
-  is_metered = setup.memory_bytes is not none
-  child = start(command, setup, cpu_seconds)
-  patience = 1s * (2 * cpu_seconds + 1)
-  var watched = Watched {
-    pid: "{Exec.pid(child)}",
-    is_meter: is_metered,
-    keeps_errors: setup.keeps_errors,
+  execution = match setup.mode {
+    :metered(memory_bytes) => run_metered(command, setup, memory_bytes)
+    :direct(keeps_errors) => run_directly(command, setup, keeps_errors)
   }
-
-  cut_short = watched.watch(child, patience, setup.max_output_bytes)
-  if tasks.is_canceled() { fail Fault { reason: "the rejudge was stopped" } }
-
-  if cut_short is some(ending) {
-    usage = watched.times_so_far()
-
-    // A large program can take longer to go than `stop` waits, and the next run may be a repeat.
-    if exec.stop(child, :kill, 0s) is :timed_out { _ = reap(child, command[0]) }
-    if ending is :overdue
-        and usage.running_ms <= setup.cpu_ms
-        and usage.queued_ms > patience.ms() / 4 {
-      fail Fault { reason: "the machine is overloaded" }
-    }
-
-    return Execution {
-      ending,
-      cpu_ms: usage.running_ms,
-      output: watched.output,
-      errors: watched.errors,
-    }
-  }
-
-  Measurement { ending, cpu_micros } = if is_metered {
-    read_report(child, command[0])
-  } else {
-    Measurement { cpu_micros: resource_usage(child, command[0]).0, ending: reap(child, command[0]) }
-  }
-
-  cpu_ms = Size(cpu_micros.ceil_div(1000))
 
   // The hard limit on processor time is a SIGKILL too.
-  if ending.is_from_outside() and cpu_ms <= setup.cpu_ms {
-    fail Fault { reason: "{command[0]} {ending.describe()}" }
+  if execution.ending.is_from_outside() and execution.cpu_ms <= setup.cpu_ms {
+    fail Fault { reason: "{command[0]} {execution.ending.describe()}" }
   }
 
-  Execution { ending, cpu_ms, output: watched.output, errors: watched.errors }
+  execution
 }
 
-fn start(command: CommandLine, setup: Setup, cpu_seconds: Int) -> exec.Child {
-  var limits =
-    setup.resources.map(((resource, most)) => ResourceLimit { resource, soft: most, hard: most })
-  limits.push(ResourceLimit { resource: :cpu, soft: cpu_seconds, hard: cpu_seconds + 1 })
-  limits.push(ResourceLimit { resource: :core, soft: 0, hard: 0 })
-  options = exec.Start {
-    input: setup.input,
+fn run_metered(command: CommandLine, setup: Setup, memory_bytes: Size) -> Execution {
+  request = meter.Request { command, limits: setup.limits(), memory_bytes }
+  child = spawn(request.command_line(), exec.Start { ..setup.start_options(), error: :pipe })
+  var printed = Printed { max_bytes: setup.max_output_bytes }
+  stopped = supervise(child, command[0], setup, () => printed.collect_output(child))
+  Execution.of(stopped else read_report(child, command[0]), printed)
+}
+
+fn run_directly(command: CommandLine, setup: Setup, keeps_errors: Bool) -> Execution {
+  child = spawn(command, exec.Start {
+    ..setup.start_options(),
+    error: if keeps_errors { :pipe } else { :discard },
+    limits: setup.limits().map(limit => limit.for_exec()),
+  })
+
+  var printed = Printed { max_bytes: setup.max_output_bytes }
+  stopped = supervise(child, command[0], setup, () => printed.collect_output_and_errors(child))
+  Execution.of(stopped else measure(child, command[0]), printed)
+}
+
+fn Execution.of(measured: Measurement, take printed: Printed) -> Execution {
+  Execution {
+    ending: measured.ending,
+    cpu_ms: Size(measured.cpu_micros.ceil_div(1000)),
+    output: printed.output,
+    errors: printed.errors,
+  }
+}
+
+fn Setup.cpu_seconds(self) -> Int { @cpu_ms / 1000 + 1 }
+
+fn Setup.limits(self) -> List<ResourceLimit> {
+  @resources.map(((resource, most)) => ResourceLimit { resource, soft: most, hard: most }) + [
+    ResourceLimit { resource: :cpu, soft: @cpu_seconds(), hard: @cpu_seconds() + 1 },
+    ResourceLimit { resource: :core, soft: 0, hard: 0 },
+  ]
+}
+
+fn Setup.start_options(self) -> exec.Start {
+  exec.Start {
+    input: @input,
     // With a file here, a full disk would look like a wrong answer.
     output: :pipe,
-    error: if setup.keeps_errors { :pipe } else { :discard },
-    folder: setup.folder.any_links(),
+    folder: @folder.any_links(),
     // Whatever the program leaves running is killed, so that the machine really empties. A tree
     // is also started by a fresh process, so a meter doesn't inherit the rejudge's peak.
     group: :tree(0s),
-  }
-
-  if setup.memory_bytes is some(memory_bytes) {
-    request = meter.Request { command, limits, memory_bytes }
-    spawn(request.command_line(), exec.Start { ..options, error: :pipe })
-  } else {
-    spawn(command, exec.Start { ..options, limits: limits.map(limit => limit.for_exec()) })
   }
 }
 
@@ -221,7 +214,13 @@ pub fn reap(child: exec.Child, name: Str) -> Ending {
   }
 }
 
-// Returns how a meter's program ended.
+// Reaps a child that has ended, and was the program itself.
+fn measure(child: exec.Child, name: Str) -> Measurement {
+  (cpu_micros, _) = resource_usage(child, name)
+  Measurement { ending: reap(child, name), cpu_micros }
+}
+
+// Reaps a meter that has ended, and returns what it measured of its program.
 fn read_report(child: exec.Child, name: Str) -> Measurement {
   claim if succeeds { json.decode<meter.Report> returned :ended(result) }
 
@@ -241,87 +240,115 @@ fn read_report(child: exec.Child, name: Str) -> Measurement {
   }
 }
 
-// What has been seen of a child. `ready_ms` is about how long its program has wanted a processor,
-// whether or not it had one.
-type Watched {
-  pid: Text,
-  is_meter: Bool,
-  keeps_errors: Bool,
-  output: List<u8> = [],
-  errors: List<u8> = [],
-  ready_ms: Int = 0,
-  seen: SeenTimes = SeenTimes(),
-}
-
-// Collects the output until the child has ended. If the child has to be stopped, returns why.
+// Calls `collect` until the child ends, and then returns none and leaves it to be reaped. If it
+// prints too much or takes too long, it's stopped, and its measurement is returned.
 //
 // Patience is used up in short waits, and not by the clock. So however long the rejudge is
 // suspended, or the machine frozen, that takes at most one of them from the child.
-fn Watched.watch(edit self, child: exec.Child, patience: Duration, max_bytes: Int) -> Ending? {
+fn supervise(
+  child: exec.Child,
+  name: Str,
+  setup: Setup,
+  collect: fn() -> Progress fails Fault,
+) -> Measurement? {
+  patience = 1s * (2 * setup.cpu_seconds() + 1)
+  var activity = Activity { pid: "{Exec.pid(child)}", mode: setup.mode }
+  var progress = Progress.running
   for _ in 0..patience.ms() / short_wait.ms() {
-    cut_short = tasks.limit_waits(short_wait, () => @collect_both(child, max_bytes))
-    if cut_short is none and @keeps_errors {
-      // The wait may have run out just as the child ended, with its last errors unread.
-      @errors.append(
-        tasks.limit_waits(short_wait, () => read_errors(child, max_bytes - @errors.size))
-      )
-    }
-
-    if cut_short != :overdue or tasks.is_canceled() { return cut_short }
-    family = procfs.family(@pid)
-    program = @program_in(family)
-    if program.any(each => each.is_ready()) { @ready_ms += short_wait.ms() }
-    @seen.note(program)
+    progress = collect()
+    if progress is not :running or tasks.is_canceled() { break }
+    activity.note_short_wait()
   }
 
-  :overdue
+  if tasks.is_canceled() { fail Fault { reason: "the rejudge was stopped" } }
+  ending: Ending = match progress {
+    :ended => return none
+    :running => :overdue
+    :too_much_output => :too_much_output
+  }
+
+  times = activity.times_so_far()
+
+  // A large program can take longer to go than `stop` waits, and the next run may be a repeat.
+  if exec.stop(child, :kill, 0s) is :timed_out { _ = reap(child, name) }
+  if ending is :overdue
+      and times.running_ms <= setup.cpu_ms
+      and times.queued_ms > patience.ms() / 4 {
+    fail Fault { reason: "the machine is overloaded" }
+  }
+
+  Measurement { ending, cpu_micros: 1000 * times.running_ms }
 }
 
-// The same, but the child is overdue as soon as a wait times out.
-fn Watched.collect_both(edit self, child: exec.Child, max_bytes: Int) -> Ending? {
-  if not @keeps_errors { return collect(child, edit @output, max_bytes) }
+// Where a child stands after a short wait.
+type Progress = running | ended | too_much_output
 
-  // The child would block if either pipe filled up.
-  room = max_bytes - @errors.size
-  (cut_short, errors) =
-    tasks.all(() => collect(child, edit @output, max_bytes), () => read_errors(child, room))
-  @errors.append(errors)
-  cut_short
-}
+// What a child has printed so far. `max_bytes` is for each of the two streams.
+type Printed { max_bytes: Int, output: List<u8> = [], errors: List<u8> = [] }
 
-fn collect(child: exec.Child, edit output: List<u8>, max_bytes: Int) -> Ending? {
+// Reads for one short wait, or until the child ends.
+fn Printed.collect_output(edit self, child: exec.Child) -> Progress {
   stream = Exec.stream(child, :output) else fail Fault { reason: "the output was lost" }
-  loop {
-    match Net.read(stream, edit output, 1 << 16) {
-      :ok(_) => if output.size > max_bytes { return :too_much_output }
-      :closed => break
-      :timed_out | :canceled => return :overdue
-      :malformed => fail Fault { reason: "the output was lost" }
+  tasks.limit_waits(short_wait, () => {
+    loop {
+      match Net.read(stream, edit @output, 1 << 16) {
+        :ok(_) => if @output.size > @max_bytes { return Progress.too_much_output }
+        :closed => break
+        :timed_out | :canceled => return :running
+        :malformed => fail Fault { reason: "the output was lost" }
+      }
     }
-  }
 
-  match Exec.wait_without_reaping(child) {
-    :exited => none
-    :timed_out | :canceled => :overdue
-    :closed | :malformed => fail Fault { reason: "the exit was lost" }
-  }
+    match Exec.wait_without_reaping(child) {
+      :exited => :ended
+      :timed_out | :canceled => :running
+      :closed | :malformed => fail Fault { reason: "the exit was lost" }
+    }
+  })
 }
 
-// Reads until the stream ends or a wait times out, and drops what there's no room for.
-fn read_errors(child: exec.Child, room: Int) -> List<u8> {
-  stream = Exec.stream(child, :error) else fail Fault { reason: "the output was lost" }
-  var errors = List<u8>()
-  loop {
-    match Net.read(stream, edit errors, 1 << 16) {
-      :ok(_) => errors.truncate(room)
-      :closed | :timed_out | :canceled => return errors
-      :malformed => fail Fault { reason: "the output was lost" }
-    }
+// Reads the two streams side by side, since the child would block if either pipe filled up.
+fn Printed.collect_output_and_errors(edit self, child: exec.Child) -> Progress {
+  room = @max_bytes - @errors.size
+  (progress, errors) = tasks.all(() => @collect_output(child), () => read_errors(child, room))
+  @errors.append(errors)
+
+  // The wait may have run out just as the child ended, with its last errors unread.
+  if progress is :ended {
+    @errors.append(read_errors(child, @max_bytes - @errors.size))
   }
+
+  progress
+}
+
+// Reads for one short wait, or until the stream ends, and drops what there's no room for.
+fn read_errors(child: exec.Child, room: Int) -> List<u8> {
+  stream = Exec.stream(child, :error) else return []  // They aren't being kept.
+  tasks.limit_waits(short_wait, () => {
+    var errors = List<u8>()
+    loop {
+      match Net.read(stream, edit errors, 1 << 16) {
+        :ok(_) => errors.truncate(room)
+        :closed | :timed_out | :canceled => return errors
+        :malformed => fail Fault { reason: "the output was lost" }
+      }
+    }
+  })
+}
+
+// What has been seen of a child's processes. `ready_ms` is about how long its program has wanted a
+// processor, whether or not it had one.
+type Activity { pid: Text, mode: Mode, ready_ms: Int = 0, seen: SeenTimes = SeenTimes() }
+
+fn Activity.note_short_wait(edit self) {
+  family = procfs.family(@pid)
+  program = @program_in(family)
+  if program.any(each => each.is_ready()) { @ready_ms += short_wait.ms() }
+  @seen.note(program)
 }
 
 // Adds up the times of a live child and its descendants, including those that have ended.
-fn Watched.times_so_far(self) -> Times {
+fn Activity.times_so_far(self) -> Times {
   family = procfs.family(@pid)
   recorded_ms =
     @program_in(family).sum(each => each.times().running_ms) + family.sum(each => each.reaped_ms())
@@ -332,8 +359,9 @@ fn Watched.times_so_far(self) -> Times {
   Times { running_ms: Size(running_ms), queued_ms: Size(queued_ms) }
 }
 
-fn Watched.program_in(self, family: [Live]) -> [Live] {
+// A meter isn't part of its program.
+fn Activity.program_in(self, family: [Live]) -> [Live] {
   from family
 
-  if @is_meter { family[1..] } else { family }
+  if @mode is :metered(_) { family[1..] } else { family }
 }

@@ -4,9 +4,19 @@ import system { FakeDisk }
 with Exec, Scripts = FakeExec.new(), Net = FakeStreams.new()
 with Fs, Disk, FileInfo, FileControl = FakeDisk.new()
 
+fn small_setup(keeps_errors: Bool) -> Setup {
+  Setup {
+    mode: :direct(keeps_errors),
+    folder: ".",
+    cpu_ms: 1300,
+    max_output_bytes: 5,
+    resources: [],
+  }
+}
+
 fn run_script(script: Script) -> Execution {
   Exec.register("solve", script)
-  run(["solve"], Setup { folder: ".", cpu_ms: 1300, max_output_bytes: 5, resources: [] })
+  run(["solve"], small_setup(keeps_errors: false))
 }
 
 // The first child will seem to have run and queued for this long.
@@ -122,7 +132,6 @@ test "errors are kept on request, and too many of them don't stop a program" {
   })
 
   (keeps_errors, errors) = each((true, "abcde"), (false, ""))
-  setup = Setup { folder: ".", cpu_ms: 1300, max_output_bytes: 5, keeps_errors, resources: [] }
-  expect run(["cc"], setup)
+  expect run(["cc"], small_setup(keeps_errors))
     == Execution { ending: :exited(0), cpu_ms: 0, output: "12".bytes, errors: errors.bytes }
 }

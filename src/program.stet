@@ -5,7 +5,7 @@ import ./builds { Builds }
 import ./contest { CommandLine, Language }
 import ./notes { CompilerLine }
 import ./outcomes { Limits, Margin }
-import ./process { Fault, Execution, Setup, megabyte, tool_setup }
+import ./process { Execution, Fault, Setup, megabyte, tool_setup }
 import ./stamps { Stamps }
 import ./workspace { Workspace, files_lost }
 
@@ -61,8 +61,7 @@ fn Program.compile_once(self, source: [u8]) -> Build {
   site = @workspace.prepare_build(@source_name(), source)
   template = @language.build else return Build { rejection: none, files: site.source_stamps }
   (path, _) = @paths()
-  compiled =
-    process.run(@command(template), Setup { ..tool_setup(site.folder.path), keeps_errors: true })
+  compiled = process.run(@command(template), tool_setup(site.folder.path, keeps_errors: true))
   files = Stamps.of_tree(site.folder.path)
   if site.folder.was_lost() { fail Fault { reason: files_lost } }
   is_disturbed = site.was_source_disturbed()
@@ -82,7 +81,8 @@ pub fn Program.run(self, take input: exec.Stdio, limits: Limits, margin: Margin)
   // There's one run, which is allowed all of the problem's memory and no more.
   claim process.run.calls.size <= 1
   claim before process.run(_, setup) {
-    setup.memory_bytes == Int(limits.memory_mb) * 1024 * 1024
+    setup.mode is :metered(allowed)
+      and allowed == Int(limits.memory_mb) * 1024 * 1024
       and setup.max_output_bytes == Int(limits.output_mb) * 1024 * 1024
       and setup.cpu_ms >= limits.time_ms
   }
@@ -100,11 +100,11 @@ pub fn Program.run(self, take input: exec.Stdio, limits: Limits, margin: Margin)
   max_output_bytes = Int(limits.output_mb) * megabyte
   memory_bytes = Int(limits.memory_mb) * megabyte
   execution = process.run(@command(@language.run), Setup {
+    mode: :metered(memory_bytes),
     folder: scratch.path,
     input,
     cpu_ms: limits.cutoff_ms(margin),
     max_output_bytes,
-    memory_bytes,
     // Linux applies this to most kinds of shared memory too.
     resources: [(:file_size, max(memory_bytes, max_output_bytes))],
   })

@@ -8,7 +8,7 @@ import ./folder { ContestFolder }
 import ./judge { Runner }
 import ./notes { CompilerLine, Note }
 import ./outcomes { Limits, Margin, Verdict }
-import ./process { Ending, Fault, Execution, megabyte }
+import ./process { Ending, Execution, Fault, megabyte }
 import ./program { Program, Run }
 import ./scoring { full_credit }
 import ./stamps { Stamps }
