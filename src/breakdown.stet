@@ -2,7 +2,7 @@
 import ./judge { Job }
 import ./scoring { Group, full_credit }
 import ./sheet { TestResult, marks_of }
-import ./standings { Best, Entry, GradedProblem, Standings }
+import ./standings { Earned, Entry, GradedProblem, Standings }
 
 // The scores come from `entry`. `results` has its results, and any that `--full` added.
 data Section { problem: read GradedProblem, entry: read Entry, results: List<TestResult> }
@@ -17,10 +17,8 @@ pub fn sections(now: Standings, jobs: [Job], students: Set<Text>) -> List<Text> 
   for row in now.rows() {
     if not students.has(row.student) { continue }
     for problem in now.problems {
-      entries = problem.entries
-        .filter(entry => entry.submission.student == row.student)
-        .sorted_by(entry => entry.submission.file[..])
-      counted = find_counted(problem, entries)
+      entries = problem.entries_of(row.student).sorted_by(entry => entry.submission.file[..])
+      counted = problem.find_counted(entries)
       for at, entry in entries {
         results = if extras.get((problem.rules.name, entry.submission.digest)) is some(found) {
           sheet.with_extras(entry.results, found)
@@ -35,26 +33,6 @@ pub fn sections(now: Standings, jobs: [Job], students: Set<Text>) -> List<Text> 
   }
 
   lines
-}
-
-// The first of a student's submissions that gives their score, as the table has it.
-fn find_counted(problem: GradedProblem, entries: [Entry]) -> Int? {
-  claim (result is none) == entries.is_empty()
-  claim if result is some(chosen) {
-    0 <= chosen < entries.size and every at, entry in entries {
-      not is_better(problem, entry, entries[chosen])
-        and (at >= chosen or is_better(problem, entries[chosen], entry))
-    }
-  }
-
-  entries.find_max_by(entry => (problem.score_of(entry), not problem.is_provisional(entry)))
-}
-
-spec fn is_better(problem: GradedProblem, a: Entry, b: Entry) -> Bool {
-  problem.earned_by(a) > problem.earned_by(b)
-    or problem.earned_by(a) == problem.earned_by(b)
-      and problem.relies_on_excuse(b)
-      and not problem.relies_on_excuse(a)
 }
 
 fn Section.lines(self, counts: Bool) -> List<Text> {
@@ -88,20 +66,20 @@ fn Section.group_line(self, group: Group) -> Text {
   "{line}, weakest test {@test_name(@weakest_test(group))}"
 }
 
-fn Section.earned(self) -> Best {
+fn Section.earned(self) -> Earned {
   // It's the score that the standings go by, and the groups' parts add up to it.
   claim result.score == @problem.earned_by(@entry)
   claim result.score == @problem.rules.groups.sum(group => @part_of(group))
   claim result.is_provisional == @problem.relies_on_excuse(@entry)
 
-  Best { score: @problem.score_of(@entry), is_provisional: @problem.is_provisional(@entry) }
+  @problem.earned(@entry)
 }
 
-fn Section.earned_in(self, group: Group) -> Best {
+fn Section.earned_in(self, group: Group) -> Earned {
   claim result.score == @part_of(group)
 
   marks = marks_of(@entry.results)
-  Best { score: group.score(marks), is_provisional: scoring.is_provisional([group], marks) }
+  Earned { score: group.score(marks), is_provisional: scoring.is_provisional([group], marks) }
 }
 
 spec fn Section.part_of(self, group: Group) -> Int {

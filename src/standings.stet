@@ -70,6 +70,17 @@ proof fn names_stay_distinct(graded: GradedProblem, problem: Problem, jobs: [Job
   claim graded.has_distinct_names()
 }
 
+// The score of a group, a submission or a student, and whether it's shown with a `?`.
+pub data Earned { score: Score, is_provisional: Bool }
+
+pub fn Earned.text(self) -> Text {
+  scoring.format(@score) + if @is_provisional { "?" } else { "" }
+}
+
+pub fn GradedProblem.earned(self, entry: Entry) -> Earned {
+  Earned { score: @score_of(entry), is_provisional: @is_provisional(entry) }
+}
+
 pub fn GradedProblem.score_of(self, entry: Entry) -> Score {
   claim result == @earned_by(entry)
 
@@ -114,21 +125,39 @@ pub fn Standings.is_provisional(self) -> Bool {
   @problems.any(problem => problem.entries.any(entry => problem.is_provisional(entry)))
 }
 
-// A student's score on one problem.
-pub data Best { score: Score, is_provisional: Bool }
+// Which of a student's submissions gives their score. Of equal scores, a final one wins, and then
+// the first.
+pub fn GradedProblem.find_counted(self, entries: [Entry]) -> Int? {
+  claim (result is none) == entries.is_empty()
+  claim if result is some(chosen) {
+    0 <= chosen < entries.size and every at, entry in entries {
+      not @is_better(entry, entries[chosen])
+        and (at >= chosen or @is_better(entries[chosen], entry))
+    }
+  }
 
-// Returns none if the student submitted nothing. Of equal scores, a final one wins.
-pub fn GradedProblem.best_of(self, student: Str) -> Best? {
+  entries.find_max_by(entry => (@score_of(entry), not @is_provisional(entry)))
+}
+
+pub spec fn GradedProblem.is_better(self, a: Entry, b: Entry) -> Bool {
+  @earned_by(a) > @earned_by(b)
+    or @earned_by(a) == @earned_by(b) and @relies_on_excuse(b) and not @relies_on_excuse(a)
+}
+
+// The score that counts, or none if the student submitted nothing.
+pub fn GradedProblem.best_of(self, student: Str) -> Earned? {
   claim @is_best(student, result)
 
-  @entries
-    .filter(entry => entry.submission.student == student)
-    .map(entry => Best { score: @score_of(entry), is_provisional: @is_provisional(entry) })
-    .max_by(best => (best.score, not best.is_provisional))
+  entries = @entries_of(student)
+  @earned(entries[try @find_counted(entries)])
+}
+
+pub fn GradedProblem.entries_of(self, student: Str) -> List<Entry> {
+  @entries.filter(entry => entry.submission.student == student)
 }
 
 // One of the student's own submissions has this score, and none of them does better.
-pub spec fn GradedProblem.is_best(self, student: Str, cell: Best?) -> Bool {
+pub spec fn GradedProblem.is_best(self, student: Str, cell: Earned?) -> Bool {
   best = cell else return @entries.all(entry => entry.submission.student != student)
   (any entry in @entries {
     entry.submission.student == student
@@ -145,7 +174,7 @@ pub spec fn GradedProblem.is_best(self, student: Str, cell: Best?) -> Bool {
 }
 
 // `cells` has an item for each problem.
-pub data Row { place: Int, student: Text, total: Score, cells: List<Best?> }
+pub data Row { place: Int, student: Text, total: Score, cells: List<Earned?> }
 
 // From first place down. Students with equal totals share a place, and are listed by name.
 pub fn Standings.rows(self) -> List<Row> {
@@ -232,7 +261,7 @@ pub fn Standings.table(self) -> Text {
 fn Row.texts(self) -> List<Text> {
   claim @is_shown_as(result)
 
-  total = Best { score: @total, is_provisional: @cells.any(cell => cell?.is_provisional == true) }
+  total = Earned { score: @total, is_provisional: @cells.any(cell => cell?.is_provisional == true) }
 
   ["{@place}", @student] + @cells.map(cell => cell?.text() else "-") + [total.text()]
 }
@@ -254,10 +283,6 @@ spec fn Row.is_shown_as(self, texts: [Text]) -> Bool {
 
 spec fn shows(text: Str, score: Score, is_provisional: Bool) -> Bool {
   text == if is_provisional { "{scoring.format(score)}?" } else { scoring.format(score) }
-}
-
-pub fn Best.text(self) -> Text {
-  scoring.format(@score) + if @is_provisional { "?" } else { "" }
 }
 
 // A line for each provisional score and reason, with the tests that it was given for.
