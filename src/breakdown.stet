@@ -1,5 +1,5 @@
 // Shows students where their points went, with a section for each of their submissions.
-import ./judge { Job }
+import ./judge { Job, SheetIndex }
 import ./scoring { Group, full_credit }
 import ./sheet { TestResult, marks_of }
 import ./standings { Earned, Entry, GradedProblem, Standings }
@@ -9,10 +9,7 @@ data Section { problem: read GradedProblem, entry: read Entry, results: List<Tes
 
 // Each section comes after a blank line.
 pub fn sections(now: Standings, jobs: [Job], students: Set<Text>) -> List<Text> {
-  extras = Map.of(
-    jobs.filter(job => job.sheet.is_full),
-    job => ((job.sheet.rules.name, job.sheet.submission.digest), job.sheet.extras),
-  )
+  sheets = SheetIndex.of(jobs)
   var lines = List<Text>()
   for row in now.rows() {
     if not students.has(row.student) { continue }
@@ -20,8 +17,8 @@ pub fn sections(now: Standings, jobs: [Job], students: Set<Text>) -> List<Text> 
       entries = problem.entries_of(row.student).sorted_by(entry => entry.submission.file[..])
       counted = problem.find_counted(entries)
       for at, entry in entries {
-        results = if extras.get((problem.rules.name, entry.submission.digest)) is some(found) {
-          sheet.with_extras(entry.results, found)
+        results = if sheets.find(problem.rules, entry.submission) is some(found) {
+          sheet.with_extras(entry.results, found.extras)
         } else {
           copy entry.results
         }

@@ -10,7 +10,7 @@
 // they can't disturb a run that counts.
 import system
 import tasks
-import ./contest { Contest, Rules, RunKey, Submission }
+import ./contest { Contest, Digest, Rules, RunKey, Submission }
 import ./firsts { FirstOutcomes, Firsts }
 import ./journal { Journal }
 import ./notes { CompilerLine, Note }
@@ -39,6 +39,21 @@ pub type Job {
       and @sheet.is_full == old @sheet.is_full
       and if @sheet.is_full { @sheet.results == old @sheet.results }
   }
+
+// Finds a submission's sheet, which it shares with any identical source for the same problem.
+pub type SheetIndex { sheets: Map<(Text, Digest), read Sheet> }
+
+pub fn SheetIndex.of(jobs: [Job]) -> SheetIndex {
+  SheetIndex {
+    sheets: Map.of(jobs, job => ((job.sheet.rules.name, job.sheet.submission.digest), job.sheet)),
+  }
+}
+
+pub fn SheetIndex.find(self, rules: Rules, submission: Submission) -> read Sheet? {
+  from self
+
+  @sheets.get((rules.name, submission.digest))
+}
 
 // What one try at a test gave. A result that comes from the build holds for every test.
 data Try { test_result: TestResult, is_from_build: Bool = false }

@@ -2,7 +2,7 @@
 import json { Json }
 import unicode
 import ./contest { Contest, Problem, Rules, Submission }
-import ./judge { Job }
+import ./judge { Job, SheetIndex }
 import ./scoring { Score }
 import ./sheet { TestResult, marks_of }
 
@@ -21,12 +21,11 @@ pub fn Standings.of(contest: Contest, jobs: [Job]) -> Standings {
   claim result.has_distinct_names()
   claim never panics
 
-  sheets = Map.of(jobs, job => ((job.sheet.rules.name, job.sheet.submission.digest), job.sheet))
+  sheets = SheetIndex.of(jobs)
   problems = contest.problems.map(problem => GradedProblem {
     rules: problem.rules,
     entries: problem.submissions.map(submission => {
-      found =
-        sheets.get((problem.rules.name, submission.digest)) else panic("every source has a job")
+      found = sheets.find(problem.rules, submission) else panic("every source has a job")
       Entry { submission, results: found.results }
     }),
   })
