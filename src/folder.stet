@@ -128,13 +128,26 @@ fn has_byte_order_mark(path: Path) -> Bool {
 }
 
 fn ContestFolder.load_checker(self, problem: Str, file: Str) -> Checker {
-  for name in visible_names("{@root}/{problem}") {
-    if kind_of(@entry(problem, name)) is :unreadable {
+  for CheckerFile { name, is_readable, .. } in @checker_files(problem) {
+    if not is_readable {
       Log.line("rejudge: {problem}: {name} can't be read, so this problem's results aren't reused")
     }
   }
 
   Checker { file, digest: @checker_digest(problem, file) }
+}
+
+data CheckerFile { name: Text, path: Path, is_readable: Bool }
+
+// The files that are directly in a problem's folder, any of which its checker may load. The checker
+// is among them, unless its name begins with a dot.
+fn ContestFolder.checker_files(self, problem: Str) -> List<CheckerFile> {
+  visible_names("{@root}/{problem}").filter_map(name => {
+    path = @entry(problem, name)
+    kind = kind_of(path)
+    if kind is :folder | :other { return none }
+    CheckerFile { name, path, is_readable: kind is :file }
+  })
 }
 
 fn resolve_group(problem: Str, group: GroupSettings, tests: [Test]) -> Group {
@@ -207,21 +220,17 @@ pub fn ContestFolder.test_digest(self, problem: Str, test: Str) -> Digest {
   digest_of(file_digest(@input(problem, test)) + file_digest(@answer(problem, test)))
 }
 
-// Covers the checker, and the names and contents of the files beside it, which it may load. One
-// that has none keeps the digest that its results have always been saved under.
+// Covers the checker, and the names and contents of the files beside it.
 pub fn ContestFolder.checker_digest(self, problem: Str, file: Str) -> Digest {
   own = file_digest(@checker(problem, file))
   var beside = List<(Text, Digest)>()
-  for name in visible_names("{@root}/{problem}") {
+  for CheckerFile { name, path, is_readable } in @checker_files(problem) {
     if name == file { continue }
-    path = @entry(problem, name)
-    match kind_of(path) {
-      :file => beside.push((name, file_digest(path)))
-      :unreadable => beside.push((name, @unread_digest))
-      :folder | :other => {}
-    }
+    beside.push((name, if is_readable { file_digest(path) } else { @unread_digest }))
   }
 
+  // Saved standings know a checker that's alone by its file's digest. With any other, they'd put a
+  // changed score down to the checker.
   if beside.is_empty() { own } else { digest_of(json.encode((own, beside))) }
 }
 
@@ -231,10 +240,8 @@ pub fn ContestFolder.test_stamps(self, problem: Str, test: Str) -> Stamps {
 
 // The folder's own stamp is the only sign of a file that comes and goes.
 pub fn ContestFolder.checker_stamps(self, problem: Str, file: Str) -> Stamps {
-  folder: Path = "{@root}/{problem}"
-  var paths = visible_names(folder).map(name => @entry(problem, name))
-  paths.retain(path => kind_of(path) is :file)
-  Stamps.of(paths + [folder, @checker(problem, file)])
+  readable = @checker_files(problem).filter(each => each.is_readable).map(each => each.path)
+  Stamps.of(readable + ["{@root}/{problem}", @checker(problem, file)])
 }
 
 // The control program is left out, since it has no bearing on what a submission does. So is

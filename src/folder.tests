@@ -106,6 +106,12 @@ test "two runs share a key exactly when their checkers had the same files beside
   }
 }
 
+test "a checker has the digest that saved results and standings know it by" {
+  expect first_key().checker == "e3b0c44298fc1c149afbf4c8996fb92427ae41e4649b934ca495991b7852b855"
+  io.save("c/sum/lib.py", "pass")
+  expect first_key().checker == "5bc46003c49668cba7090735c8bbb18f7493edf020069ad1d354fe08e9b5f41e"
+}
+
 test "a problem's other files don't matter if it has no checker" {
   edit_settings(`"checker": "check",`, "")
   before = first_key()
