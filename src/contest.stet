@@ -1,5 +1,6 @@
 // A contest as the judging sees it. Files are known by their digests, so that renaming one loses no
 // results, and editing one always does.
+import glob
 import json { Json }
 import ./outcomes { BaseLimits, Limits, Margin, TimePercent }
 import ./scoring { Group }
@@ -11,6 +12,22 @@ pub data Contest { margin: Margin, languages: Map<Text, Language>, problems: Lis
   where every later, problem in problems {
     every earlier in 0..later { problems[earlier].rules.name != problem.rules.name }
   }
+
+// A mistake in how the contest is set up, or in what's asked of it.
+pub data Mistake { message: Text }
+
+// The student with this name, or else those who match it as a pattern. There's at least one.
+pub fn Contest.resolve_students(self, who: Str) -> Set<Text> {
+  students = @problems.flat_map(problem => problem.submissions.map(each => each.student))
+  if students.has(who) { return Set.of([copy who]) }
+  message = "no student matches \"{who}\""
+  matching = students.filter(student => glob.fnmatch(who, student, glob.Options {})) catch e {
+    fail Mistake { message: "{message}: {e}" }
+  }
+
+  if matching.is_empty() { fail Mistake { message } }
+  Set.of(matching)
+}
 
 // Whether one of these students submitted this source for the problem.
 pub fn Contest.has_source_by(self, students: Set<Text>, problem: Str, source: Str) -> Bool {

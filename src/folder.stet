@@ -4,7 +4,7 @@ import glob
 import io
 import json { Json }
 import sha256
-import ./contest { Checker, Contest, Digest, Language, Problem, Rules, Submission, Test }
+import ./contest { Checker, Contest, Digest, Language, Mistake, Problem, Rules, Submission, Test }
 import ./outcomes { BaseLimits, Margin, Positive }
 import ./scoring { Group, Points }
 import ./stamps { Stamps }
@@ -15,9 +15,6 @@ pub type ContestFolder { pub readonly root: Path, unread_digest: Digest }
 pub fn ContestFolder.new(root: Path) -> ContestFolder {
   ContestFolder { root, unread_digest: digest_of(Random.bytes(16)) }
 }
-
-// A mistake in how the contest is set up.
-pub data Mistake { message: Text }
 
 data Settings is Json {
   margin_percent: Margin = 30,
@@ -171,19 +168,6 @@ fn resolve_group(problem: Str, group: GroupSettings, tests: [Test]) -> Group {
   }
 
   Group { name: group.name, points: group.points, tests: members.keys() }
-}
-
-// The student with this name, or else those who match it as a pattern. There's at least one.
-pub fn resolve_students(contest: Contest, who: Str) -> Set<Text> {
-  students = contest.problems.flat_map(problem => problem.submissions.map(each => each.student))
-  if students.has(who) { return Set.of([copy who]) }
-  message = "no student matches \"{who}\""
-  matching = students.filter(student => glob.fnmatch(who, student, glob.Options {})) catch e {
-    fail Mistake { message: "{message}: {e}" }
-  }
-
-  if matching.is_empty() { fail Mistake { message } }
-  Set.of(matching)
 }
 
 fn ContestFolder.load_submissions(

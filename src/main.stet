@@ -7,8 +7,8 @@ import unix
 import ./breakdown
 import ./builds { Builds, BuiltFiles }
 import ./changes
-import ./contest { Contest }
-import ./folder { ContestFolder, Mistake }
+import ./contest { Contest, Mistake }
+import ./folder { ContestFolder }
 import ./journal { Journal }
 import ./judge { Job, Runner }
 import ./meter
@@ -113,13 +113,17 @@ fn rejudge(options: Options) -> u8 {
 
   // Nothing is judged unless somebody matches, and skipped tests are only run for those who do.
   claim before run_jobs(_, _, _, _, in_full) {
-    (options.show is none or folder.resolve_students returned _)
-      and if options.full { folder.resolve_students returned (in_full) } else { in_full.is_empty() }
+    (options.show is none or Contest.resolve_students returned _)
+      and if options.full {
+        Contest.resolve_students returned (in_full)
+      } else {
+        in_full.is_empty()
+      }
   }
 
   contest_folder = ContestFolder(options.contest.path())
   loaded = contest_folder.load()
-  shown = if options.show is some(who) { folder.resolve_students(loaded, who) } else { Set<Text>() }
+  shown = if options.show is some(who) { loaded.resolve_students(who) } else { Set<Text>() }
 
   state: Path = "{contest_folder.root}/.rejudge"
   io.make_folders(state)
