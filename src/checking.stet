@@ -24,6 +24,8 @@ pub fn assess(
     }
   }
 
+  // The digests are always confirmed, and not before the answer has been read.
+  claim if succeeds { watch.confirm_digests(rules: rules, test: test) returned _ }
   claim if succeeds and rules.checker is none {
     after io.read returned _ { watch.confirm_digests(rules: rules, test: test) returned _ }
   }
