@@ -1,33 +1,12 @@
 #!/bin/sh
 # Gives a slower language more time, with real programs.
 set -eu
+. "$(dirname "$0")/helpers"
 
-groups='"groups": [{"name": "all", "points": 100, "tests": ["*"]}]'
-
-# Starts a new contest. It's given the slow language's settings, and the problems.
-contest() {
-  rm -rf c
-  for problem in sum add; do
-    mkdir -p c/$problem/tests
-    echo 1 2 > c/$problem/tests/1.in
-    echo 3 > c/$problem/tests/1.ans
-  done
-  cat > c/contest.json <<END
-{
-  "languages": {
-    "sh": {"run": ["sh", "{source}"], "control": "true"},
-    "slow": {"run": ["sh", "-e", "{source}"], "control": "true", $1}
-  },
-  "problems": [$2]
-}
-END
-}
-
-problem() { echo "{\"name\": \"$1\", \"time_ms\": $2, $groups}"; }
-
-submit() {
-  mkdir -p "c/$1/submissions/${2%/*}"
-  printf '%s\n' "$3" > "c/$1/submissions/$2"
+# It's given the slow language's settings, and the problems.
+set_up() {
+  contest "$shell"', "slow": {"run": ["sh", "-e", "{source}"], "control": "true", '"$1}" "$2"
+  for name in sum add; do add_test 1 '1 2' 3 $name; done
 }
 
 # The source of a program that answers after this many hundredths of a second of processor time.
@@ -36,19 +15,10 @@ busy_for() {
   echo "[ \$((u + s)) -lt $1 ]; do :; done; echo 3"
 }
 
-# Expects this exit code from these options, and the report that's on standard input.
-expect_report() {
-  wanted=$1
-  shift
-  code=0
-  "$PROGRAM" c "$@" < /dev/null > out 2> err || code=$?
-  diff - out && [ "$code" = "$wanted" ] || { echo "$*: exited with $code"; cat err; exit 1; }
-}
-
 # The same work is only in time in the slow language.
-contest '"time_percent": 1000' "$(problem sum 200)"
-submit sum ann/1.slow "$(busy_for 60)"
-submit sum bo/1.sh "$(busy_for 60)"
+set_up '"time_percent": 1000' "$(problem sum 200)"
+submit ann/1.slow "$(busy_for 60)"
+submit bo/1.sh "$(busy_for 60)"
 expect_report 0 -j 2 <<'END'
 Place  Student  sum  Total
     1  ann      100    100
@@ -58,9 +28,9 @@ Runs: 2 made, 0 of them repeated alone, 0 reused, 0 skipped.
 END
 
 # Each problem's own limit is scaled, and so is the time at which a run is stopped.
-contest '"time_percent": 1000' "$(problem sum 300), $(problem add 30)"
-submit sum ann/1.slow "$(busy_for 130)"
-submit add ann/1.slow "$(busy_for 70)"
+set_up '"time_percent": 1000' "$(problem sum 300), $(problem add 30)"
+submit ann/1.slow "$(busy_for 130)"
+submit ann/1.slow "$(busy_for 70)" add
 expect_report 0 -j 2 <<'END'
 Place  Student  sum  add  Total
     1  ann      100    0    100
@@ -68,9 +38,9 @@ Place  Student  sum  add  Total
 Runs: 2 made, 0 of them repeated alone, 0 reused, 0 skipped.
 END
 
-contest '"time_percent": 150' "$(problem sum 1001)"
-submit sum ann/1.slow 'echo 3'
-submit sum bo/1.sh 'echo 4'
+set_up '"time_percent": 150' "$(problem sum 1001)"
+submit ann/1.slow 'echo 3'
+submit bo/1.sh 'echo 4'
 expect_report 0 --show '*' <<'END'
 Place  Student  sum  Total
     1  ann      100    100
@@ -89,9 +59,9 @@ Runs: 2 made, 0 of them repeated alone, 0 reused, 0 skipped.
 END
 
 build='["sh", "-c", "if grep -q oops \"$0\"; then echo bad word >&2; exit 1; fi", "{source}"]'
-contest "\"time_percent\": 300, \"build\": $build" "$(problem sum 1000)"
-submit sum ann/1.slow oops
-submit sum ann/2.slow 'echo 3'
+set_up "\"time_percent\": 300, \"build\": $build" "$(problem sum 1000)"
+submit ann/1.slow oops
+submit ann/2.slow 'echo 3'
 expect_report 0 --show ann <<'END'
 Place  Student  sum  Total
     1  ann      100    100
@@ -108,9 +78,9 @@ ann, sum, 2.slow: 100 of 100 (counts)
 Runs: 2 made, 1 of them repeated alone, 0 reused, 0 skipped.
 END
 
-contest '"time_percent": 1000' "$(problem sum '1000, "output_mb": 1')"
-submit sum ann/1.slow "echo 3; head -c 2000000 /dev/zero | tr '\\0' ' '"
-submit sum bo/1.slow "echo 3; head -c 500000 /dev/zero | tr '\\0' ' '"
+set_up '"time_percent": 1000' "$(problem sum 1000 '"output_mb": 1,')"
+submit ann/1.slow "echo 3; head -c 2000000 /dev/zero | tr '\\0' ' '"
+submit bo/1.slow "echo 3; head -c 500000 /dev/zero | tr '\\0' ' '"
 expect_report 0 <<'END'
 Place  Student  sum  Total
     1  bo       100    100
@@ -120,15 +90,15 @@ Runs: 2 made, 0 of them repeated alone, 0 reused, 0 skipped.
 END
 
 for percent in 99 1001 150.5; do
-  contest "\"time_percent\": $percent" "$(problem sum 1000)"
-  submit sum ann/1.sh 'echo 3'
+  set_up "\"time_percent\": $percent" "$(problem sum 1000)"
+  submit ann/1.sh 'echo 3'
   expect_report 2 < /dev/null
-  grep -q time_percent err
+  expect_log time_percent
 done
 
 # The longest limit that can be set.
-contest '"time_percent": 1000' "$(problem sum 4294967295)"
-submit sum ann/1.slow 'echo 3'
-"$PROGRAM" c --show ann > out 2> err
-grep -q '^  time limit: 42949672950 ms$' out
-grep -q '^  test 1: accepted' out
+set_up '"time_percent": 1000' "$(problem sum 4294967295)"
+submit ann/1.slow 'echo 3'
+rejudge 0 --show ann
+expect_lines 1 '^  time limit: 42949672950 ms$' out
+expect_lines 1 '^  test 1: accepted' out

@@ -24,7 +24,7 @@ set_up() {
   staged="\"$PWD/staged\""
   contest '"sh": {"build": ['"$staged"', "build", "{source}", "cp", "{source}", "{program}"],
     "run": ['"$staged"', "run", "{program}", "sh", "{program}"], "control": "true"}' \
-    "${1:-}" '"margin_percent": 100,'
+    "$(problem sum 2000 "${1:-}")" '"margin_percent": 100,'
   add_test 1 8 8
   submit ann/1.sh 'cat > kept; cat kept'
   printf '#!/bin/sh\nexec "%s" check "$3" sh "%s" "$@"\n' "$PWD/staged" "$PWD/c/sum/compare" > c/sum/check

@@ -12,10 +12,7 @@ submit cy/Main.sh 'if then'
 expect_totals 'ann=100 bo=100 cy=0'
 expect_text 'Runs: 3 made, 1 of them repeated alone, 0 reused, 0 skipped.'
 
-if ! command -v javac > /dev/null; then
-  echo "the Java submissions need javac" > "$SKIP_FILE"
-  exit 0
-fi
+needs javac
 
 java_class() { echo "public class $1 { public static void main(String[] a) { $2 } }"; }
 

@@ -6,13 +6,12 @@ set -eu
 # The checker's body is on standard input.
 judge_with_checker() {
   contest '"sh": {"build": ["cp", "{source}", "{program}"], "run": ["sh", "{program}"], "control": ""}' \
-    '"checker": "check.sh",'
+    "$(problem sum 2000 '"checker": "check.sh",')"
   add_test 1 '2\n1' '1\n2'
   add_test 2 '4\n3' '3\n4'
   submit ann/1.sh cat
   submit bo/1.sh 'echo 1; echo 2'
-  { echo '#!/bin/sh'; cat; } > c/sum/check.sh
-  chmod +x c/sum/check.sh
+  add_checker
   expect_totals 'ann=100 bo=0' -j 2
   expect_text 'Runs: 4 made, 0 of them repeated alone, 0 reused, 0 skipped.'
 }
@@ -29,7 +28,8 @@ END
 
 # What the last release saved and published, when this checker's `output` had cost Ann her points.
 contest '"sh": {"build": ["sh", "-c", "chmod +x \"${0%/.rejudge/*}/sum/check.sh\"; cp \"$0\" \"$1\"",
-  "{source}", "{program}"], "run": ["sh", "{program}"], "control": "true"}' '"checker": "check.sh",'
+  "{source}", "{program}"], "run": ["sh", "{program}"], "control": "true"}' \
+  "$(problem sum 2000 '"checker": "check.sh",')"
 add_test 1 '2\n1' '1\n2'
 submit ann/1.sh cat
 cat > c/sum/check.sh <<'END'

@@ -3,12 +3,8 @@
 set -eu
 . "$(dirname "$0")/helpers"
 
-if ! command -v python3 > /dev/null; then
-  echo "these submissions need python3" > "$SKIP_FILE"
-  exit 0
-fi
+needs python3
 
-python='"py": {"run": ["python3", "{source}"], "control": "pass"}'
 array() { echo "import multiprocessing; a = multiprocessing.RawArray('i', $1)"; }
 
 contest "$python"
@@ -16,7 +12,7 @@ add_test 1 '' 3
 submit ann/1.py "$(array 20_000_000); print(3)"
 expect_totals ann=100
 
-contest "$python" '"memory_mb": 64, "output_mb": 1,'
+contest "$python" "$(problem sum 2000 '"memory_mb": 64, "output_mb": 1,')"
 add_test 1 '' 3
 submit ann/1.py "$(array 5_000_000); print(3)"
 submit bo/1.py 'print(3, " " * 2_000_000)'
@@ -44,7 +40,7 @@ if is_parent and os.wait()[1] == 0: print(3)'
 
 for limits in 48:1:48 48:47:48 48:60:60; do
   set -- $(echo $limits | tr : ' ')
-  contest "$python" "\"memory_mb\": $1, \"output_mb\": $2,"
+  contest "$python" "$(problem sum 2000 "\"memory_mb\": $1, \"output_mb\": $2,")"
   add_test 1 '' 3
   most=$(($3 << 20))
   for kind in memfd shm file; do
@@ -53,6 +49,6 @@ for limits in 48:1:48 48:47:48 48:60:60; do
       submit $kind-$1-$2/1.py "kind, size, touched = '$kind', $1, $2 $shaped"
       echo $kind-$1-$2=$3
     done
-  done | sort > expected
-  expect_totals "$(xargs < expected)"
+  done > expected
+  expect_totals "$(cat expected)"
 done

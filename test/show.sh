@@ -1,41 +1,19 @@
 #!/bin/sh
 # Shows students their points, with real programs, checkers and compilers.
 set -eu
+. "$(dirname "$0")/helpers"
 
-# Starts a new contest. It's given the language's build, the problem's checker, and the small tests.
-contest() {
-  rm -rf c
-  mkdir -p c/sum/tests
-  cat > c/contest.json <<END
-{
-  "languages": {"sh": {$1 "run": ["sh", "{source}"], "control": "true"}},
-  "problems": [{"name": "sum", "time_ms": 5000, $2 "groups": [
-    {"name": "small", "points": 30, "tests": [$3]}, {"name": "all", "points": 70, "tests": ["*"]}
-  ]}]
-}
-END
-  for test in '1 1 2' '2 2 2' '3 5 6'; do
-    set -- $test
-    echo "$2 $3" > c/sum/tests/$1.in
-    echo $(($2 + $3)) > c/sum/tests/$1.ans
-  done
+# set_up SMALL_TESTS [PROBLEM_SETTINGS] [LANGUAGE]
+set_up() {
+  groups='{"name": "small", "points": 30, "tests": ['$1']},
+    {"name": "all", "points": 70, "tests": ["*"]}'
+  contest "${3:-$shell}" "$(problem sum 5000 "${2:-}" "$groups")"
+  add_test 1 '1 2' 3
+  add_test 2 '2 2' 4
+  add_test 3 '5 6' 11
 }
 
-submit() {
-  mkdir -p "c/sum/submissions/${1%/*}"
-  printf '%s\n' "$2" > "c/sum/submissions/$1"
-}
-
-# Expects this exit code from these options, and the report that's on standard input.
-expect_report() {
-  wanted=$1
-  shift
-  code=0
-  "$PROGRAM" c "$@" < /dev/null > out 2> err || code=$?
-  diff - out && [ "$code" = "$wanted" ] || { echo "$*: exited with $code"; cat err; exit 1; }
-}
-
-contest '' '' '"1"'
+set_up '"1"'
 submit ann/1.sh 'echo 3'
 submit ann/2.sh 'read a b; echo $((a + b))'
 submit bo/1.sh 'read a b; [ $a = 1 ] || exit 3; echo $((a + b))'
@@ -139,16 +117,14 @@ bo, sum, 1.sh: 30 of 100 (counts)
 Runs: 2 made, 0 of them repeated alone, 6 reused, 4 skipped.
 END
 
-contest '' '"checker": "check.sh",' '"1", "2"'
-cat > c/sum/check.sh <<'END'
-#!/bin/sh
+set_up '"1", "2"' '"checker": "check.sh",'
+add_checker <<'END'
 case $(($(cat "$2") - $(cat "$3"))) in
 0) echo 1;;
 1) echo "0.5  off by one ";;
 *) echo "0 far off"; echo "more";;
 esac
 END
-chmod +x c/sum/check.sh
 submit ann/1.sh 'echo 3'
 submit bo/1.sh 'read a b; [ $a = 5 ] && exit 130; echo $((a + b))'
 expect_report 1 --show '*' <<'END'
@@ -176,7 +152,8 @@ ann, sum, 1.sh: 15 of 100 (counts)
 Runs: 6 made, 1 of them repeated alone, 0 reused, 0 skipped.
 END
 
-contest '"build": ["sh", "-c", "! grep -Hn oops $0 >&2", "{source}"],' '' '"1"'
+set_up '"1"' '' '"sh": {"build": ["sh", "-c", "! grep -Hn oops $0 >&2", "{source}"],
+  "run": ["sh", "{source}"], "control": "true"}'
 for file in ann/a.sh bo/b.sh; do submit $file "$(yes oops | head -11)"; done
 expect_report 0 --show '*' --full <<'END'
 Place  Student  sum  Total
@@ -212,7 +189,7 @@ bo, sum, b.sh: 0 of 100 (counts)
 Runs: 1 made, 1 of them repeated alone, 0 reused, 2 skipped.
 END
 
-contest '' '' '"1"'
+set_up '"1"'
 long=aaaaaaaaaaaaaaaaaaaaaaaaaaaaaaaaaaa
 echo "4 ${long}bcd" > c/sum/tests/2.ans
 submit ann/1.sh "read a b; case \$a in 1) echo 3;; 2) echo 4 ${long}x;; *) exit 130;; esac"
@@ -229,7 +206,7 @@ ann, sum, 1.sh: 30 of 100 (counts)
 
 Runs: 3 made, 1 of them repeated alone, 0 reused, 0 skipped.
 END
-grep -q published err
+expect_log published
 
 expect_report 2 --show zed < /dev/null
-grep -q '"zed"' err
+expect_log '"zed"'

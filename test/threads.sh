@@ -1,56 +1,30 @@
 #!/bin/sh
 # Judges submissions that start threads, recurse deeply or set memory aside, with the built program.
 set -eu
+. "$(dirname "$0")/helpers"
 
-if ! command -v g++ > /dev/null || ! command -v python3 > /dev/null; then
-  echo "these submissions need g++ and python3" > "$SKIP_FILE"
-  exit 0
-fi
+needs g++ python3
 
-# Takes any further settings for the problem.
-configure() {
-  cat > c/contest.json <<END
-{
-  "languages": {
-    "py": {"run": ["python3", "{source}"], "control": "pass"},
-    "cpp": {"build": ["g++", "-O1", "-pthread", "-o", "{program}", "{source}"],
-      "run": ["{program}"], "control": "int main() {}"}
-  },
-  "problems": [{"name": "sum", "time_ms": 5000, ${1:-}
-    "groups": [{"name": "all", "points": 100, "tests": ["*"]}]}]
-}
-END
-}
+languages=$python', "cpp": {"build": ["g++", "-O1", "-pthread", "-o", "{program}", "{source}"],
+  "run": ["{program}"], "control": "int main() {}"}'
 
-new_contest() {
-  rm -rf c
-  mkdir -p c/sum/tests
-  echo '1 2' > c/sum/tests/1.in
-  echo 3 > c/sum/tests/1.ans
-  configure "$@"
-}
-
-submit() {
-  mkdir -p "c/sum/submissions/$1"
-  cat > "c/sum/submissions/$1/$2"
-}
-
-expect_report() {
-  "$PROGRAM" c > out < /dev/null
-  diff - out
+# It's given any more settings for the problem.
+set_up() {
+  contest "$languages" "$(problem sum 5000 "${1:-}")"
+  add_test 1 '1 2' 3
 }
 
 # A second thread.
-new_contest
-submit ann 1.py <<'END'
+set_up
+submit ann/1.py <<'END'
 print(sum(map(int, input().split())))
 END
-submit bo 1.py <<'END'
+submit bo/1.py <<'END'
 import threading
 def main(): print(sum(map(int, input().split())))
 threading.Thread(target=main).start()
 END
-expect_report <<'END'
+expect_report 0 <<'END'
 Place  Student  sum  Total
     1  ann      100    100
     1  bo       100    100
@@ -59,9 +33,9 @@ Runs: 2 made, 0 of them repeated alone, 0 reused, 0 skipped.
 END
 
 # Deep recursion in a thread with a large stack.
-new_contest
+set_up
 for entry in ann:256 bo:512; do
-  submit "${entry%:*}" 1.py <<END
+  submit "${entry%:*}/1.py" <<END
 import sys, threading
 sys.setrecursionlimit(10**6)
 threading.stack_size(${entry#*:} << 20)
@@ -69,7 +43,7 @@ def down(n): return down(n - 1) if n else sum(map(int, input().split()))
 threading.Thread(target=lambda: print(down(20000))).start()
 END
 done
-expect_report <<'END'
+expect_report 0 <<'END'
 Place  Student  sum  Total
     1  ann      100    100
     1  bo       100    100
@@ -78,14 +52,14 @@ Runs: 2 made, 0 of them repeated alone, 0 reused, 0 skipped.
 END
 
 # A gigabyte that's hardly touched.
-new_contest
-submit ann 1.py <<'END'
+set_up
+submit ann/1.py <<'END'
 import mmap
 space = mmap.mmap(-1, 1 << 30, flags=mmap.MAP_PRIVATE | mmap.MAP_ANONYMOUS)
 space[0] = 1
 print(sum(map(int, input().split())))
 END
-expect_report <<'END'
+expect_report 0 <<'END'
 Place  Student  sum  Total
     1  ann      100    100
 
@@ -93,24 +67,24 @@ Runs: 1 made, 0 of them repeated alone, 0 reused, 0 skipped.
 END
 
 # Memory that's really used counts, in any thread, until the limit is raised.
-new_contest '"memory_mb": 64,'
-submit ann 1.py <<'END'
+set_up '"memory_mb": 64,'
+submit ann/1.py <<'END'
 import threading
 meet = threading.Barrier(9)
 for _ in range(8): threading.Thread(target=meet.wait, daemon=True).start()
 meet.wait()
 print(sum(map(int, input().split())))
 END
-submit bo 1.py <<'END'
+submit bo/1.py <<'END'
 data = b'x' * (200 << 20)
 print(sum(map(int, input().split())))
 END
-submit cy 1.py <<'END'
+submit cy/1.py <<'END'
 from concurrent.futures import ThreadPoolExecutor
 ThreadPoolExecutor(1).submit(lambda n: len(b'x' * n), 200 << 20).result()
 print(sum(map(int, input().split())))
 END
-expect_report <<'END'
+expect_report 0 <<'END'
 Place  Student  sum  Total
     1  ann      100    100
     2  bo         0      0
@@ -118,8 +92,8 @@ Place  Student  sum  Total
 
 Runs: 3 made, 2 of them repeated alone, 0 reused, 0 skipped.
 END
-configure '"memory_mb": 512,'
-expect_report <<'END'
+configure "$languages" "$(problem sum 5000 '"memory_mb": 512,')"
+expect_report 0 <<'END'
 Place  Student  sum  Total
     1  ann      100    100
     1  bo       100    100
@@ -139,23 +113,23 @@ Runs: 3 made, 0 of them repeated alone, 0 reused, 0 skipped.
 END
 
 # Deep recursion in the main thread works, up to the limit.
-new_contest
-submit ann 1.cpp <<'END'
+set_up
+submit ann/1.cpp <<'END'
 #include <cstdio>
 int down(int n) { volatile int pad[20]; pad[0] = 0; return n ? down(n - 1) + pad[0] : 3; }
 int main() { printf("%d\n", down(1000000)); }
 END
-submit bo 1.cpp <<'END'
+submit bo/1.cpp <<'END'
 #include <cstdio>
 #include <thread>
 int main() { std::thread([] { puts("3"); }).join(); }
 END
-submit cy 1.cpp <<'END'
+submit cy/1.cpp <<'END'
 #include <cstdio>
 int down(long n) { volatile int pad[20]; pad[0] = 0; return n ? down(n - 1) + pad[0] : 3; }
 int main() { printf("%d\n", down(6000000)); }
 END
-expect_report <<'END'
+expect_report 0 <<'END'
 Place  Student  sum  Total
     1  ann      100    100
     1  bo       100    100
