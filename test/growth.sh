@@ -1,27 +1,18 @@
 #!/bin/sh
 # Judges submissions that have several processes, or that grow without end, with the built program.
 set -eu
+. "$(dirname "$0")/helpers"
 
-if ! command -v python3 > /dev/null; then
-  echo "these submissions need python3" > "$SKIP_FILE"
-  exit 0
-fi
+needs python3
 
-mkdir -p c/p/tests grown
-echo > c/p/tests/1.in
-echo ok > c/p/tests/1.ans
-cat > c/contest.json <<'END'
-{
-  "languages": {"py": {"run": ["python3", "{source}"], "control": ""}},
-  "problems": [{"name": "p", "time_ms": 10000, "memory_mb": 64,
-    "groups": [{"name": "all", "points": 100, "tests": ["*"]}]}]
-}
-END
+contest "$python" "$(problem sum 10000 '"memory_mb": 64,')"
+add_test 1 '' ok
+mkdir grown
 
-# `grow` notes how many MB it has got to. It gives up at a gigabyte, in case nothing stops it.
-submit() {
-  mkdir -p c/p/submissions/$1
-  cat - /dev/fd/3 > c/p/submissions/$1/1.py 3<&0 <<END
+# It's given a student and their total. Their source is on standard input, and may use the functions
+# below. `grow` notes how many MB it has got to, and gives up at a gigabyte in case nothing stops it.
+enter() {
+  cat - /dev/fd/3 3<&0 <<END | submit $1/1.py
 import ctypes, os, subprocess, threading, time
 def take(mb): return b'x' * (mb << 20)
 def fork(work):
@@ -38,36 +29,36 @@ def grow():
         print(10 * len(held), file=notes)
         time.sleep(0.005)
 END
-  echo "$1 $2" >> expected
+  echo "$1=$2" >> expected
 }
 
-submit sharer 100 <<'END'
+enter sharer 100 <<'END'
 held = take(40)
 for _ in range(20):
     for _ in range(3): fork(lambda: time.sleep(0.02))
     for _ in range(3): os.wait()
 print('ok')
 END
-submit spawner 100 <<'END'
+enter spawner 100 <<'END'
 held = take(40)
 for _ in range(200): subprocess.run(['true'])
 print('ok')
 END
 # Until it has opened the pipe, this child runs in its parent's memory.
-submit slow_spawner 100 <<'END'
+enter slow_spawner 100 <<'END'
 held = take(40)
 os.mkfifo('pipe')
 subprocess.Popen(['sh', '-c', 'sleep 0.5; : > pipe'])
 os.posix_spawnp('true', ['true'], {}, file_actions=[(os.POSIX_SPAWN_OPEN, 0, 'pipe', os.O_RDONLY, 0)])
 print('ok')
 END
-submit one_by_one 100 <<'END'
+enter one_by_one 100 <<'END'
 for _ in range(5):
     fork(lambda: take(40))
     os.wait()
 print('ok')
 END
-submit orphan_leader 100 <<'END'
+enter orphan_leader 100 <<'END'
 done, doing = os.pipe()
 def lead():
     os.setsid()
@@ -77,7 +68,7 @@ fork(lambda: fork(lead))
 os.close(doing)
 os.read(done, 1)
 END
-submit orphan_without_main 100 <<'END'
+enter orphan_without_main 100 <<'END'
 def linger():
     threading.Thread(target=lambda: time.sleep(5)).start()
     ctypes.CDLL(None).pthread_exit(0)
@@ -85,46 +76,46 @@ fork(lambda: fork(linger))
 time.sleep(0.3)
 print('ok')
 END
-submit together 0 <<'END'
+enter together 0 <<'END'
 for _ in range(3): fork(lambda: hold(30))
 for _ in range(3): os.wait()
 print('ok')
 END
-submit orphan 0 <<'END'
+enter orphan 0 <<'END'
 done, doing = os.pipe()
 fork(lambda: fork(lambda: take(65)))
 os.close(doing)
 os.read(done, 1)
 print('ok')
 END
-submit grower 0 <<'END'
+enter grower 0 <<'END'
 grow()
 END
-submit child_of_thread 0 <<'END'
+enter child_of_thread 0 <<'END'
 threading.Thread(target=lambda: (fork(grow), os.wait())).start()
 END
-submit daemon 0 <<'END'
+enter daemon 0 <<'END'
 fork(lambda: (os.setsid(), fork(grow)))
 time.sleep(3)
 END
-submit without_main 0 <<'END'
+enter without_main 0 <<'END'
 threading.Thread(target=grow).start()
 ctypes.CDLL(None).pthread_exit(0)
 END
 
+# It's given the number of new crashes.
 check() {
-  sort -o expected expected
-  awk '$1 ~ /^[0-9]+$/ { print $2, $3 }' out | sort | diff expected -
-  [ "$(grep -c 'alone: crashed$' err)" = "$1" ] || { cat err; exit 1; }
+  compare_totals "$(cat expected)"
+  expect_lines $1 'alone: crashed$' err
   most=$(cat grown/* | sort -n | tail -n 1)
-  [ "$most" -lt 500 ] || { echo "a submission grew to $most MB"; exit 1; }
+  [ "$most" -lt 500 ] || fail "a submission grew to $most MB"
 }
 
-"$PROGRAM" c -j 3 > out 2> err
+rejudge 0 -j 3
 check 6
 
 # The watch goes on while the rejudge is suspended.
-submit unwatched 0 <<END
+enter unwatched 0 <<END
 open('$PWD/started', 'w').close()
 while not os.path.exists('$PWD/suspended'): time.sleep(0.01)
 grow()

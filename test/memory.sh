@@ -2,11 +2,9 @@
 # Judges a program that takes its memory in every combination of the ways below. Whatever the way,
 # it has to earn its points if it touches less than the limit, and nothing if it touches more.
 set -eu
+. "$(dirname "$0")/helpers"
 
-if ! command -v g++ > /dev/null; then
-  echo "the submission needs g++" > "$SKIP_FILE"
-  exit 0
-fi
+needs g++
 
 # Its input is a line of: the kind of memory, who touches it, how many MB are only set aside, how
 # many idle threads there are, and how many MB are touched.
@@ -71,16 +69,9 @@ END
 g++ -O0 -pthread -o shaped shaped.cpp
 
 # Each submission is the line that the program is given, and each student is named after it.
-mkdir -p c/p/tests
-cat > c/contest.json <<END
-{
-  "languages": {"txt": {"run": ["sh", "-c", "exec '$PWD/shaped' < '{source}'"], "control": ""}},
-  "problems": [{"name": "p", "time_ms": 10000, "memory_mb": 24,
-    "groups": [{"name": "all", "points": 100, "tests": ["*"]}]}]
-}
-END
-echo > c/p/tests/1.in
-echo ok > c/p/tests/1.ans
+shaped='"txt": {"run": ["sh", "-c", "exec \"$0\" < \"$1\"", "'$PWD/shaped'", "{source}"], "control": ""}'
+contest "$shaped" "$(problem sum 10000 '"memory_mb": 24,')"
+add_test 1 '' ok
 
 # The program itself takes about 3 MB.
 for kind in heap shared freed stack halves; do
@@ -89,31 +80,21 @@ for kind in heap shared freed stack halves; do
       for idle in 0 8; do
         for outcome in 16:100 25:0; do
           student=$kind-$who-$aside-$idle-${outcome%:*}
-          mkdir -p c/p/submissions/$student
-          echo $student | tr - ' ' > c/p/submissions/$student/1.txt
-          echo "$student ${outcome#*:}"
+          submit $student/1.txt "$(echo $student | tr - ' ')"
+          echo "$student=${outcome#*:}"
         done
       done
     done
   done
-done | sort > expected
+done > expected
 
-expect_scores() {
-  rm -rf c/.rejudge
-  "$PROGRAM" c -j 3 > out 2> err || { cat out; exit 1; }
-  awk '$1 ~ /^[0-9]+$/ { print $2, $3 }' out | sort | diff expected - > wrong || {
-    echo "$(grep -c '^>' wrong) of $(wc -l < expected) scores are wrong $1, such as:"
-    grep '^>' wrong | head
-    exit 1
-  }
-
-  [ "$(grep -c 'alone: crashed$' err)" = "$(grep -c ' 0$' expected)" ]
-}
-
-expect_scores "in a small rejudge"
+crashes=$(grep -c '=0$' expected)
+expect_totals "$(cat expected)" -j 3
+expect_lines $crashes 'alone: crashed$' err
 
 # The rejudge reads each source whole, so this one takes it far past the submissions' limit.
-mkdir c/p/submissions/long
-{ echo heap main 0 0 0; head -c 100000000 /dev/zero; } > c/p/submissions/long/1.txt
-echo 'long 100' | sort -o expected - expected
-expect_scores "in a rejudge that uses more memory than they may"
+submit long/1.txt 'heap main 0 0 0'
+head -c 100000000 /dev/zero >> c/sum/submissions/long/1.txt
+rm -r c/.rejudge
+expect_totals "$(cat expected) long=100" -j 3
+expect_lines $crashes 'alone: crashed$' err
