@@ -1,11 +1,9 @@
 #!/bin/sh
 # Follows README.md's example, which has a compiled language and a checker.
 set -eu
+. "$(dirname "$0")/helpers"
 
-if ! command -v g++ > /dev/null || ! command -v python3 > /dev/null; then
-  echo "the example needs g++ and python3" > "$SKIP_FILE"
-  exit 0
-fi
+needs g++ python3
 
 cp -r "$(dirname "$0")/../example" demo
 rm -rf demo/.rejudge

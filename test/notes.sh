@@ -1,41 +1,28 @@
 #!/bin/sh
 # Reads the notes on real processes that end badly, and on compilers that print far too much.
 set -eu
-
-mkdir -p c/sum/tests
-echo '1 2' > c/sum/tests/1.in
-echo 3 > c/sum/tests/1.ans
+. "$(dirname "$0")/helpers"
 
 # A .cc file is its own compiler, and what it builds always answers 3.
-cat > c/contest.json <<'END'
-{
-  "languages": {
-    "sh": {"run": ["sh", "{source}"], "control": "true"},
-    "cc": {"build": ["sh", "{source}"], "run": ["echo", "3"], "control": "true"}
-  },
-  "problems": [{"name": "sum", "time_ms": 500, "memory_mb": 32,
-    "groups": [{"name": "all", "points": 100, "tests": ["*"]}]}]
-}
-END
+contest "$shell"', "cc": {"build": ["sh", "{source}"], "run": ["echo", "3"], "control": "true"}' \
+  "$(problem sum 500 '"memory_mb": 32,')"
+add_test 1 '1 2' 3
 
-mkdir -p c/sum/submissions/ann
-submit() { printf '%s\n' "$2" > "c/sum/submissions/ann/$1"; }
+submit ann/crash.sh 'kill -SEGV $$'
+submit ann/escape.sh 'printf "\033[2J\377\000"'
+submit ann/hog.sh 'x=x; for i in $(seq 27); do x=$x$x; done; echo 3'
+submit ann/long.sh 'head -c 5000000 /dev/zero | tr "\0" 3'
+submit ann/loop.sh 'while :; do :; done'
+submit ann/stubborn.sh 'trap "" XCPU; while :; do :; done'
+submit ann/wrapped.sh 'sh -c "while :; do :; done"; exit $?'
 
-submit crash.sh 'kill -SEGV $$'
-submit escape.sh 'printf "\033[2J\377\000"'
-submit hog.sh 'x=x; for i in $(seq 27); do x=$x$x; done; echo 3'
-submit long.sh 'head -c 5000000 /dev/zero | tr "\0" 3'
-submit loop.sh 'while :; do :; done'
-submit stubborn.sh 'trap "" XCPU; while :; do :; done'
-submit wrapped.sh 'sh -c "while :; do :; done"; exit $?'
+submit ann/noisy.cc 'yes warning | head -c 100000000 >&2'
+submit ann/leaver.cc 'sleep 100 > /dev/null &'
+submit ann/wide.cc 'echo out; { printf "$0 "; head -c 1000000 /dev/zero | tr "\0" x; printf "\n$0"; } >&2; false'
 
-submit noisy.cc 'yes warning | head -c 100000000 >&2'
-submit leaver.cc 'sleep 100 > /dev/null &'
-submit wide.cc 'echo out; { printf "$0 "; head -c 1000000 /dev/zero | tr "\0" x; printf "\n$0"; } >&2; false'
-
-"$PROGRAM" c --show ann > report 2> err || { cat report err; exit 1; }
-grep -vE '^$|^  group|^Runs' report | sed -E '1,2d; s/[0-9]+\.[0-9] s( alone)?/TIME/' > out
-diff - out <<END
+rejudge 0 --show ann
+grep -vE '^$|^  group|^Runs' out | sed -E '1,2d; s/[0-9]+\.[0-9] s( alone)?/TIME/' > notes
+diff - notes <<END
 ann, sum, crash.sh: 0 of 100
   test 1: crashed, TIME: was killed by signal 11
 ann, sum, escape.sh: 0 of 100

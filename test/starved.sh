@@ -2,11 +2,9 @@
 # Judges right answers that can't get a processor, with the built program. However one divides its
 # work, it has to be excused. A program that isn't asking for a processor has to be blamed.
 set -eu
+. "$(dirname "$0")/helpers"
 
-if ! command -v g++ > /dev/null || ! command -v taskset > /dev/null; then
-  echo "the submission needs g++ and taskset" > "$SKIP_FILE"
-  exit 0
-fi
+needs g++ taskset
 
 # It needs 200 ms of processor time. Its arguments say who does the work, and in how many pieces.
 cat > shaped.cpp <<'END'
@@ -52,35 +50,36 @@ starve="taskset -c $processor nice -n 19"
 timeout 60 taskset -c "$processor" sh -c 'while :; do :; done' &
 trap "kill $!" EXIT
 
-# Each shape has a contest of its own, so that they can be repeated at the same time. The submission
-# is the program's arguments.
-judges=
-judge() {
-  mkdir -p $1/p/tests $1/p/submissions/ann
-  echo > $1/p/tests/1.in
-  echo ok > $1/p/tests/1.ans
-  echo $1 | tr - ' ' > $1/p/submissions/ann/1.txt
-  cat > $1/contest.json <<END
-{
-  "languages": {"txt": {"run": ["sh", "-c", "exec $2 '$PWD/shaped' \$(cat '{source}')"], "control": ""}},
-  "problems": [{"name": "p", "time_ms": 700,
-    "groups": [{"name": "all", "points": 100, "tests": ["*"]}]}]
-}
-END
-  "$PROGRAM" $1 > $1/out 2>&1 &
-  judges="$judges $!"
+# Each shape has a folder and a contest of its own, so that they can be repeated at the same time.
+# It's given the shape, and what to start the program with. The submission is the program's arguments.
+set_up() {
+  mkdir $1
+  command="exec $2 '$PWD/shaped' \$(cat '{source}')"
+  cd $1
+  contest '"txt": {"run": ["sh", "-c", "'"$command"'"], "control": ""}' "$(problem sum 700)"
+  add_test 1 '' ok
+  submit $1/1.txt "$(echo $1 | tr - ' ')"
 }
 
-shapes="main-1 thread-1 thread-100 thread-500 child-1 child-100 orphan-1 orphan-100"
-for shape in $shapes; do judge $shape "$starve"; done
-judge poller ""
-wait $judges || true
+expect_excuse() {
+  set_up $1 "$starve"
+  expect_totals "$1=100?"
+  expect_text 'on 1: the machine is overloaded'
+}
+
+expect_stall() {
+  set_up $1 ''
+  expect_totals $1=0
+  expect_log 'alone: stalled'
+}
+
+expect_stall poller &
+judges=$!
+for shape in main-1 thread-1 thread-100 thread-500 child-1 child-100 orphan-1 orphan-100; do
+  expect_excuse $shape &
+  judges="$judges $!"
+done
 
 code=0
-expect_text() { grep -q "$2" $1/out || { echo "$1: expected '$2', but got:"; cat $1/out; code=1; }; }
-for shape in $shapes; do
-  expect_text $shape ' ann  *100?  *100?$'
-  expect_text $shape 'on 1: the machine is overloaded'
-done
-expect_text poller 'alone: stalled'
+for judge in $judges; do wait $judge || code=1; done
 exit $code

@@ -2,29 +2,17 @@
 # Checks with real processes that a borderline run is repeated on an empty machine, and that a
 # rejudge that's killed goes on where it stopped.
 set -eu
-
-mkdir -p c/sum/tests
-for test in 1 2; do
-  echo $test > c/sum/tests/$test.in
-  echo ok > c/sum/tests/$test.ans
-done
+. "$(dirname "$0")/helpers"
 
 # With this margin, any run that's within the limit is close to it.
-cat > c/contest.json <<'END'
-{
-  "margin_percent": 100,
-  "languages": {"sh": {"run": ["sh", "{source}"], "control": "true"}},
-  "problems": [{"name": "sum", "time_ms": 10000,
-    "groups": [{"name": "all", "points": 100, "tests": ["*"]}]}]
-}
-END
+contest "$shell" "$(problem sum 10000)" '"margin_percent": 100,'
+for test in 1 2; do add_test $test $test ok; done
 
 # Each of these waits for company the first time that it sees a test. The second time, it only gets
 # the answer right if it's alone.
 mkdir running seen
 for student in ann bo cy; do
-  mkdir -p c/sum/submissions/$student
-  cat > c/sum/submissions/$student/1.sh <<END
+  submit $student/1.sh <<END
 cd '$PWD'
 read test
 touch running/$student
@@ -39,13 +27,11 @@ rm running/$student
 END
 done
 
-"$PROGRAM" c -j 3 > out
-[ "$(grep -c ' 100$' out)" = 3 ] || { cat out; exit 1; }
-grep -q 'Runs: 6 made, 6 of them repeated alone' out
+expect_totals 'ann=100 bo=100 cy=100' -j 3
+expect_text 'Runs: 6 made, 6 of them repeated alone'
 
 # This one hangs on the second test, until the rejudge has been killed.
-mkdir c/sum/submissions/di
-cat > c/sum/submissions/di/1.sh <<END
+submit di/1.sh <<END
 cd '$PWD'
 read test
 if [ \$test = 2 ] && [ ! -e pid ]; then echo \$\$ > pid; exec sleep 15; fi
@@ -59,6 +45,6 @@ wait $! || true
 for _ in $(seq 100); do kill -0 "$(cat pid)" 2> /dev/null || break; sleep 0.05; done
 if kill -0 "$(cat pid)" 2> /dev/null; then echo "the submission outlived the rejudge"; exit 1; fi
 
-"$PROGRAM" c > out
-grep -q 'Runs: 1 made, 1 of them repeated alone, 7 reused' out
-grep -q 'di: absent -> 100 (place 1)' out
+rejudge 0
+expect_text 'Runs: 1 made, 1 of them repeated alone, 7 reused'
+expect_text 'di: absent -> 100 (place 1)'
