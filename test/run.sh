@@ -36,3 +36,23 @@ rm -r c/sum/submissions/killed c/sum/submissions/unlucky
 expect_totals "$final"
 expect_text 'Runs: 1 made, 1 of them repeated alone, 9 reused'
 expect_log "unbuilt's 1.sh for sum: 1, alone: failed to build"
+
+# A run that changes its own source is excused even if it's wrong, as is one whose language is broken.
+contest "$shell"', "bad": {"run": ["sh", "-c", "exit 127"], "control": ""}'
+add_test 1 1 1
+submit ann/1.sh cat
+submit bo/1.sh 'echo "#" >> "$0"; echo 0'
+submit cy/1.bad cat
+expect_report 1 --publish <<'END'
+Place  Student   sum  Total
+    1  ann       100    100
+    1  bo       100?   100?
+    1  cy       100?   100?
+
+Provisional (?): the runners failed on these tests, so they count as passed.
+  bo's 1.sh for sum, on 1: its files in .rejudge/work were lost or changed
+  cy's 1.bad for sum, on 1: the control program for bad exited with 127
+
+Runs: 3 made, 2 of them repeated alone, 0 reused, 0 skipped.
+END
+expect_log 'not published'

@@ -210,3 +210,6 @@ expect_log published
 
 expect_report 2 --show zed < /dev/null
 expect_log '"zed"'
+
+expect_report 2 --full < /dev/null
+expect_log '--full needs --show'
