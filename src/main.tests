@@ -3,49 +3,13 @@ import exec { Script }
 import server/scenarios {
   CommandResult, HostProcess, read_file, remove_file, run_command, start_command, wait, write_file,
 }
-
-// Each student has a language of their own, so that the fake programs can tell them apart.
-const settings = `
-  {
-    "languages": {
-      "a": {"run": ["run-ann", "{source}"], "control": ""},
-      "b": {"run": ["run-bo", "{source}"], "control": ""}
-    },
-    "problems": [{"name": "sum", "time_ms": 1000, "groups": [
-      {"name": "small", "points": 30, "tests": ["1"]},
-      {"name": "all", "points": 70, "tests": ["*"]}
-    ]}]
-  }
-  `
-
-with scenarios
-
-fn prints(answer: Str) -> Script { Script { steps: [:sleep(100ms), :stdout(answer)] } }
-
-// Ann always answers yes, which is right on tests 1 and 3. Bo always answers no.
-fn with_contest(scene: fn()) {
-  Exec.register("run-ann", prints("yes"))
-  Exec.register("run-bo", prints("no"))
-  files: [(Str, [u8])] = [
-    ("c/contest.json", settings),
-    ("c/sum/tests/1.in", "1"),
-    ("c/sum/tests/1.ans", "yes"),
-    ("c/sum/tests/2.in", "2"),
-    ("c/sum/tests/2.ans", "no"),
-    ("c/sum/tests/3.in", "3"),
-    ("c/sum/tests/3.ans", "yes"),
-    ("c/sum/submissions/ann/1.a", ""),
-    ("c/sum/submissions/bo/1.b", ""),
-  ]
-  scenarios.run(main, autostart: false, files: files, other_programs: _ => main(), scene)
+import ./end_to_end/helpers {
+  Group, Language, Problem, add_checker, checker_program, default_limit_bytes, edit_language,
+  edit_problem, edit_settings, first_table, is_interrupted, prints, row_of, run_with_faults,
+  with_contest, with_one_test,
 }
 
-const first_table = """
-  Place  Student  sum  Total
-      1  ann       30     30
-      2  bo         0      0
-
-  """
+with scenarios
 
 test "a second rejudge runs nothing" {
   with_contest(() => {
@@ -83,14 +47,6 @@ test "a run that hangs or crashes once, before or after its answer, costs no poi
     judged = run_command("c -j 2")
     expect judged.exit_code == 0 and judged.stdout.starts_with(first_table)
   })
-}
-
-// A fault can hang a repeat, or make it exit with 1, and nothing could tell that from the
-// submission's own doing. `except` can't leave out the second without the disk's errors too, so
-// this returns none if it happened.
-fn run_with_faults(arguments: Str) -> CommandResult? {
-  ran = simulate(except: [:slow], () => run_command(arguments))
-  if Exec.wait returned :exited(1) { none } else { ran }
 }
 
 test "whatever fails, final standings are right, and so are the next ones" {
@@ -131,7 +87,7 @@ test "a repeat that ends while the rejudge is suspended earns its points" {
     while Exec.calls.size < 4 { wait(10ms) }  // Each run starts a meter and a program.
     suspend(rejudging, 5400ms)
     expect rejudging.wait_for_exit(1m) == 0
-    expect rejudging.stdout().lines()[1].words().list() == ["1", "ann", "30", "30"]
+    expect row_of("ann", rejudging.stdout()) == "1 ann 30 30"
   })
 }
 
@@ -149,7 +105,7 @@ test "no suspension changes a verdict" {
     wait(start)
     if rejudging.exit_code() is none { suspend(rejudging, length) }
     expect rejudging.wait_for_exit(1m) == 0
-    expect rejudging.stdout().lines()[1].words().list() == ["1", "ann", total, total]
+    expect row_of("ann", rejudging.stdout()) == "1 ann {total} {total}"
   })
 }
 
@@ -235,7 +191,7 @@ test "after any edits, totals are exact, and the changed ones are explained" (ed
         }
         :flip_small_group => {
           small_test = if small_test == 0 { 1 } else { 0 }
-          write_file("c/contest.json", settings.replace(`["1"]`, "[\"{small_test + 1}\"]"))
+          edit_problem(sum => sum.groups[0].tests = ["{small_test + 1}"])
         }
         :rename_bos_file => {
           remove_file("c/sum/submissions/bo/{bos_file}.b")
@@ -248,11 +204,10 @@ test "after any edits, totals are exact, and the changed ones are explained" (ed
       judged = run_command(if change is :publish { "c --publish" } else { "c" })
       expect judged.exit_code == 0
       totals = model_totals(is_yes, small_test)
-      rows = judged.stdout.lines()[1..3].map(line => line.words().list().join(" "))
       for at, student in ["ann", "bo"] {
         (was, now) = (published[at], totals[at])
         (old_place, place) = (model_place(published, at), model_place(totals, at))
-        expect rows.has("{place} {student} {now} {now}")
+        expect row_of(student, judged.stdout) == "{place} {student} {now} {now}"
         is_explained = judged.stdout.contains(
           "{student}: {was} (place {old_place}) -> {now} (place {place})\n    sum"
         )
@@ -278,9 +233,8 @@ test "provisional standings don't replace the published ones" {
 
 test "one source gets each problem's own score, for everyone who submitted it" {
   with_contest(() => {
-    other =
-      `{"name": "odd", "time_ms": 1000, "groups": [{"name": "", "points": 5, "tests": ["1"]}]}`
-    write_file("c/contest.json", settings.replace(`"problems": [`, `"problems": [` + "{other}, "))
+    odd = Problem { name: "odd", groups: [Group { name: "", points: 5, tests: ["1"] }] }
+    edit_settings(settings => settings.problems.insert(0, odd))
     write_file("c/odd/tests/1.in", "1")
     write_file("c/odd/tests/1.ans", "no")
     for file in ["odd/submissions/ann/1.a", "odd/submissions/cy/1.b", "sum/submissions/cy/2.a"] {
@@ -302,9 +256,8 @@ test "one source gets each problem's own score, for everyone who submitted it" {
 
 test "a source that passes a shared test only once keeps its scores in the next rejudge" {
   with_contest(() => {
-    easy =
-      `{"name": "easy", "time_ms": 1000, "groups": [{"name": "", "points": 5, "tests": ["1"]}]}`
-    write_file("c/contest.json", settings.replace(`"problems": [`, `"problems": [` + "{easy}, "))
+    easy = Problem { name: "easy", groups: [Group { name: "", points: 5, tests: ["1"] }] }
+    edit_settings(settings => settings.problems.insert(0, easy))
     write_file("c/easy/tests/1.in", "1")
     write_file("c/easy/tests/1.ans", "yes")
     write_file("c/easy/submissions/ann/1.a", "")
@@ -326,7 +279,7 @@ test "damaged standings are reported, and not replaced" {
 
 test "a build that fails both times earns nothing, and isn't tried for each test" {
   with_contest(() => {
-    write_file("c/contest.json", settings.replace(`"b": {`, `"b": {"build": ["cc"], `))
+    edit_language("b", language => language.build = ["cc"])
     for _ in 0..2 { Exec.register_once("cc", Script { code: 1 }) }
     Exec.register("cc", Script {})
     expect run_command("c").stdout.starts_with(first_table)
@@ -337,10 +290,7 @@ test "a build that fails both times earns nothing, and isn't tried for each test
 test "the contest's margin decides which runs are repeated, and how long one may go on" {
   with_contest(() => {
     (margin, repeats, cpu_seconds) = each((30, 0, 2), (100, 1, 3))
-    write_file(
-      "c/contest.json",
-      settings.replace(`"languages"`, "\"margin_percent\": {margin}, \"languages\""),
-    )
+    edit_settings(settings => settings.margin_percent = margin)
     Exec.register("run-ann", Script { ..prints("no"), resource_usage: (1_500_000, 0, none) })
     remove_file("c/sum/submissions/bo/1.b")
     expect run_command("c").stdout.contains("Runs: 1 made, {repeats} of them repeated alone")
@@ -349,8 +299,6 @@ test "the contest's margin decides which runs are repeated, and how long one may
     )
   })
 }
-
-const default_limit_bytes = 256 << 20
 
 test "a run that uses exactly its memory earns its points" {
   with_contest(() => {
@@ -366,7 +314,7 @@ test "a run that uses exactly its memory earns its points" {
 test "a run that's within its memory is judged by how it ends, whatever the limit" {
   with_contest(() => {
     megabytes = each(16, 4096)
-    write_file("c/contest.json", settings.replace("1000", "1000, \"memory_mb\": {megabytes}"))
+    edit_problem(sum => sum.memory_mb = megabytes)
     (spare_bytes, code, total) = each((0, 0, 30), (-1, 0, 0), (0, 1, 0))
     usage: (Int, Int, Int?) = (0, 0, (megabytes << 20) - spare_bytes)
     for _ in 0..2 {
@@ -375,7 +323,7 @@ test "a run that's within its memory is judged by how it ends, whatever the limi
 
     judged = run_command("c")
     expect judged.exit_code == 0
-    expect judged.stdout.lines()[1].words().list() == ["1", "ann", "{total}", "{total}"]
+    expect row_of("ann", judged.stdout) == "1 ann {total} {total}"
   })
 }
 
@@ -447,30 +395,9 @@ test "the first edition's results are run again once, and its standings are comp
   })
 }
 
-// Leaves one test, which is worth 100 points, and which Ann passes and Bo fails.
-fn with_one_test(scene: fn(Str)) {
-  with_contest(() => {
-    one_group = `"groups": [{"name": "all", "points": 100, "tests": ["*"]}]}]}`
-    contest_json = settings.cut_text(`"groups"`).0 + one_group
-    write_file("c/contest.json", contest_json)
-    for file in ["2.in", "2.ans", "3.in", "3.ans"] { remove_file("c/sum/tests/{file}") }
-    scene(contest_json)
-  })
-}
-
-const checker_program = "/here/c/sum/check.sh"
-
-// The checker calls check.py, and accepts anything.
-fn add_checker(contest_json: Str) {
-  write_file("c/contest.json", contest_json.replace("1000", `1000, "checker": "check.sh"`))
-  write_file("c/sum/check.sh", "python3 check.py")
-  write_file("c/sum/check.py", "print(1)")
-  Exec.register(checker_program, prints("1"))
-}
-
 test "fixing a file that the checker calls reruns the problem" {
-  with_one_test(contest_json => {
-    add_checker(contest_json)
+  with_one_test(() => {
+    add_checker()
     expect run_command("c").stdout == """
       Place  Student  sum  Total
           1  ann      100    100
@@ -511,8 +438,8 @@ const third_edition_result = `
   `
 
 fn with_third_edition_result(scene: fn()) {
-  with_one_test(contest_json => {
-    add_checker(contest_json)
+  with_one_test(() => {
+    add_checker()
     remove_file("c/sum/submissions/ann/1.a")
     write_file("c/.rejudge/results", third_edition_result.replace("\n", "") + "\n")
     scene()
@@ -539,11 +466,8 @@ test "nor do they come back when a file beside the checker is removed" {
   })
 }
 
-// This looks like a kill from outside, so Bo's score is provisional.
-const is_interrupted = Script { code: 130 }
-
 test "a change since a provisional first judging is explained" {
-  with_one_test(_ => {
+  with_one_test(() => {
     Exec.register("run-bo", is_interrupted)
     write_file("c/sum/tests/1.ans", "maybe")
     ending = """
@@ -633,7 +557,7 @@ test "changes are counted from the published standings, or else the first provis
 const reason_for_bo = "test 1: excused, since run-bo exited with 130 -> wrong answer"
 
 test "whatever fails, provisional standings that were printed are compared with" {
-  with_one_test(_ => {
+  with_one_test(() => {
     Exec.register("run-bo", is_interrupted)
     first = run_with_faults("c") else return
     Exec.register("run-bo", prints("no"))
@@ -644,7 +568,7 @@ test "whatever fails, provisional standings that were printed are compared with"
 }
 
 test "whatever fails while the first final standings are published, their changes are explained" {
-  with_one_test(_ => {
+  with_one_test(() => {
     Exec.register("run-bo", is_interrupted)
     expect run_command("c").exit_code == 1
     Exec.register("run-bo", prints("no"))
@@ -658,12 +582,10 @@ test "whatever fails while the first final standings are published, their change
 
 // Ann's build needs more room than the machine has at first, and Bo's source is at fault.
 test "a build that the machine broke earns its points once the machine is mended" {
-  with_one_test(contest_json => {
-    languages = `"c": {"run": ["run-ann"], "control": ""}, "a": {"build": ["cc-ann"], `
-    write_file(
-      "c/contest.json",
-      contest_json.replace(`"a": {`, languages).replace(`"b": {`, `"b": {"build": ["cc-bo"], `),
-    )
+  with_one_test(() => {
+    edit_language("a", language => language.build = ["cc-ann"])
+    edit_language("b", language => language.build = ["cc-bo"])
+    edit_settings(settings => settings.languages["c"] = Language { run: ["run-ann"] })
     write_file("c/sum/submissions/cy/1.c", "")
     for compiler in ["cc-ann", "cc-bo"] {
       for _ in 0..2 { Exec.register_once(compiler, Script { code: 1 }) }
@@ -701,7 +623,7 @@ test "a build that the machine broke earns its points once the machine is mended
 }
 
 test "an answer that begins with a byte-order mark stops the judging" {
-  with_one_test(_ => {
+  with_one_test(() => {
     write_file("c/sum/tests/1.ans", "\u{feff}yes\r\n")
     expect run_command(each("c", "c --publish")) == CommandResult {
       exit_code: 2,
@@ -713,7 +635,7 @@ test "an answer that begins with a byte-order mark stops the judging" {
 }
 
 test "a test in a subfolder doesn't count, and each rejudge says so" {
-  with_one_test(_ => {
+  with_one_test(() => {
     remove_file("c/sum/submissions/bo/1.b")
     write_file("c/sum/tests/extra/2.in", "2")
     write_file("c/sum/tests/extra/2.ans", "no")
@@ -797,10 +719,10 @@ test "a name isn't taken for a pattern" {
 }
 
 test "whatever is printed, it adds no line and no control character to the report" (text: Text) {
-  with_one_test(contest_json => {
+  with_one_test(() => {
     printed = "x\u{1b}[2J\u{9b}\u{2028}\u{0}{text}\r\nRuns: 0"
     is_checked = each(false, true)
-    if is_checked { add_checker(contest_json) }
+    if is_checked { add_checker() }
     Exec.register(checker_program, prints("0 {printed}"))
     Exec.register("run-bo", prints(printed))
     lines = run_command("c --show bo").stdout.split('\n').map(line => copy line)
@@ -864,7 +786,7 @@ test "a skipped test isn't listed with those that a provisional score rests on" 
 
 test "a build that fails for --full alone costs no points" {
   with_contest(() => {
-    write_file("c/contest.json", settings.replace(`"a": {`, `"a": {"build": ["cc"], `))
+    edit_language("a", language => language.build = ["cc"])
     Exec.register("cc", Script {})
     expect run_command("c").exit_code == 0
     published = read_file("c/.rejudge/published.json")
@@ -893,11 +815,6 @@ test "whatever fails on the skipped tests, the scores are the same, and final" {
   })
 }
 
-// Gives Ann's language this `time_percent`.
-fn with_percent(contest_json: Str, percent: Str) -> Text {
-  contest_json.replace(`"a": {`, `"a": {"time_percent": ` + "{percent}, ")
-}
-
 test "any other time_percent is refused, even if nobody submitted in that language" {
   with_contest(() => {
     percent = each(
@@ -913,7 +830,15 @@ test "any other time_percent is refused, even if nobody submitted in that langua
       "[]",
       "9".repeat(30),
     )
-    write_file("c/contest.json", with_percent(settings, percent))
+    write_file(
+      "c/contest.json",
+      """
+        \{"languages": \{"a": \{"run": ["run-ann"], "control": "", "time_percent": {percent}},
+          "b": \{"run": ["run-bo"], "control": ""}},
+        "problems": [\{"name": "sum", "time_ms": 1000,
+          "groups": [\{"name": "all", "points": 100, "tests": ["*"]}]}]}
+        """,
+    )
     if each(false, true) { remove_file("c/sum/submissions/ann/1.a") }
     refused = run_command("c")
     expect refused.exit_code == 2 and refused.stdout.is_empty()
@@ -928,15 +853,11 @@ fn answer_after(cpu_ms: Int) {
   }
 }
 
-fn total_of(student: Str, judged: CommandResult) -> Text {
-  row = judged.stdout.lines().first_where(line => line.words().get(1) == student)
-  (row?.words().last()) else panic("the student is in the table")
-}
-
 // Ann's limit is 1,502 ms, and within 30% of it is from 1,052 to 1,952. Bo's is 1,001 ms.
 test "a run is judged, and repeated, by its own language's limit" {
-  with_one_test(contest_json => {
-    write_file("c/contest.json", with_percent(contest_json.replace("1000", "1001"), "150"))
+  with_one_test(() => {
+    edit_problem(sum => sum.time_ms = 1001)
+    edit_language("a", language => language.time_percent = 150)
     (cpu_ms, anns, bos, repeats) = each(
       (700, "100", "100", 0),
       (1001, "100", "100", 1),
@@ -950,39 +871,41 @@ test "a run is judged, and repeated, by its own language's limit" {
     answer_after(cpu_ms)
     judged = run_command("c -j 2")
     expect judged.exit_code == 0
-      and (total_of("ann", judged), total_of("bo", judged)) == (anns, bos)
+    expect row_of("ann", judged.stdout) == "1 ann {anns} {anns}"
+    expect row_of("bo", judged.stdout) == "{if bos == anns { 1 } else { 2 }} bo {bos} {bos}"
     expect judged.stdout.contains("Runs: 2 made, {repeats} of them repeated alone")
     expect run_command("c").stdout.contains("No score has changed.\n\nRuns: 0 made")
   })
 }
 
 test "a slower language's run isn't stopped, or taken to have stalled, within its own limit" {
-  with_one_test(contest_json => {
-    write_file("c/contest.json", with_percent(contest_json, "1000"))
+  with_one_test(() => {
+    edit_language("a", language => language.time_percent = 1000)
     Exec.register("run-ann", Script { steps: [:sleep(20s), :stdout("yes")] })
-    expect total_of("ann", run_command("c")) == "100"
+    expect row_of("ann", run_command("c").stdout) == "1 ann 100 100"
   })
 }
 
 test "extra time never lets a run use more memory or print more" {
-  with_one_test(contest_json => {
-    limited = contest_json.replace("1000", `1000, "output_mb": 1`)
-    write_file("c/contest.json", with_percent(limited, each("101", "1000")))
+  with_one_test(() => {
+    percent = each(101, 1000)
+    edit_problem(sum => sum.output_mb = 1)
+    edit_language("a", language => language.time_percent = percent)
     (more_memory, more_output, total) = each((0, 0, "100"), (1, 0, "0"), (0, 1, "0"))
     Exec.register("run-ann", Script {
       ..prints("yes".pad_end((1 << 20) + more_output)),
       resource_usage: (0, 0, default_limit_bytes + more_memory),
     })
 
-    expect total_of("ann", run_command("c")) == total
+    expect row_of("ann", run_command("c").stdout) == "1 ann {total} {total}"
   })
 }
 
 test "changing time_percent reruns just that language, and explains the score" {
-  with_one_test(contest_json => {
+  with_one_test(() => {
     answer_after(1400)
     expect run_command("c").exit_code == 0
-    write_file("c/contest.json", with_percent(contest_json, "150"))
+    edit_language("a", language => language.time_percent = 150)
     expect run_command("c --publish").stdout == """
       Place  Student  sum  Total
           1  ann      100    100
@@ -998,36 +921,40 @@ test "changing time_percent reruns just that language, and explains the score" {
 
       """
 
-    write_file("c/contest.json", each(copy contest_json, with_percent(contest_json, "100")))
+    percent: Int? = each(none, 100)
+    edit_language("a", language => language.time_percent = percent)
     expect run_command("c").stdout
       .contains("test 1: accepted -> too slow (the limits changed)\n\nRuns: 0 made")
   })
 }
 
 test "a result is reused if its limit comes out the same" {
-  with_one_test(contest_json => {
+  with_one_test(() => {
     remove_file("c/sum/submissions/bo/1.b")
     expect run_command("c").exit_code == 0
-    write_file("c/contest.json", with_percent(contest_json.replace("1000", "500"), "200"))
+    edit_problem(sum => sum.time_ms = 500)
+    edit_language("a", language => language.time_percent = 200)
     expect run_command("c").stdout.contains("Runs: 0 made")
   })
 }
 
 test "the longest time limit can be ten times as long, and its results are saved" {
-  with_one_test(contest_json => {
-    write_file("c/contest.json", with_percent(contest_json.replace("1000", "4294967295"), "1000"))
+  with_one_test(() => {
+    edit_problem(sum => sum.time_ms = 4_294_967_295)
+    edit_language("a", language => language.time_percent = 1000)
     answer_after(10_000_000_000)
     judged = run_command("c")
-    expect (total_of("ann", judged), total_of("bo", judged)) == ("100", "0")
+    expect row_of("ann", judged.stdout) == "1 ann 100 100"
+    expect row_of("bo", judged.stdout) == "2 bo 0 0"
     expect run_command("c").stdout.contains("No score has changed.\n\nRuns: 0 made")
   })
 }
 
 test "only a submission with extra time is shown its time limit" {
-  with_one_test(contest_json => {
-    spelled_out =
-      contest_json.replace("1000", "1001").replace(`"b": {`, `"b": {"time_percent": 100, `)
-    write_file("c/contest.json", with_percent(spelled_out, "150"))
+  with_one_test(() => {
+    edit_problem(sum => sum.time_ms = 1001)
+    edit_language("a", language => language.time_percent = 150)
+    edit_language("b", language => language.time_percent = 100)
     expect run_command("c --show *").stdout == """
       Place  Student  sum  Total
           1  ann      100    100
@@ -1049,11 +976,11 @@ test "only a submission with extra time is shown its time limit" {
 }
 
 test "every command is given its source as Main, and the report has the student's own name" {
-  with_one_test(contest_json => {
+  with_one_test(() => {
     extension = each("java", "C", "c++")
     file = "{each("Main", "main", "1", "Sum.v2", "my sum")}.{extension}"
-    language = "\"{extension}\"" + `: {"build": ["cc", "{source}"], `
-    write_file("c/contest.json", contest_json.replace(`"a": {`, language))
+    language = Language { build: ["cc", `{source}`], run: ["run-ann", `{source}`] }
+    edit_settings(settings => settings.languages[extension] = language)
     for other in ["ann/1.a", "bo/1.b"] { remove_file("c/sum/submissions/{other}") }
     write_file("c/sum/submissions/ann/{file}", "")
 
