@@ -428,7 +428,7 @@ test "fixing a file that the checker calls reruns the problem" {
   })
 }
 
-// What the third edition wrote when that checker accepted Bo's answer. The line is wrapped.
+// What the third edition wrote when check.sh, alone, accepted Bo's answer. The line is wrapped.
 const third_edition_result = `
   243e4379d18b3824 {"key":{"submission":"405c09c770717405bf03881907cdae4e2bad60b3d8ebf80d392fb3bf3c81e2c2",
   "test":"731e37977a14f26c2f15b49c4138d598099b75112fb74b890edad47fa62a02c3",
@@ -437,32 +437,31 @@ const third_edition_result = `
   "outcome":{"verdict":{"answered":10000},"cpu_ms":2,"was_alone":false},"edition":3}
   `
 
-fn with_third_edition_result(scene: fn()) {
+test "a checked result of the third edition is run again once, and gets a note" {
   with_one_test(() => {
     add_checker()
     remove_file("c/sum/submissions/ann/1.a")
     write_file("c/.rejudge/results", third_edition_result.replace("\n", "") + "\n")
-    scene()
-  })
-}
-
-test "the third edition's results are run again once, even if the checker is alone" {
-  with_third_edition_result(() => {
+    is_beside_newer_result = each(false, true)
+    if is_beside_newer_result { expect run_command("c").stdout.contains("Runs: 1 made") }
     remove_file("c/sum/check.py")
-    for file in [".check.sh.swp", "docs/statement.pdf"] { write_file("c/sum/{file}", "") }
-    for made in [1, 0] { expect run_command("c").stdout.contains("Runs: {made} made") }
-  })
-}
-
-test "nor do they come back when a file beside the checker is removed" {
-  with_third_edition_result(() => {
+    Exec.register(checker_program, prints("1 well done"))
     for made in [1, 0] {
-      judged = run_command("c")
-      expect judged.stdout.contains("Runs: {made} made") and not judged.stderr.contains("damaged")
+      judged = run_command("c --show bo")
+      expect judged.stdout.contains("  test 1: accepted, 0.1 s: well done\n\nRuns: {made} made")
+      expect not judged.stderr.contains("damaged")
     }
+  })
+}
 
+test "removing a checker's file reruns the problem, unlike adding a hidden file or a subfolder" {
+  with_one_test(() => {
+    add_checker()
+    for made in [2, 0] { expect run_command("c").stdout.contains("Runs: {made} made") }
     remove_file("c/sum/check.py")
-    for made in [1, 0] { expect run_command("c").stdout.contains("Runs: {made} made") }
+    for made in [2, 0] { expect run_command("c").stdout.contains("Runs: {made} made") }
+    for file in [".check.sh.swp", "docs/statement.pdf"] { write_file("c/sum/{file}", "") }
+    expect run_command("c").stdout.contains("Runs: 0 made")
   })
 }
 
@@ -688,15 +687,6 @@ test "notes are saved even if nobody is shown" {
   with_contest(() => {
     expect not run_command("c").stdout.contains("word 1")
     expect run_command("c --show ann").stdout.contains("{anns_section}\n\nRuns: 0 made")
-  })
-}
-
-test "a result that was saved without a note gets one when it's run again" {
-  with_third_edition_result(() => {
-    remove_file("c/sum/check.py")
-    Exec.register(checker_program, prints("1 well done"))
-    expect run_command("c --show bo").stdout
-      .contains("  test 1: accepted, 0.1 s: well done\n\nRuns: 1 made")
   })
 }
 
