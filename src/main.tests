@@ -1,128 +1,15 @@
-// These tests run the real main on a simulated machine, both as the rejudge and as its meters.
+// These tests run the real main on a simulated machine. Those in end_to_end/ do too.
 import exec { Script }
 import server/scenarios {
-  CommandResult, HostProcess, read_file, remove_file, run_command, start_command, wait, write_file,
+  CommandResult, read_file, remove_file, run_command, start_command, wait, write_file,
 }
 import ./end_to_end/helpers {
-  Group, Language, Problem, add_checker, checker_program, default_limit_bytes, edit_language,
-  edit_problem, edit_settings, first_table, is_interrupted, prints, row_of, run_with_faults,
-  with_contest, with_one_test,
+  Group, Language, Problem, add_checker, checker_program, edit_language, edit_problem,
+  edit_settings, first_table, is_interrupted, prints, row_of, run_with_faults, with_contest,
+  with_one_test,
 }
 
 with scenarios
-
-test "a second rejudge runs nothing" {
-  with_contest(() => {
-    first = run_command("c -j 2")
-    expect first.exit_code == 0 and first.stdout.starts_with(first_table)
-    expect first.stdout.contains("Runs: 3 made, 0 of them repeated alone, 0 reused, 3 skipped.")
-
-    second = run_command("c")
-    expect second.exit_code == 0 and second.stdout.starts_with(first_table)
-    expect second.stdout.contains("Runs: 0 made, 0 of them repeated alone, 3 reused, 3 skipped.")
-    expect Exec.calls.size == 6  // Each run starts a meter and a program.
-  })
-}
-
-test "a missing interpreter makes a score provisional, until it's back" {
-  with_contest(() => {
-    for _ in 0..9 { Exec.register_once("run-bo", Script { runnable: false }) }
-    broken = run_command(each("c", "c --publish"))
-    expect broken.exit_code == 1
-    expect broken.stdout.contains("1  bo       100?   100?")
-    expect broken.stdout.contains("bo's 1.b for sum, on 1, 2, 3: run-bo isn't a program")
-    expect read_file("c/.rejudge/published.json") is none
-
-    mended = run_command("c")
-    expect mended.exit_code == 0 and mended.stdout.starts_with(first_table)
-    expect mended.stdout.contains("bo: 100 (place 1) -> 0 (place 2)")
-  })
-}
-
-test "a run that hangs or crashes once, before or after its answer, costs no points" {
-  with_contest(() => {
-    student = each("run-ann", "run-bo")
-    (delay, code) = each((1h, 0), (0s, 1))
-    Exec.register_once(student, Script { steps: [:stdout(each("", "yes")), :sleep(delay)], code })
-    judged = run_command("c -j 2")
-    expect judged.exit_code == 0 and judged.stdout.starts_with(first_table)
-  })
-}
-
-test "whatever fails, final standings are right, and so are the next ones" {
-  with_contest(() => {
-    first = run_with_faults("c -j 2") else return
-    if first.exit_code == 0 { expect first.stdout.starts_with(first_table) }
-    second = run_command("c")
-    expect second.exit_code == 0 and second.stdout.starts_with(first_table)
-  })
-}
-
-test "two rejudges of a contest don't share the machine" {
-  with_contest(() => {
-    Exec.register_once("run-ann", Script { steps: [:sleep(4s), :stdout("yes")] })
-    first = start_command("c")
-    wait(2s)
-    expect run_command("c") == CommandResult {
-      exit_code: 2,
-      stderr: "rejudge: another rejudge of this contest is running\n",
-    }
-
-    expect first.wait_for_exit(1m) == 0
-  })
-}
-
-// As Ctrl-Z and `fg` do. The rejudge's programs aren't in its process group, and so go on.
-fn suspend(rejudging: HostProcess, time: Duration) {
-  rejudging.signal(:stop)
-  wait(time)
-  rejudging.signal(:cont)
-}
-
-test "a repeat that ends while the rejudge is suspended earns its points" {
-  with_contest(() => {
-    remove_file("c/sum/submissions/bo/1.b")
-    Exec.register_once("run-ann", Script { code: 1 })
-    rejudging = start_command("c")
-    while Exec.calls.size < 4 { wait(10ms) }  // Each run starts a meter and a program.
-    suspend(rejudging, 5400ms)
-    expect rejudging.wait_for_exit(1m) == 0
-    expect row_of("ann", rejudging.stdout()) == "1 ann 30 30"
-  })
-}
-
-// Ann's first run crashes, and the others either answer after a while or never end.
-test "no suspension changes a verdict" {
-  (delay, total) = each((100ms, "30"), (2s, "30"), (4500ms, "30"), (1h, "0"))
-  (start, length) = (each(0s, 1s, 4s), 700ms * each(1..=10))
-  with_contest(() => {
-    remove_file("c/sum/submissions/bo/1.b")
-    Exec.register_once("run-ann", Script { code: 1 })
-    Exec.register("run-ann", Script { steps: [:sleep(delay), :stdout("yes")] })
-    Exec.register("run-ann", Script {}, ["/here/c/.rejudge/work/control/build/Main.a"])
-    rejudging = start_command("c")
-    while Exec.calls.size < 4 { wait(10ms) }
-    wait(start)
-    if rejudging.exit_code() is none { suspend(rejudging, length) }
-    expect rejudging.wait_for_exit(1m) == 0
-    expect row_of("ann", rejudging.stdout()) == "1 ann {total} {total}"
-  })
-}
-
-test "a contest with a mistake in it isn't judged" {
-  with_contest(() => {
-    expect run_command("c -j 0").exit_code == 2
-    remove_file("c/sum/tests/2.ans")
-    expect run_command("c") == CommandResult {
-      exit_code: 2,
-      stderr: "rejudge: c/sum/tests/2.ans: no such file or folder\n",
-    }
-
-    write_file("c/contest.json", "[]")
-    expect run_command("c").stderr.starts_with("rejudge: contest.json: ")
-    expect Exec.calls.is_empty()
-  })
-}
 
 const report_after_fix = """
   Place  Student  sum  Total
@@ -140,6 +27,115 @@ const report_after_fix = """
 fn judge_then_fix_a_test() {
   expect run_command("c").exit_code == 0
   write_file("c/sum/tests/2.ans", "yes")
+}
+
+type TestNumber = Int where 0 <= it <= 2
+type Edit = flip_answer(TestNumber) | flip_small_group | rename_bos_file | publish
+type Edits = List<Edit> where it.size <= 4
+
+// What Ann and Bo would score if every test were run.
+fn model_totals(is_yes: [Bool; 3], small_test: TestNumber) -> List<Int> {
+  [true, false].map(says_yes => {
+    (if is_yes[small_test] == says_yes { 30 } else { 0 })
+      + if is_yes.all(answer => answer == says_yes) { 70 } else { 0 }
+  })
+}
+
+fn model_place(totals: [Int], at: Size) -> Int { 1 + totals.count(other => other > totals[at]) }
+
+// What the first edition wrote for this contest when ann's run crashed. The lines are wrapped.
+const first_edition_results = `
+
+  17920b891a9d5451 {"key":{"submission":"405c09c770717405bf03881907cdae4e2bad60b3d8ebf80d392fb3bf3c81e2c2",
+  "test":"731e37977a14f26c2f15b49c4138d598099b75112fb74b890edad47fa62a02c3",
+  "limits":{"time_ms":1000,"memory_mb":256,"output_mb":64}},"outcome":{"verdict":{"answered":0},
+  "cpu_ms":2,"was_alone":false}}
+
+
+  9bcc53d45bb6c1a5 {"key":{"submission":"b6c8c5c06111114d8e7e619da2a4d85182205323e141cd26ffe204c4d7266995",
+  "test":"731e37977a14f26c2f15b49c4138d598099b75112fb74b890edad47fa62a02c3",
+  "limits":{"time_ms":1000,"memory_mb":256,"output_mb":64}},"outcome":{"verdict":"crashed",
+  "cpu_ms":2,"was_alone":true}}
+  `
+
+const first_edition_standings = `
+  {"problems":[{"rules":{"name":"sum","limits":{"time_ms":1000,"memory_mb":256,"output_mb":64},
+  "tests":[{"name":"1","digest":"731e37977a14f26c2f15b49c4138d598099b75112fb74b890edad47fa62a02c3"},
+  {"name":"2","digest":"0bd905ec6627027cd4cfc098e537fea086869fc03d8a44f717cf89ee3a496264"},
+  {"name":"3","digest":"27b9fda262d6e3dfa500e9cf3c922156507b27c560959c1267f77c560cbb7f3c"}],
+  "groups":[{"name":"small","points":30,"tests":[0]},{"name":"all","points":70,"tests":[0,1,2]}]},
+  "entries":[{"submission":{"student":"ann","file":"1.a","language":"a",
+  "digest":"b6c8c5c06111114d8e7e619da2a4d85182205323e141cd26ffe204c4d7266995"},
+  "results":[{"judged":{"verdict":"crashed","cpu_ms":2,"was_alone":true}},"not_run","not_run"]},
+  {"submission":{"student":"bo","file":"1.b","language":"b",
+  "digest":"405c09c770717405bf03881907cdae4e2bad60b3d8ebf80d392fb3bf3c81e2c2"},
+  "results":[{"judged":{"verdict":{"answered":0},"cpu_ms":2,"was_alone":false}},"not_run",
+  "not_run"]}]}]}
+  `
+
+// What the third edition wrote when check.sh, alone, accepted Bo's answer. The line is wrapped.
+const third_edition_result = `
+  243e4379d18b3824 {"key":{"submission":"405c09c770717405bf03881907cdae4e2bad60b3d8ebf80d392fb3bf3c81e2c2",
+  "test":"731e37977a14f26c2f15b49c4138d598099b75112fb74b890edad47fa62a02c3",
+  "checker":"fb8c8aef0c6e7ef474d88fdad30b85a2bacce56dba17216e767e8dee9981f356",
+  "limits":{"time_ms":1000,"memory_mb":256,"output_mb":64}},
+  "outcome":{"verdict":{"answered":10000},"cpu_ms":2,"was_alone":false},"edition":3}
+  `
+
+type Event = flip_answer(TestNumber) | break_or_mend_bo | publish | remove_published
+type Events = List<Event> where it.size <= 5
+
+const reason_for_bo = "test 1: excused, since run-bo exited with 130 -> wrong answer"
+
+const anns_section = """
+  ann, sum, 1.a: 30 of 100 (counts)
+    group small: 30 of 30
+    group all: 0 of 70, weakest test 2
+    test 1: accepted, 0.1 s
+    test 2: wrong answer, 0.1 s: word 1: got "yes", wanted "no"
+    test 3: skipped
+  """
+
+test "a second rejudge runs nothing" {
+  with_contest(() => {
+    first = run_command("c -j 2")
+    expect first.exit_code == 0 and first.stdout.starts_with(first_table)
+    expect first.stdout.contains("Runs: 3 made, 0 of them repeated alone, 0 reused, 3 skipped.")
+
+    second = run_command("c")
+    expect second.exit_code == 0 and second.stdout.starts_with(first_table)
+    expect second.stdout.contains("Runs: 0 made, 0 of them repeated alone, 3 reused, 3 skipped.")
+    expect Exec.calls.size == 6  // Each run starts a meter and a program.
+  })
+}
+
+test "two rejudges of a contest don't share the machine" {
+  with_contest(() => {
+    Exec.register_once("run-ann", Script { steps: [:sleep(4s), :stdout("yes")] })
+    first = start_command("c")
+    wait(2s)
+    expect run_command("c") == CommandResult {
+      exit_code: 2,
+      stderr: "rejudge: another rejudge of this contest is running\n",
+    }
+
+    expect first.wait_for_exit(1m) == 0
+  })
+}
+
+test "a contest with a mistake in it isn't judged" {
+  with_contest(() => {
+    expect run_command("c -j 0").exit_code == 2
+    remove_file("c/sum/tests/2.ans")
+    expect run_command("c") == CommandResult {
+      exit_code: 2,
+      stderr: "rejudge: c/sum/tests/2.ans: no such file or folder\n",
+    }
+
+    write_file("c/contest.json", "[]")
+    expect run_command("c").stderr.starts_with("rejudge: contest.json: ")
+    expect Exec.calls.is_empty()
+  })
 }
 
 test "changes are explained until they're published" {
@@ -163,20 +159,6 @@ test "whatever fails while publishing, the explanation isn't lost" {
         and second.stdout.contains("No score has changed.")
   })
 }
-
-type TestNumber = Int where 0 <= it <= 2
-type Edit = flip_answer(TestNumber) | flip_small_group | rename_bos_file | publish
-type Edits = List<Edit> where it.size <= 4
-
-// What Ann and Bo would score if every test were run.
-fn model_totals(is_yes: [Bool; 3], small_test: TestNumber) -> List<Int> {
-  [true, false].map(says_yes => {
-    (if is_yes[small_test] == says_yes { 30 } else { 0 })
-      + if is_yes.all(answer => answer == says_yes) { 70 } else { 0 }
-  })
-}
-
-fn model_place(totals: [Int], at: Size) -> Int { 1 + totals.count(other => other > totals[at]) }
 
 test "after any edits, totals are exact, and the changed ones are explained" (edits: Edits) {
   with_contest(() => {
@@ -277,102 +259,6 @@ test "damaged standings are reported, and not replaced" {
   })
 }
 
-test "a build that fails both times earns nothing, and isn't tried for each test" {
-  with_contest(() => {
-    edit_language("b", language => language.build = ["cc"])
-    for _ in 0..2 { Exec.register_once("cc", Script { code: 1 }) }
-    Exec.register("cc", Script {})
-    expect run_command("c").stdout.starts_with(first_table)
-    expect Exec.calls.count(call => call[0] == "cc") == 3  // The third is the control program.
-  })
-}
-
-test "the contest's margin decides which runs are repeated, and how long one may go on" {
-  with_contest(() => {
-    (margin, repeats, cpu_seconds) = each((30, 0, 2), (100, 1, 3))
-    edit_settings(settings => settings.margin_percent = margin)
-    Exec.register("run-ann", Script { ..prints("no"), resource_usage: (1_500_000, 0, none) })
-    remove_file("c/sum/submissions/bo/1.b")
-    expect run_command("c").stdout.contains("Runs: 1 made, {repeats} of them repeated alone")
-    expect Exec.start_settings[1].limits.any(
-      limit => limit.resource is :cpu and limit.soft == cpu_seconds
-    )
-  })
-}
-
-test "a run that uses exactly its memory earns its points" {
-  with_contest(() => {
-    Exec.register("run-ann", Script {
-      ..prints("yes"),
-      resource_usage: (0, 0, default_limit_bytes),
-    })
-
-    expect run_command("c").stdout.starts_with(first_table)
-  })
-}
-
-test "a run that's within its memory is judged by how it ends, whatever the limit" {
-  with_contest(() => {
-    megabytes = each(16, 4096)
-    edit_problem(sum => sum.memory_mb = megabytes)
-    (spare_bytes, code, total) = each((0, 0, 30), (-1, 0, 0), (0, 1, 0))
-    usage: (Int, Int, Int?) = (0, 0, (megabytes << 20) - spare_bytes)
-    for _ in 0..2 {
-      Exec.register_once("run-ann", Script { ..prints("yes"), code, resource_usage: usage })
-    }
-
-    judged = run_command("c")
-    expect judged.exit_code == 0
-    expect row_of("ann", judged.stdout) == "1 ann {total} {total}"
-  })
-}
-
-// The control program follows the same script, so it uses too much as well.
-test "a run that uses too much memory has crashed, however it ends" {
-  with_contest(() => {
-    usage: (Int, Int, Int?) = (each(0, 5_000_000), 0, default_limit_bytes + 1)
-    Exec.register("run-bo", Script {
-      ..prints("yes"),
-      code: each(0, 1, 137),
-      resource_usage: usage,
-    })
-
-    judged = run_command("c")
-    expect judged.exit_code == 0 and judged.stdout.starts_with(first_table)
-    expect judged.stderr.contains("bo's 1.b for sum: 1, alone: crashed")
-  })
-}
-
-// What the first edition wrote for this contest when ann's run crashed. The lines are wrapped.
-const first_edition_results = `
-
-  17920b891a9d5451 {"key":{"submission":"405c09c770717405bf03881907cdae4e2bad60b3d8ebf80d392fb3bf3c81e2c2",
-  "test":"731e37977a14f26c2f15b49c4138d598099b75112fb74b890edad47fa62a02c3",
-  "limits":{"time_ms":1000,"memory_mb":256,"output_mb":64}},"outcome":{"verdict":{"answered":0},
-  "cpu_ms":2,"was_alone":false}}
-
-
-  9bcc53d45bb6c1a5 {"key":{"submission":"b6c8c5c06111114d8e7e619da2a4d85182205323e141cd26ffe204c4d7266995",
-  "test":"731e37977a14f26c2f15b49c4138d598099b75112fb74b890edad47fa62a02c3",
-  "limits":{"time_ms":1000,"memory_mb":256,"output_mb":64}},"outcome":{"verdict":"crashed",
-  "cpu_ms":2,"was_alone":true}}
-  `
-
-const first_edition_standings = `
-  {"problems":[{"rules":{"name":"sum","limits":{"time_ms":1000,"memory_mb":256,"output_mb":64},
-  "tests":[{"name":"1","digest":"731e37977a14f26c2f15b49c4138d598099b75112fb74b890edad47fa62a02c3"},
-  {"name":"2","digest":"0bd905ec6627027cd4cfc098e537fea086869fc03d8a44f717cf89ee3a496264"},
-  {"name":"3","digest":"27b9fda262d6e3dfa500e9cf3c922156507b27c560959c1267f77c560cbb7f3c"}],
-  "groups":[{"name":"small","points":30,"tests":[0]},{"name":"all","points":70,"tests":[0,1,2]}]},
-  "entries":[{"submission":{"student":"ann","file":"1.a","language":"a",
-  "digest":"b6c8c5c06111114d8e7e619da2a4d85182205323e141cd26ffe204c4d7266995"},
-  "results":[{"judged":{"verdict":"crashed","cpu_ms":2,"was_alone":true}},"not_run","not_run"]},
-  {"submission":{"student":"bo","file":"1.b","language":"b",
-  "digest":"405c09c770717405bf03881907cdae4e2bad60b3d8ebf80d392fb3bf3c81e2c2"},
-  "results":[{"judged":{"verdict":{"answered":0},"cpu_ms":2,"was_alone":false}},"not_run",
-  "not_run"]}]}]}
-  `
-
 test "the first edition's results are run again once, and its standings are compared with" {
   with_contest(() => {
     lines = first_edition_results.split_text("\n\n").map(line => line.replace("\n", "") + "\n")
@@ -427,15 +313,6 @@ test "fixing a file that the checker calls reruns the problem" {
     expect run_command("c").stdout.contains("Runs: 0 made")
   })
 }
-
-// What the third edition wrote when check.sh, alone, accepted Bo's answer. The line is wrapped.
-const third_edition_result = `
-  243e4379d18b3824 {"key":{"submission":"405c09c770717405bf03881907cdae4e2bad60b3d8ebf80d392fb3bf3c81e2c2",
-  "test":"731e37977a14f26c2f15b49c4138d598099b75112fb74b890edad47fa62a02c3",
-  "checker":"fb8c8aef0c6e7ef474d88fdad30b85a2bacce56dba17216e767e8dee9981f356",
-  "limits":{"time_ms":1000,"memory_mb":256,"output_mb":64}},
-  "outcome":{"verdict":{"answered":10000},"cpu_ms":2,"was_alone":false},"edition":3}
-  `
 
 test "a checked result of the third edition is run again once, and gets a note" {
   with_one_test(() => {
@@ -503,9 +380,6 @@ test "a change since a provisional first judging is explained" {
   })
 }
 
-type Event = flip_answer(TestNumber) | break_or_mend_bo | publish | remove_published
-type Events = List<Event> where it.size <= 5
-
 test "changes are counted from the published standings, or else the first provisional ones" (
   events: Events,
 ) {
@@ -553,8 +427,6 @@ test "changes are counted from the published standings, or else the first provis
   })
 }
 
-const reason_for_bo = "test 1: excused, since run-bo exited with 130 -> wrong answer"
-
 test "whatever fails, provisional standings that were printed are compared with" {
   with_one_test(() => {
     Exec.register("run-bo", is_interrupted)
@@ -576,48 +448,6 @@ test "whatever fails while the first final standings are published, their change
     expect second.exit_code == 0
     expect second.stdout.contains(reason_for_bo)
       or first.stdout.contains(reason_for_bo) and second.stdout.contains("No score has changed.")
-  })
-}
-
-// Ann's build needs more room than the machine has at first, and Bo's source is at fault.
-test "a build that the machine broke earns its points once the machine is mended" {
-  with_one_test(() => {
-    edit_language("a", language => language.build = ["cc-ann"])
-    edit_language("b", language => language.build = ["cc-bo"])
-    edit_settings(settings => settings.languages["c"] = Language { run: ["run-ann"] })
-    write_file("c/sum/submissions/cy/1.c", "")
-    for compiler in ["cc-ann", "cc-bo"] {
-      for _ in 0..2 { Exec.register_once(compiler, Script { code: 1 }) }
-      Exec.register(compiler, Script {})
-    }
-
-    expect run_command("c").stdout == """
-      Place  Student  sum  Total
-          1  cy       100    100
-          2  ann        0      0
-          2  bo         0      0
-
-      Runs: 3 made, 2 of them repeated alone, 0 reused, 0 skipped.
-
-      """
-
-    for _ in 0..2 { Exec.register_once("cc-bo", Script { code: 1 }) }
-    mended = run_command("c")
-    expect mended.exit_code == 0 and mended.stdout == """
-      Place  Student  sum  Total
-          1  ann      100    100
-          1  cy       100    100
-          3  bo         0      0
-
-      Changed scores:
-        ann: 0 (place 2) -> 100 (place 1)
-          sum, 1.a: 0 -> 100
-            group all: 0 -> 100
-              test 1: failed to build -> accepted (it was run again)
-
-      Runs: 2 made, 1 of them repeated alone, 1 reused, 0 skipped.
-
-      """
   })
 }
 
@@ -651,15 +481,6 @@ test "a test in a subfolder doesn't count, and each rejudge says so" {
     expect run_command("c").stderr == warning
   })
 }
-
-const anns_section = """
-  ann, sum, 1.a: 30 of 100 (counts)
-    group small: 30 of 30
-    group all: 0 of 70, weakest test 2
-    test 1: accepted, 0.1 s
-    test 2: wrong answer, 0.1 s: word 1: got "yes", wanted "no"
-    test 3: skipped
-  """
 
 test "a student's section comes just before the runs, and looks the same when it's reused" {
   with_contest(() => {
@@ -836,88 +657,6 @@ test "any other time_percent is refused, even if nobody submitted in that langua
   })
 }
 
-// Both students answer rightly, after this much processor time. So do their control programs.
-fn answer_after(cpu_ms: Int) {
-  for program in ["run-ann", "run-bo"] {
-    Exec.register(program, Script { ..prints("yes"), resource_usage: (cpu_ms * 1000, 0, none) })
-  }
-}
-
-// Ann's limit is 1,502 ms, and within 30% of it is from 1,052 to 1,952. Bo's is 1,001 ms.
-test "a run is judged, and repeated, by its own language's limit" {
-  with_one_test(() => {
-    edit_problem(sum => sum.time_ms = 1001)
-    edit_language("a", language => language.time_percent = 150)
-    (cpu_ms, anns, bos, repeats) = each(
-      (700, "100", "100", 0),
-      (1001, "100", "100", 1),
-      (1051, "100", "0", 1),
-      (1052, "100", "0", 2),
-      (1502, "100", "0", 1),
-      (1503, "0", "0", 1),
-      (1952, "0", "0", 1),
-      (1953, "0", "0", 0),
-    )
-    answer_after(cpu_ms)
-    judged = run_command("c -j 2")
-    expect judged.exit_code == 0
-    expect row_of("ann", judged.stdout) == "1 ann {anns} {anns}"
-    expect row_of("bo", judged.stdout) == "{if bos == anns { 1 } else { 2 }} bo {bos} {bos}"
-    expect judged.stdout.contains("Runs: 2 made, {repeats} of them repeated alone")
-    expect run_command("c").stdout.contains("No score has changed.\n\nRuns: 0 made")
-  })
-}
-
-test "a slower language's run isn't stopped, or taken to have stalled, within its own limit" {
-  with_one_test(() => {
-    edit_language("a", language => language.time_percent = 1000)
-    Exec.register("run-ann", Script { steps: [:sleep(20s), :stdout("yes")] })
-    expect row_of("ann", run_command("c").stdout) == "1 ann 100 100"
-  })
-}
-
-test "extra time never lets a run use more memory or print more" {
-  with_one_test(() => {
-    percent = each(101, 1000)
-    edit_problem(sum => sum.output_mb = 1)
-    edit_language("a", language => language.time_percent = percent)
-    (more_memory, more_output, total) = each((0, 0, "100"), (1, 0, "0"), (0, 1, "0"))
-    Exec.register("run-ann", Script {
-      ..prints("yes".pad_end((1 << 20) + more_output)),
-      resource_usage: (0, 0, default_limit_bytes + more_memory),
-    })
-
-    expect row_of("ann", run_command("c").stdout) == "1 ann {total} {total}"
-  })
-}
-
-test "changing time_percent reruns just that language, and explains the score" {
-  with_one_test(() => {
-    answer_after(1400)
-    expect run_command("c").exit_code == 0
-    edit_language("a", language => language.time_percent = 150)
-    expect run_command("c --publish").stdout == """
-      Place  Student  sum  Total
-          1  ann      100    100
-          2  bo         0      0
-
-      Changed scores:
-        ann: 0 (place 1) -> 100 (place 1)
-          sum, 1.a: 0 -> 100
-            group all: 0 -> 100
-              test 1: too slow -> accepted (the limits changed; took 1400 of 1500 ms on an empty machine)
-
-      Runs: 1 made, 1 of them repeated alone, 1 reused, 0 skipped.
-
-      """
-
-    percent: Int? = each(none, 100)
-    edit_language("a", language => language.time_percent = percent)
-    expect run_command("c").stdout
-      .contains("test 1: accepted -> too slow (the limits changed)\n\nRuns: 0 made")
-  })
-}
-
 test "a result is reused if its limit comes out the same" {
   with_one_test(() => {
     remove_file("c/sum/submissions/bo/1.b")
@@ -925,18 +664,6 @@ test "a result is reused if its limit comes out the same" {
     edit_problem(sum => sum.time_ms = 500)
     edit_language("a", language => language.time_percent = 200)
     expect run_command("c").stdout.contains("Runs: 0 made")
-  })
-}
-
-test "the longest time limit can be ten times as long, and its results are saved" {
-  with_one_test(() => {
-    edit_problem(sum => sum.time_ms = 4_294_967_295)
-    edit_language("a", language => language.time_percent = 1000)
-    answer_after(10_000_000_000)
-    judged = run_command("c")
-    expect row_of("ann", judged.stdout) == "1 ann 100 100"
-    expect row_of("bo", judged.stdout) == "2 bo 0 0"
-    expect run_command("c").stdout.contains("No score has changed.\n\nRuns: 0 made")
   })
 }
 
