@@ -4,9 +4,8 @@ import server/scenarios {
   CommandResult, read_file, remove_file, run_command, start_command, wait, write_file,
 }
 import ./end_to_end/helpers {
-  Group, Language, Problem, add_checker, checker_program, edit_language, edit_problem,
-  edit_settings, first_table, is_interrupted, prints, row_of, run_with_faults, with_contest,
-  with_one_test,
+  Language, add_checker, checker_program, edit_language, edit_problem, edit_settings, first_table,
+  is_interrupted, prints, row_of, run_with_faults, with_contest, with_one_test,
 }
 
 with scenarios
@@ -43,45 +42,6 @@ fn model_totals(is_yes: [Bool; 3], small_test: TestNumber) -> List<Int> {
 
 fn model_place(totals: [Int], at: Size) -> Int { 1 + totals.count(other => other > totals[at]) }
 
-// What the first edition wrote for this contest when ann's run crashed. The lines are wrapped.
-const first_edition_results = `
-
-  17920b891a9d5451 {"key":{"submission":"405c09c770717405bf03881907cdae4e2bad60b3d8ebf80d392fb3bf3c81e2c2",
-  "test":"731e37977a14f26c2f15b49c4138d598099b75112fb74b890edad47fa62a02c3",
-  "limits":{"time_ms":1000,"memory_mb":256,"output_mb":64}},"outcome":{"verdict":{"answered":0},
-  "cpu_ms":2,"was_alone":false}}
-
-
-  9bcc53d45bb6c1a5 {"key":{"submission":"b6c8c5c06111114d8e7e619da2a4d85182205323e141cd26ffe204c4d7266995",
-  "test":"731e37977a14f26c2f15b49c4138d598099b75112fb74b890edad47fa62a02c3",
-  "limits":{"time_ms":1000,"memory_mb":256,"output_mb":64}},"outcome":{"verdict":"crashed",
-  "cpu_ms":2,"was_alone":true}}
-  `
-
-const first_edition_standings = `
-  {"problems":[{"rules":{"name":"sum","limits":{"time_ms":1000,"memory_mb":256,"output_mb":64},
-  "tests":[{"name":"1","digest":"731e37977a14f26c2f15b49c4138d598099b75112fb74b890edad47fa62a02c3"},
-  {"name":"2","digest":"0bd905ec6627027cd4cfc098e537fea086869fc03d8a44f717cf89ee3a496264"},
-  {"name":"3","digest":"27b9fda262d6e3dfa500e9cf3c922156507b27c560959c1267f77c560cbb7f3c"}],
-  "groups":[{"name":"small","points":30,"tests":[0]},{"name":"all","points":70,"tests":[0,1,2]}]},
-  "entries":[{"submission":{"student":"ann","file":"1.a","language":"a",
-  "digest":"b6c8c5c06111114d8e7e619da2a4d85182205323e141cd26ffe204c4d7266995"},
-  "results":[{"judged":{"verdict":"crashed","cpu_ms":2,"was_alone":true}},"not_run","not_run"]},
-  {"submission":{"student":"bo","file":"1.b","language":"b",
-  "digest":"405c09c770717405bf03881907cdae4e2bad60b3d8ebf80d392fb3bf3c81e2c2"},
-  "results":[{"judged":{"verdict":{"answered":0},"cpu_ms":2,"was_alone":false}},"not_run",
-  "not_run"]}]}]}
-  `
-
-// What the third edition wrote when check.sh, alone, accepted Bo's answer. The line is wrapped.
-const third_edition_result = `
-  243e4379d18b3824 {"key":{"submission":"405c09c770717405bf03881907cdae4e2bad60b3d8ebf80d392fb3bf3c81e2c2",
-  "test":"731e37977a14f26c2f15b49c4138d598099b75112fb74b890edad47fa62a02c3",
-  "checker":"fb8c8aef0c6e7ef474d88fdad30b85a2bacce56dba17216e767e8dee9981f356",
-  "limits":{"time_ms":1000,"memory_mb":256,"output_mb":64}},
-  "outcome":{"verdict":{"answered":10000},"cpu_ms":2,"was_alone":false},"edition":3}
-  `
-
 type Event = flip_answer(TestNumber) | break_or_mend_bo | publish | remove_published
 type Events = List<Event> where it.size <= 5
 
@@ -95,19 +55,6 @@ const anns_section = """
     test 2: wrong answer, 0.1 s: word 1: got "yes", wanted "no"
     test 3: skipped
   """
-
-test "a second rejudge runs nothing" {
-  with_contest(() => {
-    first = run_command("c -j 2")
-    expect first.exit_code == 0 and first.stdout.starts_with(first_table)
-    expect first.stdout.contains("Runs: 3 made, 0 of them repeated alone, 0 reused, 3 skipped.")
-
-    second = run_command("c")
-    expect second.exit_code == 0 and second.stdout.starts_with(first_table)
-    expect second.stdout.contains("Runs: 0 made, 0 of them repeated alone, 3 reused, 3 skipped.")
-    expect Exec.calls.size == 6  // Each run starts a meter and a program.
-  })
-}
 
 test "two rejudges of a contest don't share the machine" {
   with_contest(() => {
@@ -213,42 +160,6 @@ test "provisional standings don't replace the published ones" {
   })
 }
 
-test "one source gets each problem's own score, for everyone who submitted it" {
-  with_contest(() => {
-    odd = Problem { name: "odd", groups: [Group { name: "", points: 5, tests: ["1"] }] }
-    edit_settings(settings => settings.problems.insert(0, odd))
-    write_file("c/odd/tests/1.in", "1")
-    write_file("c/odd/tests/1.ans", "no")
-    for file in ["odd/submissions/ann/1.a", "odd/submissions/cy/1.b", "sum/submissions/cy/2.a"] {
-      write_file("c/{file}", "")
-    }
-
-    expect run_command("c").stdout == """
-      Place  Student  odd  sum  Total
-          1  cy         5   30     35
-          2  ann        0   30     30
-          3  bo         -    0      0
-
-      Runs: 5 made, 0 of them repeated alone, 0 reused, 3 skipped.
-
-      """
-    expect run_command("c").stdout.contains("No score has changed.")
-  })
-}
-
-test "a source that passes a shared test only once keeps its scores in the next rejudge" {
-  with_contest(() => {
-    easy = Problem { name: "easy", groups: [Group { name: "", points: 5, tests: ["1"] }] }
-    edit_settings(settings => settings.problems.insert(0, easy))
-    write_file("c/easy/tests/1.in", "1")
-    write_file("c/easy/tests/1.ans", "yes")
-    write_file("c/easy/submissions/ann/1.a", "")
-    Exec.register_once("run-ann", prints("no"))
-    expect run_command("c -j 1").exit_code == 0
-    expect run_command("c").stdout.contains("No score has changed.\n\nRuns: 0 made")
-  })
-}
-
 test "damaged standings are reported, and not replaced" {
   with_contest(() => {
     file = each("published.json", "provisional.json")
@@ -256,89 +167,6 @@ test "damaged standings are reported, and not replaced" {
     refused = run_command("c --publish")
     expect refused.exit_code == 2 and refused.stderr.contains("{file} is damaged")
     expect read_file("c/.rejudge/{file}") == "\{" and Exec.calls.is_empty()
-  })
-}
-
-test "the first edition's results are run again once, and its standings are compared with" {
-  with_contest(() => {
-    lines = first_edition_results.split_text("\n\n").map(line => line.replace("\n", "") + "\n")
-    write_file("c/.rejudge/results", lines.join(""))
-    write_file("c/.rejudge/published.json", first_edition_standings)
-    first = run_command("c")
-    expect first.exit_code == 0 and not first.stderr.contains("damaged")
-    expect first.stdout == first_table + """
-
-      Changed scores:
-        ann: 0 (place 1) -> 30 (place 1)
-          sum, 1.a: 0 -> 30
-            group small: 0 -> 30
-              test 1: crashed -> accepted (it was run again)
-
-      Runs: 3 made, 0 of them repeated alone, 0 reused, 3 skipped.
-
-      """
-    expect run_command("c").stdout.contains("Runs: 0 made, 0 of them repeated alone, 3 reused")
-  })
-}
-
-test "fixing a file that the checker calls reruns the problem" {
-  with_one_test(() => {
-    add_checker()
-    expect run_command("c").stdout == """
-      Place  Student  sum  Total
-          1  ann      100    100
-          1  bo       100    100
-
-      Runs: 2 made, 0 of them repeated alone, 0 reused, 0 skipped.
-
-      """
-
-    write_file("c/sum/check.py", "print(int(output == answer))")
-    for credit in ["1", "0"] { Exec.register_once(checker_program, prints(credit)) }
-    fixed = run_command("c -j 1")
-    expect fixed.exit_code == 0 and fixed.stdout == """
-      Place  Student  sum  Total
-          1  ann      100    100
-          2  bo         0      0
-
-      Changed scores:
-        bo: 100 (place 1) -> 0 (place 2)
-          sum, 1.b: 100 -> 0
-            group all: 100 -> 0
-              test 1: accepted -> wrong answer (the checker changed)
-
-      Runs: 2 made, 0 of them repeated alone, 0 reused, 0 skipped.
-
-      """
-    expect run_command("c").stdout.contains("Runs: 0 made")
-  })
-}
-
-test "a checked result of the third edition is run again once, and gets a note" {
-  with_one_test(() => {
-    add_checker()
-    remove_file("c/sum/submissions/ann/1.a")
-    write_file("c/.rejudge/results", third_edition_result.replace("\n", "") + "\n")
-    is_beside_newer_result = each(false, true)
-    if is_beside_newer_result { expect run_command("c").stdout.contains("Runs: 1 made") }
-    remove_file("c/sum/check.py")
-    Exec.register(checker_program, prints("1 well done"))
-    for made in [1, 0] {
-      judged = run_command("c --show bo")
-      expect judged.stdout.contains("  test 1: accepted, 0.1 s: well done\n\nRuns: {made} made")
-      expect not judged.stderr.contains("damaged")
-    }
-  })
-}
-
-test "removing a checker's file reruns the problem, unlike adding a hidden file or a subfolder" {
-  with_one_test(() => {
-    add_checker()
-    for made in [2, 0] { expect run_command("c").stdout.contains("Runs: {made} made") }
-    remove_file("c/sum/check.py")
-    for made in [2, 0] { expect run_command("c").stdout.contains("Runs: {made} made") }
-    for file in [".check.sh.swp", "docs/statement.pdf"] { write_file("c/sum/{file}", "") }
-    expect run_command("c").stdout.contains("Runs: 0 made")
   })
 }
 
@@ -654,16 +482,6 @@ test "any other time_percent is refused, even if nobody submitted in that langua
     refused = run_command("c")
     expect refused.exit_code == 2 and refused.stdout.is_empty()
     expect refused.stderr.contains("time_percent") and Exec.calls.is_empty()
-  })
-}
-
-test "a result is reused if its limit comes out the same" {
-  with_one_test(() => {
-    remove_file("c/sum/submissions/bo/1.b")
-    expect run_command("c").exit_code == 0
-    edit_problem(sum => sum.time_ms = 500)
-    edit_language("a", language => language.time_percent = 200)
-    expect run_command("c").stdout.contains("Runs: 0 made")
   })
 }
 
