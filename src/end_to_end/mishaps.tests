@@ -3,7 +3,7 @@ import file_details
 import io
 import tasks
 import server/scenarios { CommandResult, main_host, run_command, start_command, wait, write_file }
-import ./main as tool
+import ../main as tool
 
 const settings = `
   {
