@@ -30,7 +30,6 @@ README.md gives the accepted limits of these rules.
   comes out the same, its results are reused.
 - `time_percent` is written in plain digits, like the other numbers. `150.0`, `"150"` and `null` are
   refused.
-- Groups aren't combined across a student's submissions.
 - A provisional score that becomes final at the same points hasn't changed.
 - If the first provisional standings can't be kept, the rejudge stops. Publishing removes them, so
   removing published.json starts the comparison afresh.
@@ -40,10 +39,9 @@ README.md gives the accepted limits of these rules.
 - Standings that any release published or kept are still compared with, even if its results are too
   old to reuse. A score that changes for that alone is explained as "it was run again". If that
   release ignored the files beside a checker, and there are some, it's "the checker changed".
-- Identical submissions to a problem share their results, and so do its identical tests. If two
-  problems have the same source, test, checker and limits, the first result counts for both. In
-  that one rejudge, so does a failed build.
-- Upgrading a compiler isn't noticed. Remove .rejudge/results to run everything again.
+- Identical submissions to a problem share their results. If two problems have the same source,
+  test, checker and limits, the first result counts for both. In that one rejudge, so does a failed
+  build.
 - Setting a test file's permissions, or making a hard link to it, counts as changing it while it's
   in use.
 - A submission whose files were lost, and that then fails to build, is excused.
