@@ -3,7 +3,7 @@
 import exec { Script }
 import json { Json }
 import server/scenarios { CommandResult, read_file, remove_file, run_command, write_file }
-import /src/main as tool
+import ../main as tool
 
 with scenarios
 

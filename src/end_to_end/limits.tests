@@ -2,8 +2,8 @@
 import exec { Script }
 import server/scenarios { remove_file, run_command }
 import ./helpers {
-  default_limit_bytes, edit_language, edit_problem, edit_settings, first_table, row_of,
-  with_contest, with_one_test, prints,
+  default_limit_bytes, edit_language, edit_problem, edit_settings, first_table, prints, row_of,
+  with_contest, with_one_test,
 }
 
 with scenarios
